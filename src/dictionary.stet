@@ -1,0 +1,45 @@
+// The written forms that each reading may have, and what each one costs.
+import ./kana { Kana }
+
+// A lower cost means a likelier word.
+pub type Cost = u32
+
+pub data Form { written: Text, cost: Cost }
+pub data Entry { reading: Kana, form: Form }
+
+// Each reading's forms are kept newest first, so that the newer of two at one cost is offered
+// first.
+pub type Dictionary { forms: Map<Kana, List<Form>> = Map(), longest_reading: Size = 0 }
+  claim every reading, _ in @forms { reading.size <= @longest_reading }
+
+pub spec fn Dictionary.listed(self, reading: [Char]) -> [Form] { @forms.get(reading) else [] }
+
+pub fn Dictionary.new() -> Dictionary { Dictionary {} }
+
+// Adds the entry. If its reading already has that written form, the new cost replaces the old.
+pub fn Dictionary.add(edit self, entry: Entry) {
+  claim @listed(entry.reading).has(entry.form)
+
+  @longest_reading = max(@longest_reading, entry.reading.size)
+  edit forms = @forms.get_or_insert(entry.reading, [])
+  forms.retain(form => form.written != entry.form.written)
+  forms.insert(0, entry.form)
+}
+
+pub fn Dictionary.cheapest(self, reading: [Char]) -> Form? {
+  claim (result is none) == @listed(reading).is_empty()
+  claim if result is some(best) {
+    @listed(reading).has(best) and every form in @listed(reading) { best.cost <= form.cost }
+  }
+
+  // Dividing a phrase looks up every stretch of it, and most of those are too long to be worth
+  // hashing.
+  if reading.size > @longest_reading { return none }
+  (try @forms.get(reading)).min_by(form => form.cost)
+}
+
+// Returns the ways to write a reading, cheapest first.
+pub fn Dictionary.written_forms(self, reading: [Char]) -> List<Text> {
+  forms = @forms.get(reading) else return []
+  forms.sorted_by(form => form.cost).map(form => form.written)
+}
