@@ -7,6 +7,8 @@ pub type Kana = List<Char>
 const katakana_offset = 0x60
 
 pub fn text_of(chars: [Char]) -> Text {
+  claim result.char_list() == chars
+
   var text = ""
   for char in chars { text.push_char(char) }
   text

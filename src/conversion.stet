@@ -1,0 +1,119 @@
+// A phrase that's being converted: where its words divide, and how each one is written.
+import ./dictionary { Dictionary }
+import ./division { Span }
+import ./kana { Kana, text_of }
+import ./notice { Piece }
+import ./romaji { Typing }
+
+pub data Word { reading: Kana, written: Text }
+
+pub spec fn readings(words: [Word]) -> [Char] { words.flat_map(word => word.reading) }
+
+// Returns what the word becomes in the notice. One that's left as it was typed is just characters.
+pub fn Word.pieces(self) -> List<Piece> {
+  claim if @written != text_of(@reading) {
+    result is [piece] and piece.text == @written and piece.reading == text_of(@reading)
+  }
+
+  reading = text_of(@reading)
+  if @written == reading { notice.characters(reading) } else { [Piece { text: @written, reading }] }
+}
+
+fn word_for(span: Span) -> Word {
+  written = if span.form is some(form) { form.written } else { text_of(span.reading) }
+  Word { reading: span.reading, written }
+}
+
+proof fn same_readings(words: [Word], spans: [Span]) {
+  require words.size == spans.size, every at, word in words { word.reading == spans[at].reading }
+  claim readings(words) == spans.flat_map(span => span.reading)
+
+  if spans.size > 0 {
+    same_readings(words[..words.size - 1], spans[..spans.size - 1])
+  }
+}
+
+fn propose(phrase: [Char], dictionary: Dictionary) -> List<Word> {
+  claim result == division.divide(phrase, dictionary).map(word_for)
+  claim readings(result) == phrase and every word in result { word.reading.size > 0 }
+
+  spans = division.divide(phrase, dictionary)
+  words = spans.map(word_for)
+  proof same_readings(words, spans)
+  words
+}
+
+// `typed` is what canceling goes back to, and `focus` is the word that the keys act on.
+pub type Conversion {
+  pub readonly typed: Typing,
+  pub readonly words: List<Word>,
+  pub readonly focus: Size,
+}
+  // However the boundaries are moved, no kana is lost, added or reordered.
+  claim readings(@words) == @typed.finished()
+  claim @focus < @words.size and every word in @words { word.reading.size > 0 }
+
+pub fn Conversion.new(typed: Typing, dictionary: Dictionary) -> Conversion {
+  require not typed.is_empty()
+  claim result.typed == typed
+  claim result.words == division.divide(typed.finished(), dictionary).map(word_for)
+
+  Conversion { typed, words: propose(typed.finished(), dictionary), focus: 0 }
+}
+
+pub fn Conversion.focused(self) -> read Word { @words[@focus] }
+
+// Returns the ways to write the focused word: the dictionary's, and then hiragana and katakana.
+pub fn Conversion.alternatives(self, dictionary: Dictionary) -> List<Text> {
+  reading = @focused().reading
+  var forms = dictionary.written_forms(reading)
+  forms.push_unique(text_of(reading))
+  forms.push_unique(text_of(kana.to_katakana(reading)))
+  forms
+}
+
+pub type Change =
+  | focus_previous
+  | focus_next
+  | shorten
+  | lengthen
+  | previous_form
+  | next_form
+  | choose(Text)
+
+pub fn Conversion.apply(edit self, change: Change, dictionary: Dictionary) {
+  claim @typed == old @typed
+
+  // What she has settled to the left of the focus stays as it is.
+  claim @words[..old @focus] == (old @words)[..old @focus]
+
+  match change {
+    :focus_previous => if @focus > 0 { @focus -= 1 }
+    :focus_next => if @focus + 1 < @words.size { @focus += 1 }
+    :shorten => @resize(@focused().reading.size - 1, dictionary)
+    :lengthen => @resize(@focused().reading.size + 1, dictionary)
+    :previous_form => @write_as(@neighboring_form(-1, dictionary))
+    :next_form => @write_as(@neighboring_form(1, dictionary))
+    :choose(form) => if @alternatives(dictionary).has(form) { @write_as(form) }
+  }
+}
+
+fn Conversion.write_as(edit self, written: Str) { @words[@focus].written = written }
+
+fn Conversion.neighboring_form(self, step: Int, dictionary: Dictionary) -> Text {
+  forms = @alternatives(dictionary)
+  at = forms.find(@focused().written) else panic("no form leaves the dictionary")
+  forms[(at + step).floor_mod(forms.size)]
+}
+
+// Gives the focused word this many kana, if the phrase allows it, and divides the rest afresh.
+fn Conversion.resize(edit self, size: Int, dictionary: Dictionary) {
+  rest = @words[@focus..].flat_map(word => word.reading)
+  if not 1 <= size <= rest.size { return }
+
+  reading = copy rest[..size]
+  resized = word_for(Span { form: dictionary.cheapest(reading), reading })
+  @words = @words[..@focus] + [resized] + propose(rest[size..], dictionary)
+}
+
+pub fn Conversion.pieces(self) -> List<Piece> { @words.flat_map(word => word.pieces()) }
