@@ -53,12 +53,13 @@ pub type Conversion {
   claim readings(@words) == @typed.finished()
   claim @focus < @words.size and every word in @words { word.reading.size > 0 }
 
-pub fn Conversion.new(typed: Typing, dictionary: Dictionary) -> Conversion {
+pub fn Conversion.new(take typed: Typing, dictionary: Dictionary) -> Conversion {
   require not typed.is_empty()
   claim result.typed == typed
   claim result.words == division.divide(typed.finished(), dictionary).map(word_for)
 
-  Conversion { typed, words: propose(typed.finished(), dictionary), focus: 0 }
+  words = propose(typed.finished(), dictionary)
+  Conversion { typed, words, focus: 0 }
 }
 
 pub fn Conversion.focused(self) -> read Word { @words[@focus] }

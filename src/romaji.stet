@@ -115,5 +115,5 @@ pub fn Typing.backspace(edit self) {
 
 // Returns the phrase as it stands if no more is typed, when a last n can only be ん.
 pub fn Typing.finished(self) -> Kana {
-  @kana + @pending.map(letter => if letter == 'n' { 'ん' } else { letter })
+  copy @kana + @pending.map(letter => if letter == 'n' { 'ん' } else { letter })
 }

@@ -1,0 +1,112 @@
+// The input method: what each key does to a phrase before it's entered.
+import extra/tui { Keystroke }
+import ./conversion { Change, Conversion, Word }
+import ./dictionary { Dictionary }
+import ./kana { text_of }
+import ./notice { Piece, characters }
+import ./romaji { Typing }
+
+// With `letters`, keys are entered as they are, as for an e-mail address.
+pub type Input = typing(Typing) | converting(Conversion) | letters
+
+pub fn Input.new() -> Input { :typing(Typing {}) }
+
+// Returns what accepting the phrase now would enter.
+pub fn Input.pieces(self) -> List<Piece> {
+  match self {
+    :typing(typing) => characters(text_of(typing.finished()))
+    :converting(phrase) => phrase.pieces()
+    :letters => []
+  }
+}
+
+pub fn Input.accept(edit self) -> List<Piece> {
+  claim self is not :converting(_)
+
+  entered = @pieces()
+  if self is not :letters { self = Input.new() }
+  entered
+}
+
+// Switches between kana and letters, and returns the phrase that this accepts.
+pub fn Input.switch_script(edit self) -> List<Piece> {
+  entered = @pieces()
+  self = if self is :letters { Input.new() } else { :letters }
+  entered
+}
+
+// Returns what the key enters, which is often nothing, or none if it isn't an input method's key.
+pub fn Input.press(edit self, stroke: Keystroke, dictionary: Dictionary) -> List<Piece>? {
+  // A conversion starts from what was typed, holds on to that, and gives it back at Esc.
+  claim if old self is :typing(before) and self is :converting(after) { after.typed == before }
+  claim if old self is :converting(before) and self is :converting(after) {
+    after.typed == before.typed
+  }
+
+  claim if old self is :converting(before) and stroke == Keystroke { key: :escape } {
+    self == :typing(before.typed) and result is some([])
+  }
+
+  if stroke.mods is not :plain | :shift { return none }
+  if stroke.key is :char(char) and (char != ' ' or not @has_phrase()) { return @type_char(char) }
+  if not @has_phrase() { return none }
+  if stroke.key is :enter { return @accept() }
+
+  match edit self {
+    :typing(typing) => match stroke.key {
+      :char(' ') => self = :converting(Conversion.new(typing, dictionary))
+      :backspace => typing.backspace()
+      :escape => self = Input.new()
+      :function(7) => {
+        reading = typing.finished()
+        self = Input.new()
+        return Word { written: text_of(kana.to_katakana(reading)), reading }.pieces()
+      }
+      else => return none
+    }
+    :converting(phrase) => if stroke.key is :escape | :backspace {
+      self = :typing(phrase.typed)
+    } else {
+      phrase.apply(try change_for(stroke, phrase.focused()), dictionary)
+    }
+    :letters => return none
+  }
+
+  []
+}
+
+pub fn Input.has_phrase(self) -> Bool {
+  match self {
+    :typing(typing) => not typing.is_empty()
+    :converting(_) => true
+    :letters => false
+  }
+}
+
+// Typing on from a conversion accepts it. A character that isn't ASCII comes from some other input
+// method, so it's entered as it is.
+fn Input.type_char(edit self, char: Char) -> List<Piece> {
+  claim self is not :converting(_)
+
+  if self is :letters { return characters("{char}") }
+  if char == ' ' { return @accept() + characters("\u{3000}") }
+  if char is not '!'..='~' { return @accept() + characters("{char}") }
+
+  entered: List<Piece> = if self is :converting(_) { @accept() } else { [] }
+  if edit self is :typing(typing) { typing.press(char) }
+  entered
+}
+
+fn change_for(stroke: Keystroke, focused: Word) -> Change? {
+  match (stroke.key, stroke.mods) {
+    (:left, :shift) => :shorten
+    (:right, :shift) => :lengthen
+    (:left, _) => :focus_previous
+    (:right, _) => :focus_next
+    (:up, _) => :previous_form
+    (:down | :char(' '), _) => :next_form
+    (:function(6), _) => :choose(text_of(focused.reading))
+    (:function(7), _) => :choose(text_of(kana.to_katakana(focused.reading)))
+    else => none
+  }
+}
