@@ -4,6 +4,9 @@ import unicode
 import ./dictionary { Dictionary, Entry, Form }
 import ./kana { text_of }
 
+// What a new dictionary file begins with.
+pub const starter: Str = embed "starter_dictionary.txt"
+
 pub table Problem | message: LogLine {
   wrong_fields    | "expected a reading, a written form and a cost"
   bad_reading     | "the reading must be in kana"

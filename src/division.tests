@@ -60,3 +60,16 @@ test "it matches a search of every division" (phrase: Phrase, entries: List<(Rea
   expect (left, cost) == lowest(kana_of(phrase), entries)
   expect spans.flat_map(span => span.reading) == kana_of(phrase)
 }
+
+test "the starter dictionary converts the sentences of a circular" {
+  (phrase, expected) = each(
+    ("なつまつりのおしらせ", "夏祭りのお知らせ"),
+    ("しののめこうえんでぼうさいくんれんをおこないます。", "東雲公園で防災訓練を行います。"),
+    ("かきのとおりそうかいをかいさいいたします。", "下記のとおり総会を開催いたします。"),
+    ("7がつ25にちごぜん10じはんにしゅうごうしてください", "7月25日午前10時半に集合してください"),
+    ("うてんのばあいはちゅうしにします", "雨天の場合は中止にします"),
+    ("みなさまのごりかいとごきょうりょくをおねがいします", "皆様のご理解とご協力をお願いします"),
+    ("もえるごみはかようびのあさにだしてください", "燃えるごみは火曜日の朝に出してください"),
+  )
+  expect proposal(phrase, dictionary_file.starter).replace("|", "") == expected
+}
