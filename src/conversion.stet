@@ -48,6 +48,8 @@ pub type Conversion {
   pub readonly typed: Typing,
   pub readonly words: List<Word>,
   pub readonly focus: Size,
+  // The word that was reopened, whose form stays on offer even if the dictionary no longer has it.
+  original: Word? = none,
 }
   // However the boundaries are moved, no kana is lost, added or reordered.
   claim readings(@words) == @typed.finished()
@@ -62,12 +64,19 @@ pub fn Conversion.new(take typed: Typing, dictionary: Dictionary) -> Conversion 
   Conversion { typed, words, focus: 0 }
 }
 
+// Returns a conversion of a word that's already in the notice, or none if the piece has no reading.
+pub fn Conversion.reopen(piece: Piece) -> Conversion? {
+  word = Word { reading: (try piece.reading).char_list(), written: piece.text }
+  Conversion { typed: Typing { kana: word.reading }, words: [word], focus: 0, original: word }
+}
+
 pub fn Conversion.focused(self) -> read Word { @words[@focus] }
 
 // Returns the ways to write the focused word: the dictionary's, and then hiragana and katakana.
 pub fn Conversion.alternatives(self, dictionary: Dictionary) -> List<Text> {
   reading = @focused().reading
   var forms = dictionary.written_forms(reading)
+  if @original is some(word) and word.reading == reading { forms.push_unique(word.written) }
   forms.push_unique(text_of(reading))
   forms.push_unique(text_of(kana.to_katakana(reading)))
   forms
@@ -103,7 +112,7 @@ fn Conversion.write_as(edit self, written: Str) { @words[@focus].written = writt
 
 fn Conversion.neighboring_form(self, step: Int, dictionary: Dictionary) -> Text {
   forms = @alternatives(dictionary)
-  at = forms.find(@focused().written) else panic("no form leaves the dictionary")
+  at = forms.find(@focused().written) else panic("a word's own form is always on offer")
   forms[(at + step).floor_mod(forms.size)]
 }
 

@@ -2,6 +2,7 @@
 import extra/tui
 import ./dictionary { Dictionary }
 import ./dictionary_file
+import ./editor { Editor }
 
 pub const up = "\x1b[A"
 pub const down = "\x1b[B"
@@ -33,4 +34,12 @@ pub fn events(keys: Str) -> List<tui.Event> {
   parser.flush()
   while parser.next_without_alt() is some(event) { found.push(event) }
   found
+}
+
+pub fn paste(text: Str) -> Text { "\x1b[200~{text}\x1b[201~" }
+
+pub fn after_typing(keys: Str) -> Editor {
+  var editor = Editor.new([], sample_words)
+  for event in events(keys) { _ = editor.handle(event) }
+  editor
 }

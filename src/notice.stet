@@ -1,11 +1,11 @@
 // The text of a notice, in which each converted word carries its reading.
 import unicode
 
-type Written = Text where it.size > 0
+type SomeText = Text where it.size > 0
 
 // A converted word, or else one character, which has no reading. The caret stops only between
 // pieces, so no edit can part a word from its reading.
-pub data Piece { text: Written, reading: Text? = none }
+pub data Piece { text: SomeText, reading: SomeText? = none }
 
 pub fn Piece.is_line_break(self) -> Bool { @text == "\n" }
 
@@ -44,6 +44,16 @@ pub type Notice { pub readonly pieces: List<Piece>, pub readonly caret: Size }
 pub fn Notice.new(take pieces: List<Piece>) -> Notice { Notice { caret: pieces.size, pieces } }
 
 pub fn Notice.before_caret(self) -> read Piece? { @pieces.get(@caret - 1) }
+
+pub fn Notice.line_start(self) -> Size {
+  previous_break = @pieces[..@caret].find_last_where(piece => piece.is_line_break()) else return 0
+  previous_break + 1
+}
+
+pub fn Notice.line_end(self) -> Size {
+  ahead = @pieces[@caret..].find_where(piece => piece.is_line_break()) else return @pieces.size
+  @caret + ahead
+}
 
 pub fn Notice.move_to(edit self, caret: Size) {
   require caret <= @pieces.size
