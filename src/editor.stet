@@ -3,11 +3,12 @@ import extra/tui { Keystroke }
 import ./conversion { Conversion }
 import ./dictionary { Dictionary }
 import ./input { Input }
+import ./labels { Message }
 import ./layout { Direction, Layout }
 import ./notice { Notice, Piece, characters }
 
 // What a key asks of the program around the editor.
-pub type Request = quit
+pub type Request = save | quit
 
 // The part of the screen that shows the notice. `top` is the first of its rows that's in view.
 pub data Window { columns: Size = 80, rows: Size = 20, top: Size = 0 }
@@ -19,12 +20,21 @@ pub data Editor {
   input: Input = Input.new(),
   window: Window = Window {},
   shows_readings: Bool = false,
+  // This is shown until the next key.
+  message: Message? = none,
   // The column that a run of moves up and down began in.
   goal_column: Size? = none,
 }
 
 pub fn Editor.new(take pieces: List<Piece>, take dictionary: Dictionary) -> Editor {
   Editor { notice: Notice.new(pieces), dictionary: Frozen.of(dictionary) }
+}
+
+// Returns the notice as it would be if the phrase that's being typed were accepted.
+pub fn Editor.with_phrase(self) -> Notice {
+  var whole = @notice
+  whole.insert(@input.pieces())
+  whole
 }
 
 pub fn Editor.shown_text(self, piece: Piece) -> Text {
@@ -34,6 +44,7 @@ pub fn Editor.shown_text(self, piece: Piece) -> Text {
 pub fn Editor.handle(edit self, event: tui.Event) -> Request? {
   if event is :paste(text) { @enter(@input.accept() + characters(text)) }
   stroke = try Keystroke.from_event(event)
+  @message = none
 
   if stroke.mods is :ctrl and stroke.key is :char(letter) { return @command(letter) }
   if @input.press(stroke, @dictionary.value) is some(entered) {
@@ -55,7 +66,8 @@ fn Editor.command(edit self, letter: Char) -> Request? {
     't' => @enter(@input.switch_script())
     'r' => @reconvert()
     'p' => @shows_readings = not @shows_readings
-    'q' => return :quit
+    's' => return :save
+    'q' | 'c' => return :quit
     else => {}
   }
 

@@ -1,38 +1,138 @@
-// These tests run the real main on a fake terminal. Time is simulated, so waiting takes no time.
-import sockets { FakeSignals }
-import system { FakeEnv, FakeLog, FakeStdin, FakeStdout }
-import unix { FakeTerminal }
+// These tests run the real main on a simulated machine.
+import tasks
+import extra/tui
+import server/scenarios {
+  HostProcess, becomes_true, main_host, read_file, run_command, start_command, write_file,
+}
+import ./dictionary_file
+import ./helpers { sample_file }
 
-with Env = FakeEnv.new(),
-  Log = FakeLog.new(),
-  Signals = FakeSignals.new(),
-  Stdin = FakeStdin { input: [], stays_open: true },
-  Stdout, Console = FakeStdout.new(),
-  Terminal = FakeTerminal.new()
+const quit = "\x11"
+const save = "\x13"
+const saved_park = `{"pieces":[{"text":"公園","reading":"こうえん"}]}`
 
-test "Ctrl-Q quits, and the terminal is put back" {
-  // If the key were lost, the program would rightly keep running.
-  run_as_written()
-  Stdin.after(1s, "kairan ")
-  Stdin.after(2s, "\x11")
-  expect main() == 0 and Terminal.mode is :normal
-  expect Stdout.out.contains("回覧")
+fn on_machine(scene: fn()) {
+  scenarios.run(main, autostart: false, files: [("dictionary.txt", sample_file)], scene)
 }
 
-test "Ctrl-C isn't a success" {
-  run_as_written()
-  Stdin.after(1s, "\x03")
-  expect main() == 130
+fn screen(process: HostProcess) -> Text {
+  var pane = tui.Pane.new(80, 24, 0)
+  _ = pane.push(process.terminal_output().bytes)
+  pane.frame(0).text()
 }
 
-test "the terminal is put back after SIGTERM" {
-  run_as_written()  // If the signal were lost, the program would rightly keep running.
-  Signals.after(1s, :term)
-  _ = main()
-  expect Terminal.mode is :normal and Signals.exit_signal == :term
+// Types the keys, and waits for the screen to show the text.
+fn press(process: HostProcess, keys: Str, expected: Str) {
+  process.type_text(keys)
+  expect becomes_true(3s, () => screen(process).contains(expected))
 }
 
-test "it says so if there's no terminal" {
-  Terminal.attached = false
-  expect main() == 1 and Log.lines.any(line => line.contains("can't use the terminal"))
+fn open(arguments: Str) -> HostProcess {
+  process = start_command("--english {arguments}", has_terminal: true)
+  press(process, "", "^Q quit")
+  process
+}
+
+fn close(process: HostProcess) {
+  process.type_text(quit)
+  expect process.wait_for_exit(5s) == 0
+}
+
+test "a notice is saved at the end, and opens again with its readings" with scenarios {
+  on_machine(() => {
+    first = open("july")
+    press(first, "kouen ", "公園")
+    close(first)
+    expect read_file("july.json") == saved_park
+
+    write_file("dictionary.txt", "ぱーく 公園 1")
+    second = open("july.json")
+    press(second, "", "公園（こうえん）")
+    close(second)
+  })
+}
+
+test "closing the terminal loses nothing" with scenarios {
+  on_machine(() => {
+    process = open("july")
+    press(process, "kouen ", "公園")
+    process.signal(each(:hup, :term))
+    _ = process.wait_for_exit(10s)
+    expect read_file("july.json") == saved_park
+  })
+}
+
+test "a kill loses nothing that's more than a second old" with scenarios {
+  on_machine(() => {
+    process = open("july")
+    press(process, "kouen ", "公園")
+    _ = tasks.sleep(1100ms)
+    process.signal(:kill)
+    expect read_file("july.json") == saved_park
+  })
+}
+
+test "a missing dictionary is created, and she's told" with scenarios {
+  on_machine(() => {
+    process = open("july --folder notices")
+    press(process, "kairanban ", "回覧板")
+    close(process)
+    expect process.terminal_output().contains("Created a new dictionary")
+    expect read_file("notices/dictionary.txt") == dictionary_file.starter
+  })
+}
+
+test "a damaged notice or dictionary is reported and left alone" with scenarios {
+  on_machine(() => {
+    (file, contents, complaint) = each(
+      ("july.json", "shopping list", "isn't a notice"),
+      ("july.json", `{"pieces":[{"text":"東","reading":""}]}`, "isn't a notice"),
+      ("dictionary.txt", "の の 1\n東雲 しののめ 1", "line 2: the reading must be in kana"),
+    )
+    write_file(file, contents)
+    result = run_command("july")
+    expect result.exit_code == 1 and result.stderr.contains(complaint)
+    expect read_file(file) == contents
+  })
+}
+
+test "a second editor can't open the same notice" with scenarios {
+  on_machine(() => {
+    first = open("july")
+    result = run_command("july")
+    expect result.exit_code == 1 and result.stderr.contains("already open")
+    close(first)
+    close(open("july"))
+  })
+}
+
+test "a full disk is reported, and the save goes through once there's room" with scenarios {
+  on_machine(() => {
+    process = open("july")
+    main_host().edit_disk(disk => disk.free_bytes = 0)
+    press(process, "kouen \r", "Not saved")
+    press(process, quit, "^Q again")
+    main_host().edit_disk(disk => disk.free_bytes = 1 << 20)
+    press(process, save, "Saved")
+    expect read_file("july.json") == saved_park and not screen(process).contains("Not saved")
+    close(process)
+  })
+}
+
+test "a notice that can't be saved is printed at the end" with scenarios {
+  on_machine(() => {
+    process = open("july")
+    main_host().edit_disk(disk => disk.free_bytes = 0)
+    process.type_text("kouen {quit}{quit}")
+    expect process.wait_for_exit(5s) == 1
+    expect screen(process).contains("公園（こうえん）\nkairan: can't save")
+  })
+}
+
+test "it refuses a path for a name, and says so if there's no terminal" with scenarios {
+  on_machine(() => {
+    expect run_command("../july").exit_code == 2
+    result = run_command("july")
+    expect result.exit_code == 1 and result.stderr.contains("can't use the terminal")
+  })
 }

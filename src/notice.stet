@@ -1,4 +1,5 @@
 // The text of a notice, in which each converted word carries its reading.
+import json { Json }
 import unicode
 
 type SomeText = Text where it.size > 0
@@ -6,6 +7,8 @@ type SomeText = Text where it.size > 0
 // A converted word, or else one character, which has no reading. The caret stops only between
 // pieces, so no edit can part a word from its reading.
 pub data Piece { text: SomeText, reading: SomeText? = none }
+
+pub Piece is Json
 
 pub fn Piece.is_line_break(self) -> Bool { @text == "\n" }
 

@@ -13,7 +13,7 @@ const highlighted = Style { reverse: true }
 const underlined = Style { underline: true }
 const muted = Style { dim: true }
 
-pub fn show(edit editor: Editor, title: Str, language: Language) {
+pub fn show(edit editor: Editor, title: Str, language: Language, save_error: Text? = none) {
   ui.row(padding: (1, 0), style: highlighted, () => {
     ui.label(title, width: :fill)
     ui.label(if editor.input is :letters { "[A]" } else { "[あ]" })
@@ -29,7 +29,11 @@ pub fn show(edit editor: Editor, title: Str, language: Language) {
       draw_text(edit frame, runs, editor.notice.caret, editor.input, editor.window.top)
   })
 
-  show_status(editor)
+  if save_error is some(reason) {
+    ui.text("{language.say(:not_saved)}: {reason}", style: Style { color: :red, bold: true })
+  }
+
+  show_status(editor, language)
   ui.text(language.say(help_for(editor.input)), style: muted)
 }
 
@@ -53,9 +57,15 @@ fn phrase_runs(input: Input) -> (List<Run>, Size) {
 }
 
 // Draws the text with the phrase at its caret, scrolled from `top` just enough to show the caret.
-fn draw_text(edit frame: Frame, text: [Run], caret: Size, input: Input, top: Size) -> Window {
+fn draw_text(
+  edit frame: Frame,
+  take runs: List<Run>,
+  caret: Size,
+  input: Input,
+  top: Size,
+) -> Window {
   (phrase, before_caret) = phrase_runs(input)
-  runs = text[..caret] + phrase + text[caret..]
+  for at, run in take phrase { runs.insert(caret + at, run) }
   columns = max(frame.columns - 1, 0)
   placed = Layout.new(runs.map(run => run.text), columns)
   spot = placed.spot_of(caret + before_caret)
@@ -81,8 +91,10 @@ fn draw_glyph(edit frame: Frame, glyph: Glyph, row: Size, style: Style) {
   frame.put_frame(glyph.spot.column, row, box)
 }
 
-fn show_status(editor: Editor) {
-  if editor.input is :converting(phrase) {
+fn show_status(editor: Editor, language: Language) {
+  if editor.message is some(message) {
+    ui.text(language.tell(message), style: Style { bold: true })
+  } else if editor.input is :converting(phrase) {
     ui.with_size(height: :fixed(1), (columns, _) => {
       ui.styled_text(alternative_runs(phrase, editor.dictionary.value, columns), wraps: false)
     })

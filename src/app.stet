@@ -1,0 +1,68 @@
+// Joins the editor to its files: carries out what keys ask for, and saves as the notice changes.
+import extra/term_ui as ui
+import extra/tui
+import ./editor { Editor, Request }
+import ./files { Files }
+import ./labels { Language, Message }
+import ./notice { Piece }
+import ./view
+
+const save_interval = 1s
+
+// `saved` is what the file holds. `save_error` stays on the screen until a save succeeds.
+pub data App { editor: Editor, saved: Frozen<List<Piece>>, save_error: Text? = none }
+
+pub fn App.open(files: Files) -> App {
+  pieces = files.load_notice()
+  is_new = files.create_dictionary()
+  var editor = Editor.new(pieces, files.load_dictionary())
+  if is_new {
+    editor.message = Message { label: :dictionary_created, detail: files.dictionary.display() }
+  }
+
+  App { editor, saved: Frozen.of(pieces) }
+}
+
+// Saves the notice if it has changed. A save that failed may have replaced the file all the same,
+// so it's tried again even if the change has been taken back.
+pub fn App.save(edit self, files: Files) {
+  pieces = @editor.with_phrase().pieces
+  if pieces == @saved.value and @save_error is none { return }
+  files.save_notice(pieces) catch e {
+    @save_error = "{e}"
+    return
+  }
+
+  @saved = Frozen.of(pieces)
+  @save_error = none
+}
+
+pub fn App.show(edit self, files: Files, language: Language) {
+  ui.intercept_keys(event => @handle(event, files))
+  if ui.every("save", save_interval) { @save(files) }
+  view.show(edit @editor, files.name, language, @save_error)
+}
+
+// Returns false for the keys at which the event loop redraws and suspends.
+fn App.handle(edit self, event: tui.Event, files: Files) -> Bool {
+  if event is :key(:char('l' | 'z'), :ctrl) { return false }
+
+  was_warned = @editor.message?.label == :quit_unsaved
+  request: Request = @editor.handle(event) else return true
+  match request {
+    :save => {
+      @save(files)
+      if @save_error is none { @editor.message = Message { label: :saved } }
+    }
+    :quit => {
+      @save(files)
+      if @save_error is none or was_warned {
+        ui.quit()
+      } else {
+        @editor.message = Message { label: :quit_unsaved }
+      }
+    }
+  }
+
+  true
+}

@@ -1,0 +1,57 @@
+// Reads and writes the notice and the dictionary. Every write replaces a file whole or not at all.
+import error
+import io
+import json { Json }
+import ./dictionary { Dictionary }
+import ./dictionary_file
+import ./notice { Piece }
+
+// `name` is the notice's, and begins the name of each of its files in `folder`.
+pub data Files { folder: Path, name: Text, dictionary: Path }
+
+data SavedNotice { pieces: List<Piece> }
+
+SavedNotice is Json { is_saved = true }
+
+// Saving a notice and opening it again gives the same words, with the same readings.
+claim every saved: SavedNotice { json.decode_saved<SavedNotice>(json.encode(saved)) == saved }
+
+fn Files.notice(self) -> Path { "{@folder}/{@name}.json" }
+
+// Keeps a second editor out, since the two would save over each other's work.
+pub fn Files.lock_notice(self) -> io.Lock {
+  io.make_folders(@folder)
+  io.lock("{@folder}/.{@name}.lock", wait: 0s) catch io.Error { reason: :busy, .. } {
+    fail error.other("{@name} is already open in another window")
+  }
+}
+
+pub fn Files.load_notice(self) -> List<Piece> {
+  bytes = io.read(@notice()) catch io.Error { reason: :missing, .. } { return [] }
+  saved = json.decode_saved<SavedNotice>(bytes) catch e {
+    fail error.other("{@notice().display()} isn't a notice: {e}")
+  }
+
+  saved.pieces
+}
+
+pub fn Files.save_notice(self, pieces: [Piece]) {
+  io.save(@notice(), json.encode(SavedNotice { pieces }))
+}
+
+// Writes the starter dictionary if there's no dictionary yet, and returns whether it did.
+pub fn Files.create_dictionary(self) -> Bool {
+  if io.exists(@dictionary) { return false }
+  io.save_new(@dictionary, dictionary_file.starter) catch io.Error { reason: :exists, .. } {
+    return false
+  }
+
+  true
+}
+
+pub fn Files.load_dictionary(self) -> Dictionary {
+  text = io.read_text(@dictionary)
+  dictionary_file.parse(text) catch line {
+    fail error.other("{@dictionary.display()}, line {line.number}: {line.problem.message}")
+  }
+}
