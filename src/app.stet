@@ -4,7 +4,7 @@ import extra/tui
 import ./editor { Editor, Request }
 import ./files { Files }
 import ./labels { Language, Message }
-import ./notice { Piece }
+import ./notice { Notice, Piece }
 import ./view
 
 const save_interval = 1s
@@ -54,6 +54,7 @@ fn App.handle(edit self, event: tui.Event, files: Files) -> Bool {
       @save(files)
       if @save_error is none { @editor.message = Message { label: :saved } }
     }
+    :export => @editor.message = export(@editor.with_phrase(), files)
     :quit => {
       @save(files)
       if @save_error is none or was_warned {
@@ -65,4 +66,13 @@ fn App.handle(edit self, event: tui.Event, files: Files) -> Bool {
   }
 
   true
+}
+
+fn export(notice: Notice, files: Files) -> Message {
+  names = files.export(notice) catch e { return Message { label: :not_exported, detail: "{e}" } }
+  has_gaps = notice.pieces.any(piece => piece.lacks_reading())
+  Message {
+    label: if has_gaps { :exported_with_gaps } else { :exported },
+    detail: names.join(", "),
+  }
 }

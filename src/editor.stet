@@ -8,7 +8,7 @@ import ./layout { Direction, Layout }
 import ./notice { Notice, Piece, characters }
 
 // What a key asks of the program around the editor.
-pub type Request = save | quit
+pub type Request = save | export | quit
 
 // The part of the screen that shows the notice. `top` is the first of its rows that's in view.
 pub data Window { columns: Size = 80, rows: Size = 20, top: Size = 0 }
@@ -66,6 +66,7 @@ fn Editor.command(edit self, letter: Char) -> Request? {
     't' => @enter(@input.switch_script())
     'r' => @reconvert()
     'p' => @shows_readings = not @shows_readings
+    'e' => return :export
     's' => return :save
     'q' | 'c' => return :quit
     else => {}

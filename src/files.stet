@@ -4,7 +4,7 @@ import io
 import json { Json }
 import ./dictionary { Dictionary }
 import ./dictionary_file
-import ./notice { Piece }
+import ./notice { Notice, Piece }
 
 // `name` is the notice's, and begins the name of each of its files in `folder`.
 pub data Files { folder: Path, name: Text, dictionary: Path }
@@ -37,6 +37,18 @@ pub fn Files.load_notice(self) -> List<Piece> {
 
 pub fn Files.save_notice(self, pieces: [Piece]) {
   io.save(@notice(), json.encode(SavedNotice { pieces }))
+}
+
+// Writes both versions, and returns the names of their files.
+pub fn Files.export(self, notice: Notice) -> List<Text> {
+  versions = [("{@name}.plain.txt", notice.plain()), ("{@name}.easy.txt", notice.easy())]
+  for (name, text) in versions {
+    path: Path = "{@folder}/{name}"
+    if io.is_same_file(path, @dictionary) { fail error.other("{name} is the dictionary") }
+    io.save(path, if text.is_empty() or text.ends_with("\n") { text } else { "{text}\n" })
+  }
+
+  versions.map(((name, _)) => name)
 }
 
 // Writes the starter dictionary if there's no dictionary yet, and returns whether it did.

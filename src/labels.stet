@@ -10,27 +10,36 @@ pub type Label =
   | saved
   | not_saved
   | quit_unsaved
+  | exported
+  | exported_with_gaps
+  | not_exported
 
 pub data Message { label: Label, detail: Text? = none }
 
 table in_japanese(label: Label) -> Str {
-  :idle_help          => "^T 英字  ^R 再変換  ^P 読み  ^Q 終了"
+  :idle_help          => "^T 英字  ^R 再変換  ^P 読み  ^E 書き出し  ^Q 終了"
   :typing_help        => "Space 変換  Enter 確定  F7 カタカナ  Esc 消去"
   :converting_help    => "Space/上下 候補  左右 移動  Shift+左右 区切り  Enter 確定  Esc 取消"
   :dictionary_created => "新しい辞書を作りました"
   :saved              => "保存しました"
   :not_saved          => "保存できません"
   :quit_unsaved       => "もう一度 ^Q を押すと、保存せずに本文を表示して終了します"
+  :exported           => "書き出しました"
+  :exported_with_gaps => "書き出しました（赤い漢字には読みがありません）"
+  :not_exported       => "書き出せません"
 }
 
 table in_english(label: Label) -> Str {
-  :idle_help          => "^T letters  ^R reconvert  ^P readings  ^Q quit"
+  :idle_help          => "^T letters  ^R reconvert  ^P readings  ^E export  ^Q quit"
   :typing_help        => "Space convert  Enter accept  F7 katakana  Esc discard"
   :converting_help    => "Space next  Left/Right word  +Shift boundary  Enter accept  Esc cancel"
   :dictionary_created => "Created a new dictionary"
   :saved              => "Saved"
   :not_saved          => "Not saved"
   :quit_unsaved       => "Press ^Q again to print the notice and quit without saving"
+  :exported           => "Exported"
+  :exported_with_gaps => "Exported, but the kanji in red have no readings"
+  :not_exported       => "Not exported"
 }
 
 pub fn Language.say(self, label: Label) -> Text {

@@ -5,9 +5,10 @@ import server/scenarios {
   HostProcess, becomes_true, main_host, read_file, run_command, start_command, write_file,
 }
 import ./dictionary_file
-import ./helpers { sample_file }
+import ./helpers { paste, sample_file }
 
 const quit = "\x11"
+const export = "\x05"
 const save = "\x13"
 const saved_park = `{"pieces":[{"text":"公園","reading":"こうえん"}]}`
 
@@ -134,5 +135,37 @@ test "it refuses a path for a name, and says so if there's no terminal" with sce
     expect run_command("../july").exit_code == 2
     result = run_command("july")
     expect result.exit_code == 1 and result.stderr.contains("can't use the terminal")
+  })
+}
+
+test "Ctrl-E exports the plain and the easy version of what's on the screen" with scenarios {
+  on_machine(() => {
+    process = open("july")
+    press(process, "higashinoazuma \r\rkouen {export}", "Exported: july.plain.txt, july.easy.txt")
+    expect read_file("july.plain.txt") == "東の東\n公園\n"
+    expect read_file("july.easy.txt") == "東（ひがし）の東（あずま）\n公園（こうえん）\n"
+    press(process, "{paste("前")}{export}", "the kanji in red have no readings")
+    close(process)
+  })
+}
+
+test "an export that fails says so, and leaves the last one whole" with scenarios {
+  on_machine(() => {
+    process = open("july")
+    press(process, "kouen {export}", "Exported")
+    main_host().edit_disk(disk => disk.free_bytes = 0)
+    press(process, "no{export}", "Not exported")
+    expect read_file("july.plain.txt") == "公園\n"
+    process.signal(:kill)
+  })
+}
+
+test "an export never replaces the dictionary" with scenarios {
+  on_machine(() => {
+    write_file("july.easy.txt", sample_file)
+    process = open("july --dictionary july.easy.txt")
+    press(process, "kouen {export}", "is the dictionary")
+    close(process)
+    expect read_file("july.easy.txt") == sample_file
   })
 }
