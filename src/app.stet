@@ -1,6 +1,7 @@
 // Joins the editor to its files: carries out what keys ask for, and saves as the notice changes.
 import extra/term_ui as ui
 import extra/tui
+import ./dictionary { Entry }
 import ./editor { Editor, Request }
 import ./files { Files }
 import ./labels { Language, Message }
@@ -55,6 +56,7 @@ fn App.handle(edit self, event: tui.Event, files: Files) -> Bool {
       if @save_error is none { @editor.message = Message { label: :saved } }
     }
     :export => @editor.message = export(@editor.with_phrase(), files)
+    :add_entry(entry) => @add_entry(entry, files)
     :quit => {
       @save(files)
       if @save_error is none or was_warned {
@@ -66,6 +68,18 @@ fn App.handle(edit self, event: tui.Event, files: Files) -> Bool {
   }
 
   true
+}
+
+fn App.add_entry(edit self, entry: Entry, files: Files) {
+  // She's never told that an entry was added unless it's in her file.
+  claim before Editor.learn(_, learned) { Files.add_entry(_, learned) returned _ }
+
+  files.add_entry(entry) catch e {
+    @editor.message = Message { label: :not_added, detail: "{e}" }
+    return
+  }
+
+  @editor.learn(entry)
 }
 
 fn export(notice: Notice, files: Files) -> Message {

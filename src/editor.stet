@@ -1,14 +1,16 @@
 // The editor's state, and what each key does to it. Nothing here draws or uses a file.
 import extra/tui { Keystroke }
 import ./conversion { Conversion }
-import ./dictionary { Dictionary }
+import ./dictionary { Dictionary, Entry }
+import ./entry_form { EntryForm }
 import ./input { Input }
+import ./kana { text_of }
 import ./labels { Message }
 import ./layout { Direction, Layout }
 import ./notice { Notice, Piece, characters }
 
 // What a key asks of the program around the editor.
-pub type Request = save | export | quit
+pub type Request = save | export | add_entry(Entry) | quit
 
 // The part of the screen that shows the notice. `top` is the first of its rows that's in view.
 pub data Window { columns: Size = 80, rows: Size = 20, top: Size = 0 }
@@ -18,6 +20,8 @@ pub data Editor {
   // The editor is copied for each key, and a dictionary may be large.
   dictionary: Frozen<Dictionary>,
   input: Input = Input.new(),
+  // While this is open it takes the keys, and the phrase in `input` waits.
+  form: EntryForm? = none,
   window: Window = Window {},
   shows_readings: Bool = false,
   // This is shown until the next key.
@@ -37,23 +41,45 @@ pub fn Editor.with_phrase(self) -> Notice {
   whole
 }
 
+pub fn Editor.active_input(self) -> read Input {
+  if @form is some(form) { form.input } else { @input }
+}
+
 pub fn Editor.shown_text(self, piece: Piece) -> Text {
   if @shows_readings { piece.easy() } else { piece.text }
 }
 
 pub fn Editor.handle(edit self, event: tui.Event) -> Request? {
-  if event is :paste(text) { @enter(@input.accept() + characters(text)) }
+  if event is :paste(text) { @paste(text) }
   stroke = try Keystroke.from_event(event)
   @message = none
 
-  if stroke.mods is :ctrl and stroke.key is :char(letter) { return @command(letter) }
-  if @input.press(stroke, @dictionary.value) is some(entered) {
-    @enter(entered)
-  } else {
-    @edit_notice(stroke.key)
+  match (stroke.key, stroke.mods) {
+    (:char('s'), :ctrl) => return :save
+    (:char('e'), :ctrl) => return :export
+    (:char('q' | 'c'), :ctrl) => return :quit
+    _ if @form is not none => return @press_in_form(stroke)
+    (:char('a'), :ctrl) => @form = EntryForm.new(@input.current_reading())
+    (:char('t'), :ctrl) => @enter(@input.switch_script())
+    (:char('r'), :ctrl) => @reconvert()
+    (:char('p'), :ctrl) => @shows_readings = not @shows_readings
+    else => if @input.press(stroke, @dictionary.value) is some(entered) {
+      @enter(entered)
+    } else {
+      @edit_notice(stroke.key)
+    }
   }
 
   none
+}
+
+fn Editor.paste(edit self, text: Str) {
+  @message = none
+  if edit @form is some(form) {
+    form.paste(text)
+  } else {
+    @enter(@input.accept() + characters(text))
+  }
 }
 
 fn Editor.enter(edit self, pieces: [Piece]) {
@@ -61,18 +87,32 @@ fn Editor.enter(edit self, pieces: [Piece]) {
   @goal_column = none
 }
 
-fn Editor.command(edit self, letter: Char) -> Request? {
-  match letter {
-    't' => @enter(@input.switch_script())
-    'r' => @reconvert()
-    'p' => @shows_readings = not @shows_readings
-    'e' => return :export
-    's' => return :save
-    'q' | 'c' => return :quit
-    else => {}
+fn Editor.press_in_form(edit self, stroke: Keystroke) -> Request? {
+  edit form = @form else panic("the form is open")
+  match try form.press(stroke, @dictionary.value) {
+    :canceled => {
+      @form = none
+      none
+    }
+    :submitted => :add_entry(form.entry() catch problem {
+      @message = Message { label: :refused(problem) }
+      return none
+    })
+  }
+}
+
+// Takes in an entry that has been saved. If its reading is being converted, the entry is chosen.
+pub fn Editor.learn(edit self, entry: Entry) {
+  // A new entry changes no word that's already in the notice.
+  claim @notice == old @notice
+
+  @dictionary.edit_value(dictionary => dictionary.add(entry))
+  if edit @input is :converting(phrase) and phrase.focused().reading == entry.reading {
+    phrase.apply(:choose(entry.form.written), @dictionary.value)
   }
 
-  none
+  @form = none
+  @message = Message { label: :added, detail: "{entry.form.written}（{text_of(entry.reading)}）" }
 }
 
 // Reopens the word before the caret, with the reading that it was entered with.

@@ -2,7 +2,7 @@
 import error
 import io
 import json { Json }
-import ./dictionary { Dictionary }
+import ./dictionary { Dictionary, Entry }
 import ./dictionary_file
 import ./notice { Notice, Piece }
 
@@ -66,4 +66,12 @@ pub fn Files.load_dictionary(self) -> Dictionary {
   dictionary_file.parse(text) catch line {
     fail error.other("{@dictionary.display()}, line {line.number}: {line.problem.message}")
   }
+}
+
+// Adds to the file as it is now, since she or another editor may have changed it since it was
+// loaded.
+pub fn Files.add_entry(self, entry: Entry) {
+  io.update(@dictionary, wait: 5s, file => {
+    dictionary_file.with_entry(file else fail io.error(@dictionary, :missing), entry)
+  })
 }

@@ -1,4 +1,6 @@
 // Everything that the screen says, in both of its languages.
+import ./dictionary_file { Problem }
+import ./entry_form { Field }
 
 pub type Language = japanese | english
 
@@ -13,24 +15,41 @@ pub type Label =
   | exported
   | exported_with_gaps
   | not_exported
+  | form_title
+  | form_help
+  | field(Field)
+  | refused(Problem)
+  | added
+  | not_added
 
 pub data Message { label: Label, detail: Text? = none }
 
-table in_japanese(label: Label) -> Str {
-  :idle_help          => "^T 英字  ^R 再変換  ^P 読み  ^E 書き出し  ^Q 終了"
-  :typing_help        => "Space 変換  Enter 確定  F7 カタカナ  Esc 消去"
-  :converting_help    => "Space/上下 候補  左右 移動  Shift+左右 区切り  Enter 確定  Esc 取消"
-  :dictionary_created => "新しい辞書を作りました"
-  :saved              => "保存しました"
-  :not_saved          => "保存できません"
-  :quit_unsaved       => "もう一度 ^Q を押すと、保存せずに本文を表示して終了します"
-  :exported           => "書き出しました"
-  :exported_with_gaps => "書き出しました（赤い漢字には読みがありません）"
-  :not_exported       => "書き出せません"
+table in_japanese(label: Label) -> Text {
+  :idle_help              => "^T 英字  ^R 再変換  ^P 読み  ^A 単語登録  ^E 書き出し  ^Q 終了"
+  :typing_help            => "Space 変換  Enter 確定  F7 カタカナ  Esc 消去"
+  :converting_help        => "Space/上下 候補  左右 移動  Shift+左右 区切り  Enter 確定  Esc 取消"
+  :dictionary_created     => "新しい辞書を作りました"
+  :saved                  => "保存しました"
+  :not_saved              => "保存できません"
+  :quit_unsaved           => "もう一度 ^Q を押すと、保存せずに本文を表示して終了します"
+  :exported               => "書き出しました"
+  :exported_with_gaps     => "書き出しました（赤い漢字には読みがありません）"
+  :not_exported           => "書き出せません"
+  :form_title             => "単語登録"
+  :form_help              => "Tab 次の欄  ^T 英字  ^U 文字コード変換  Enter 登録  Esc 中止"
+  :field(:reading)        => "よみ"
+  :field(:written)        => "表記"
+  :field(:cost)           => "コスト"
+  :refused(:wrong_fields) => "よみ・表記・コストを入力してください"
+  :refused(:bad_reading)  => "よみは、かなで入力してください"
+  :refused(:bad_written)  => "表記は、空白を入れずに入力してください"
+  :refused(:bad_cost)     => "コストは、0から4294967295までの整数で入力してください"
+  :added                  => "登録しました"
+  :not_added              => "登録できません"
 }
 
-table in_english(label: Label) -> Str {
-  :idle_help          => "^T letters  ^R reconvert  ^P readings  ^E export  ^Q quit"
+table in_english(label: Label) -> Text {
+  :idle_help          => "^T letters  ^R reconvert  ^P readings  ^A add word  ^E export  ^Q quit"
   :typing_help        => "Space convert  Enter accept  F7 katakana  Esc discard"
   :converting_help    => "Space next  Left/Right word  +Shift boundary  Enter accept  Esc cancel"
   :dictionary_created => "Created a new dictionary"
@@ -40,6 +59,14 @@ table in_english(label: Label) -> Str {
   :exported           => "Exported"
   :exported_with_gaps => "Exported, but the kanji in red have no readings"
   :not_exported       => "Not exported"
+  :form_title         => "Add a word"
+  :form_help          => "Tab next field  ^T letters  ^U code point  Enter add  Esc close"
+  :field(:reading)    => "Reading"
+  :field(:written)    => "Written"
+  :field(:cost)       => "Cost"
+  :refused(problem)   => "Not added: {problem.message}"
+  :added              => "Added"
+  :not_added          => "Not added"
 }
 
 pub fn Language.say(self, label: Label) -> Text {

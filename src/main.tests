@@ -8,6 +8,7 @@ import ./dictionary_file
 import ./helpers { paste, sample_file }
 
 const quit = "\x11"
+const add = "\x01"
 const export = "\x05"
 const save = "\x13"
 const saved_park = `{"pieces":[{"text":"公園","reading":"こうえん"}]}`
@@ -167,5 +168,47 @@ test "an export never replaces the dictionary" with scenarios {
     press(process, "kouen {export}", "is the dictionary")
     close(process)
     expect read_file("july.easy.txt") == sample_file
+  })
+}
+
+test "a name that she adds is used at once, and remembered for the next notice" with scenarios {
+  on_machine(() => {
+    july = open("july")
+    press(july, "shino {add}", "Reading  しの")
+    press(july, "{paste("志埜\n")}\r", "Added: 志埜（しの）")
+    close(july)
+    expect read_file("july.json") == `{"pieces":[{"text":"志埜","reading":"しの"}]}`
+    expect read_file("dictionary.txt") == "{sample_file}\nしの\t志埜\t0\n"
+
+    august = open("august")
+    press(august, "shino ", "1/4  志埜  篠")
+    close(august)
+  })
+}
+
+test "two editors that add words at the same time keep both" with scenarios {
+  on_machine(() => {
+    (july, august) = (open("july"), open("august"))
+    july.type_text("a{add}亜\r")
+    august.type_text("i{add}伊\r")
+    for process in [july, august] {
+      press(process, "", "Added")
+      close(process)
+    }
+
+    lines = (read_file("dictionary.txt") else panic("it's gone")).lines().map(line => "{line}")
+    expect lines.sorted().join("\n")
+      == "{sample_file}\nあ\t亜\t0\nい\t伊\t0".lines().sorted().join("\n")
+  })
+}
+
+test "an entry that's wrong or can't be saved stays in the form" with scenarios {
+  on_machine(() => {
+    process = open("july")
+    press(process, "a{add}\r", "Not added: the written form")
+    main_host().edit_disk(disk => disk.free_bytes = 0)
+    press(process, "亜\r", "Not added: \"")
+    expect screen(process).contains("Written  亜") and read_file("dictionary.txt") == sample_file
+    process.signal(:kill)
   })
 }

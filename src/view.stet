@@ -4,6 +4,7 @@ import extra/tui { Frame, Run, Style }
 import ./conversion { Conversion }
 import ./dictionary { Dictionary }
 import ./editor { Editor, Window }
+import ./entry_form { EntryForm, Field }
 import ./input { Input }
 import ./kana { text_of }
 import ./labels { Label, Language }
@@ -16,7 +17,7 @@ const muted = Style { dim: true }
 pub fn show(edit editor: Editor, title: Str, language: Language, save_error: Text? = none) {
   ui.row(padding: (1, 0), style: highlighted, () => {
     ui.label(title, width: :fill)
-    ui.label(if editor.input is :letters { "[A]" } else { "[あ]" })
+    ui.label(if editor.active_input() is :letters { "[A]" } else { "[あ]" })
   })
 
   ui.canvas((edit frame) => {
@@ -27,14 +28,36 @@ pub fn show(edit editor: Editor, title: Str, language: Language, save_error: Tex
 
     editor.window =
       draw_text(edit frame, runs, editor.notice.caret, editor.input, editor.window.top)
+    if editor.form is not none { frame.cursor = none }
   })
+
+  if editor.form is some(form) { show_form(form, language) }
 
   if save_error is some(reason) {
     ui.text("{language.say(:not_saved)}: {reason}", style: Style { color: :red, bold: true })
   }
 
   show_status(editor, language)
-  ui.text(language.say(help_for(editor.input)), style: muted)
+  ui.text(language.say(help_for(editor)), style: muted)
+}
+
+fn show_form(form: EntryForm, language: Language) {
+  ui.row(
+    padding: (1, 0),
+    style: highlighted,
+    () => ui.label(language.say(:form_title), width: :fill),
+  )
+  for field in Field.all {
+    ui.row(padding: (1, 0), () => {
+      has_caret = field == form.field
+      ui.label(language.say(:field(field)), style: Style { bold: has_caret }, width: :fixed(9))
+      if not has_caret { return ui.label(form.value(field)) }
+
+      ui.canvas(height: :fixed(1), (edit frame) => {
+        _ = draw_text(edit frame, [Run { text: form.value(field) }], 1, form.input, 0)
+      })
+    })
+  }
 }
 
 // Returns the phrase as it's drawn, and how many of those runs come before the caret.
@@ -94,7 +117,7 @@ fn draw_glyph(edit frame: Frame, glyph: Glyph, row: Size, style: Style) {
 fn show_status(editor: Editor, language: Language) {
   if editor.message is some(message) {
     ui.text(language.tell(message), style: Style { bold: true })
-  } else if editor.input is :converting(phrase) {
+  } else if editor.active_input() is :converting(phrase) {
     ui.with_size(height: :fixed(1), (columns, _) => {
       ui.styled_text(alternative_runs(phrase, editor.dictionary.value, columns), wraps: false)
     })
@@ -128,7 +151,9 @@ fn alternative_runs(phrase: Conversion, dictionary: Dictionary, columns: Size) -
   page
 }
 
-fn help_for(input: Input) -> Label {
+fn help_for(editor: Editor) -> Label {
+  input = editor.active_input()
   if input is :converting(_) { return :converting_help }
-  if input.has_phrase() { :typing_help } else { :idle_help }
+  if input.has_phrase() { return :typing_help }
+  if editor.form is none { :idle_help } else { :form_help }
 }

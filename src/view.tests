@@ -70,6 +70,8 @@ test "after any keys, the caret is on the screen and between characters" (
     "1",
     " ",
     "\r",
+    "\x01",
+    "\t",
     "\x10",
     "\x12",
     "\x14",
@@ -87,6 +89,6 @@ test "after any keys, the caret is on the screen and between characters" (
   var editor = after_typing("")
   for pick in picks {
     for event in helpers.events(keys[Int(pick) % keys.size]) { _ = editor.handle(event) }
-    expect is_between_characters(render(edit editor, (20 + Int(width) % 8, 14)))
+    expect is_between_characters(render(edit editor, (20 + Int(width) % 8, 20)))
   }
 }

@@ -1,0 +1,36 @@
+import ./dictionary { Form }
+import ./helpers { backspace, escape, events, sample_words, up }
+
+fn filled(keys: Str) -> (EntryForm, Outcome?) {
+  var form = EntryForm.new(""), outcome: Outcome? = none
+  for event in events(keys) {
+    outcome = form.press(Keystroke.from_event(event) else panic("that isn't a key"), sample_words)
+  }
+
+  (form, outcome)
+}
+
+test "a name is spelled out from parts of other words" {
+  (form, outcome) = filled("toukou\thigashi kouen \r{backspace}\r")
+  expect outcome == :submitted
+  expect form.entry()
+    == Entry { reading: "とうこう".char_list(), form: Form { written: "東公", cost: 0 } }
+}
+
+test "Ctrl-U turns a code point into its character" {
+  expect filled("\t{each("9AD9", "U+9AD9", "\x149ad9")}\x15").0.value(:written) == "髙"
+  typed = each("", "D800", "FFFFFFFFFFFFFFFFFF")
+  expect filled("\t{typed}\x15").0.value(:written) == typed
+}
+
+test "the cost can be changed, and each field is checked" {
+  expect filled("a\ti\t{backspace}5").0.entry().form.cost == 5
+  expect filled("{backspace}\ti").0.entry() fails :bad_reading
+  expect filled("a\t").0.entry() fails :bad_written
+  expect filled("a\ti{up}{up}x").0.entry() fails :bad_cost
+}
+
+test "Esc closes the form only once there's no phrase to cancel" {
+  expect filled("kouen {escape}{escape}").1 is none
+  expect filled("kouen {escape}{escape}{escape}").1 == :canceled
+}
