@@ -67,6 +67,8 @@ test "the starter dictionary converts the sentences of a circular" {
     ("しののめこうえんでぼうさいくんれんをおこないます。", "東雲公園で防災訓練を行います。"),
     ("かきのとおりそうかいをかいさいいたします。", "下記のとおり総会を開催いたします。"),
     ("7がつ25にちごぜん10じはんにしゅうごうしてください", "7月25日午前10時半に集合してください"),
+    ("まつもとさんとやまぐちさん", "松本さんと山口さん"),
+    ("くも", "雲"),
     ("うてんのばあいはちゅうしにします", "雨天の場合は中止にします"),
     ("みなさまのごりかいとごきょうりょくをおねがいします", "皆様のご理解とご協力をお願いします"),
     ("もえるごみはかようびのあさにだしてください", "燃えるごみは火曜日の朝に出してください"),

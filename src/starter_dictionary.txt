@@ -515,6 +515,7 @@
 わたなべ	渡邉	2500
 やまもと	山本	2300
 やまだ	山田	2300
+まつもと	松本	2300
 なかむら	中村	2300
 こばやし	小林	2300
 かとう	加藤	2300
@@ -581,158 +582,172 @@
 べ	べ	4000
 ぼ	ぼ	4000
 
-# 単漢字 Single kanji for spelling out names, dearer than the same sounds in kana
+# 単漢字 Single kanji for spelling out names
 あ	阿	4500
 あ	亜	4600
-あお	青	9000
-あか	赤	9000
-あら	荒	9000
-あら	新	9100
+あお	青	3300
+あか	赤	3300
+あら	荒	3300
+あら	新	3400
 い	井	4500
 い	伊	4600
-いけ	池	9000
-いし	石	9000
-いずみ	泉	13500
-いた	板	9000
-いま	今	9000
-いわ	岩	9000
+いけ	池	3300
+いし	石	3300
+いずみ	泉	3300
+いた	板	3300
+いま	今	3300
+いわ	岩	3300
 う	宇	4500
-うち	内	9000
-うめ	梅	9000
-うら	浦	9000
+うち	内	3300
+うめ	梅	3300
+うら	浦	3300
 え	江	4500
 お	小	4500
 お	尾	4600
 お	雄	4700
-おお	大	9000
-おか	岡	9000
-おく	奥	9000
+おお	大	3300
+おか	岡	3300
+おく	奥	3300
 か	加	4500
 か	火	4600
 か	香	4700
-かね	金	9000
-かみ	上	9000
-かみ	神	9100
-かわ	川	9000
-かわ	河	9100
+かね	金	3300
+かみ	上	3300
+かみ	神	3400
+かわ	川	3300
+かわ	河	3400
 き	記	4500
 き	木	4600
-きく	菊	9000
+きく	菊	3300
 く	久	4500
 く	九	4600
-くち	口	9000
-くぼ	窪	9000
-くま	熊	9000
-くら	倉	9000
-くら	蔵	9100
-くろ	黒	9000
-げつ	月	9000
+くち	口	3300
+くぼ	窪	3300
+くま	熊	3300
+くら	倉	3300
+くら	蔵	3400
+くろ	黒	3300
+げつ	月	3300
 こ	子	4500
 こ	小	4600
 こ	古	4700
 ご	五	4500
 さ	佐	4500
-さか	坂	9000
-さか	阪	9100
-さくら	桜	13500
-さくら	櫻	13600
-さと	里	9000
-さわ	沢	9000
-さわ	澤	9100
-さん	三	9000
-した	下	9000
-しば	芝	9000
-しば	柴	9100
-しま	島	9000
-しま	嶋	9100
-じゅう	十	13500
-しろ	白	9000
-しろ	城	9100
-しん	新	9000
-すい	水	9000
-すぎ	杉	9000
-すな	砂	9000
+さか	坂	3300
+さか	阪	3400
+さくら	桜	3300
+さくら	櫻	3400
+さと	里	3300
+さわ	沢	3300
+さわ	澤	3400
+さん	三	3300
+した	下	3300
+しば	芝	3300
+しば	柴	3400
+しま	島	3300
+しま	嶋	3400
+じゅう	十	3300
+しろ	白	3300
+しろ	城	3400
+しん	新	3300
+すい	水	3300
+すぎ	杉	3300
+すな	砂	3300
 せ	瀬	4500
-せき	関	9000
-せん	千	9000
+せき	関	3300
+せん	千	3300
 た	田	4500
 た	太	4600
 た	多	4700
-たか	高	9000
-たか	髙	9100
-たか	鷹	9200
-たき	滝	9000
-たき	瀧	9100
-たけ	竹	9000
-たけ	武	9100
-たに	谷	9000
+たか	高	3300
+たか	髙	3400
+たか	鷹	3500
+たき	滝	3300
+たき	瀧	3400
+たけ	竹	3300
+たけ	武	3400
+たに	谷	3300
 つ	津	4500
-つか	塚	9000
-つき	月	9000
-つじ	辻	9000
-つる	鶴	9000
-てら	寺	9000
+つか	塚	3300
+つき	月	3300
+つじ	辻	3300
+つる	鶴	3300
+てら	寺	3300
 と	戸	4500
 と	都	4600
 ど	土	4500
-とく	徳	9000
-とく	德	9100
-とみ	富	9000
-とみ	冨	9100
-とり	鳥	9000
-なか	中	9000
-なか	仲	9100
-なが	長	9000
-なが	永	9100
+とく	徳	3300
+とく	德	3400
+とみ	富	3300
+とみ	冨	3400
+とり	鳥	3300
+なか	中	3300
+なか	仲	3400
+なが	長	3300
+なが	永	3400
 に	二	4500
-ぬま	沼	9000
+ぬま	沼	3300
 ね	根	4500
 の	野	4500
 は	羽	4500
 は	葉	4600
-はし	橋	9000
-はた	畑	9000
-はな	花	9000
-はま	浜	9000
-はま	濱	9100
-はやし	林	13500
-はら	原	9000
-ひら	平	9000
-ひろ	広	9000
-ひろ	廣	9100
-ふか	深	9000
-ふく	福	9000
-ふじ	藤	9000
-ふる	古	9000
+はし	橋	3300
+はた	畑	3300
+はな	花	3300
+はま	浜	3300
+はま	濱	3400
+はやし	林	3300
+はら	原	3300
+ひら	平	3300
+ひろ	広	3300
+ひろ	廣	3400
+ふか	深	3300
+ふく	福	3300
+ふじ	藤	3300
+ふる	古	3300
 べ	部	4500
 べ	辺	4600
 べ	邊	4700
 べ	邉	4800
-ほし	星	9000
-ほり	堀	9000
-まつ	松	9000
+ほし	星	3300
+ほり	堀	3300
+まつ	松	3300
 み	美	4500
 み	見	4600
 み	三	4700
-みや	宮	9000
-むら	村	9000
-もく	木	9000
-もと	本	9000
-もと	元	9100
-もり	森	9000
+みや	宮	3300
+むら	村	3300
+もく	木	3300
+もと	本	3300
+もと	元	3400
+もり	森	3300
 や	谷	4500
 や	矢	4600
 や	屋	4700
-やなぎ	柳	13500
-やま	山	9000
-よこ	横	9000
-よし	吉	9000
-よし	𠮷	9100
-よん	四	9000
-ろく	六	9000
-なな	七	9000
-はち	八	9000
-ろう	郎	9000
+やなぎ	柳	3300
+やま	山	3300
+よこ	横	3300
+よし	吉	3300
+よし	𠮷	3400
+よん	四	3300
+ろく	六	3300
+なな	七	3300
+はち	八	3300
+ろう	郎	3300
 わ	和	4500
-きん	金	9000
-くも	雲	9000
+きん	金	3300
+くも	雲	3300
+がわ	川	3300
+ぐち	口	3300
+ざか	坂	3300
+ざき	崎	3300
+ざき	﨑	3400
+ざわ	沢	3300
+ざわ	澤	3400
+じま	島	3300
+じま	嶋	3400
+だ	田	4500
+づか	塚	3300
+ばし	橋	3300
+ばら	原	3300
+ぼり	堀	3300
