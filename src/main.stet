@@ -12,7 +12,8 @@ import ./files { Files }
 import ./labels { Language }
 
 type Name = Text
-  where not it.is_empty() and not it.contains("/"), "must be a name, and not a path (see --folder)"
+  where not it.trim_suffix(".json").is_empty() and not it.contains("/"),
+    "must be a name, and not a path (see --folder)"
 
 // Edits the notice called NAME, which is saved as NAME.json while you type.
 data Options {

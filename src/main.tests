@@ -133,7 +133,7 @@ test "a notice that can't be saved is printed at the end" with scenarios {
 
 test "it refuses a path for a name, and says so if there's no terminal" with scenarios {
   on_machine(() => {
-    expect run_command("../july").exit_code == 2
+    expect run_command(each("../july", ".json")).exit_code == 2
     result = run_command("july")
     expect result.exit_code == 1 and result.stderr.contains("can't use the terminal")
   })
