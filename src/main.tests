@@ -212,3 +212,29 @@ test "an entry that's wrong or can't be saved stays in the form" with scenarios 
     process.signal(:kill)
   })
 }
+
+test "whatever fails, each file is the old one or the new one" with scenarios {
+  on_machine(() => {
+    first = open("july")
+    press(first, "kouen ", "公園")
+    close(first)
+
+    var exit_code: Int? = none
+    simulate(() => {
+      process = start_command("july", has_terminal: true)
+      _ = becomes_true(
+        1m,
+        () => screen(process).contains("公園") or process.exit_code() is not none,
+      )
+      process.type_text("no\r{add}a\t亜\r{quit}{quit}")
+      exit_code = process.wait_for_exit(1m)
+      if exit_code is none { process.signal(:kill) }
+    })
+
+    longer = `{"pieces":[{"text":"公園","reading":"こうえん"},{"text":"の"}]}`
+    expect read_file("july.json") == longer
+      or (exit_code != 0 and read_file("july.json") == saved_park)
+    words = read_file("dictionary.txt")
+    expect words == sample_file or words == "{sample_file}\nあ\t亜\t0\n"
+  })
+}
