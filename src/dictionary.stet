@@ -20,6 +20,15 @@ pub fn Dictionary.new() -> Dictionary { Dictionary {} }
 pub fn Dictionary.add(edit self, entry: Entry) {
   claim @listed(entry.reading).has(entry.form)
 
+  // No other entry is lost.
+  claim every other: Kana {
+    other == entry.reading or @listed(other) == (old self).listed(other)
+  }
+
+  claim every form in (old self).listed(entry.reading) {
+    form.written == entry.form.written or @listed(entry.reading).has(form)
+  }
+
   @longest_reading = max(@longest_reading, entry.reading.size)
   edit forms = @forms.get_or_insert(entry.reading, [])
   forms.retain(form => form.written != entry.form.written)

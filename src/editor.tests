@@ -1,4 +1,6 @@
-import ./helpers { after_typing, backspace, down, escape, left, paste, up }
+import ./helpers {
+  after_typing, backspace, down, escape, left, paste, right, shift_left, shift_right, up,
+}
 
 fn easy(keys: Str) -> Text { after_typing(keys).notice.easy() }
 
@@ -33,4 +35,14 @@ test "a word can be reopened after its entry has left the dictionary" {
   var editor = Editor.new([Piece { text: "東雲", reading: "しののめ" }], Dictionary.new())
   for event in helpers.events("\x12   \r") { _ = editor.handle(event) }
   expect editor.notice.easy() == "東雲（しののめ）"
+}
+
+test "no moving, choosing or reconverting changes how the notice reads" (picks: List<u8>) {
+  var editor = after_typing("shinonomenokouen \rnoazuma \r")
+  moves = [left, right, up, down, shift_left, shift_right, "\x12", "\x14", "\x10", helpers.f7]
+  for event in helpers.events(picks.map(pick => moves[Int(pick) % moves.size]).join("")) {
+    _ = editor.handle(event)
+    readings = editor.with_phrase().pieces.map(piece => piece.reading else piece.text)
+    expect readings.join("") == "しののめのこうえんのあずま"
+  }
 }
