@@ -14,3 +14,26 @@
 4. The caret never lands in the middle of a double-width character.
 5. Both exports say just what my notice says, and the easy one adds the readings.
 6. Neither my notice nor my dictionary is lost or damaged, and I'm told if a save fails.
+
+## Other rules
+- Canceling also restores an unfinished syllable: かn converts as かん, and goes back to かn.
+- Of two divisions that tie, the one with the longer last word wins. Of two forms at one cost, the
+  later line comes first. Choosing an alternative never changes a cost.
+- A cost is a whole number from 0 to 4,294,967,295. A new entry's is 0 unless she changes it.
+- A later line with the same reading and written form replaces the earlier one's cost.
+- A reading is kana, and may have digits and Japanese punctuation. A written form has no spaces.
+- The dictionary is read at the start, so an edit made elsewhere shows at the next start.
+- Moving a boundary keeps the words to its left, and divides those to its right afresh.
+- Canceling a word that was reopened with Ctrl-R gives its kana, as in any other conversion.
+- Capitals and digits stay as they're typed, and so does `-`, `,`, `.`, `:` or `/` after a digit.
+  With no phrase, Space is a full-width space.
+- The easy version gives a reading after each whole word that has kanji or Roman letters, in
+  full-width parentheses. Pasted kanji have none: they're drawn in red, and the export says so.
+- Saves and exports include the phrase that's being typed, as if it were accepted.
+- An export is UTF-8, ends with a line feed unless it's empty, and replaces the last one.
+- Signs whose width depends on the terminal, such as ※ and ①, always get two columns. An invisible
+  character is drawn as 〓.
+- A damaged notice or dictionary stops the program at the start, and is left alone.
+- A notice can be open in only one editor, which holds the hidden file `.NAME.lock`.
+- If the notice can't be saved, quitting takes a second Ctrl-Q, prints the easy version and exits
+  with 1.
