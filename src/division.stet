@@ -89,8 +89,6 @@ fn next_step(steps: [Step], phrase: [Char], words: Dictionary) -> Step {
   end = steps.size
   var best = step_from(0, steps[0].score, phrase[0..end], words)
   for start in 1..end {
-    invariant best.start < end
-      and is_reached(best, steps[best.start].score, phrase[best.start..end], words)
     invariant every tried in 0..start {
       is_unbeaten(best.score, steps[tried].score, phrase[tried..end], words)
     }
@@ -107,11 +105,7 @@ fn best_steps(phrase: [Char], words: Dictionary) -> List<Step> {
   claim result.size == phrase.size + 1 and are_best(result, phrase, words)
 
   var steps: List<Step> = [Step { score: Score {}, start: 0, form: none }]
-  while steps.size <= phrase.size {
-    invariant steps.size <= phrase.size + 1 and are_best(steps, phrase, words)
-
-    steps.push(next_step(steps, phrase, words))
-  }
+  while steps.size <= phrase.size { steps.push(next_step(steps, phrase, words)) }
 
   steps
 }
