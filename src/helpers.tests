@@ -8,6 +8,7 @@ pub const up = "\x1b[A"
 pub const down = "\x1b[B"
 pub const right = "\x1b[C"
 pub const left = "\x1b[D"
+pub const home = "\x1b[H"
 pub const shift_right = "\x1b[1;2C"
 pub const shift_left = "\x1b[1;2D"
 pub const f6 = "\x1b[17~"

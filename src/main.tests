@@ -5,7 +5,8 @@ import server/scenarios {
   HostProcess, becomes_true, main_host, read_file, run_command, start_command, write_file,
 }
 import ./dictionary_file
-import ./helpers { paste, sample_file }
+import ./helpers { backspace, home, left, paste, sample_file }
+import ./terminals { Emulator, Signs }
 
 const quit = "\x11"
 const add = "\x01"
@@ -236,5 +237,65 @@ test "whatever fails, each file is the old one or the new one" with scenarios {
       or (exit_code != 0 and read_file("july.json") == saved_park)
     words = read_file("dictionary.txt")
     expect words == sample_file or words == "{sample_file}\nあ\t亜\t0\n"
+  })
+}
+
+// Runs the scene on an empty notice, with the starter dictionary.
+fn on_first_start(scene: fn(HostProcess)) {
+  scenarios.run(main, autostart: false, () => {
+    process = open("july")
+    scene(process)
+    close(process)
+  })
+}
+
+// Types the keys, and expects both kinds of terminal to show the text on the caret's row, and the
+// caret in this column, counting from 1. The blank after a sign is its second column.
+fn expect_row(process: HostProcess, keys: Str, text: Str, caret: Int) {
+  process.type_text(keys)
+  _ = tasks.sleep(100ms)
+  for signs in Signs.all {
+    var emulator = Emulator.new(signs, 80, 24)
+    emulator.receive(process.terminal_output())
+    (column, row) = emulator.caret() else panic("the caret is hidden")
+    expect (signs, emulator.rows()[row], column + 1) == (signs, "{text}", caret)
+  }
+}
+
+test "a sign takes two columns on either kind of terminal, and adds nothing to files"
+    with scenarios {
+  on_first_start(process => {
+    expect_row(process, "komejirushi \rutennchuushi \r", "※ 雨天中止", 11)
+    expect_row(process, left, "※ 雨天中止", 7)
+    press(process, "{export}{save}", "Saved")
+    expect read_file("july.plain.txt") == "※雨天中止\n"
+    expect read_file("july.easy.txt") == "※雨天（うてん）中止（ちゅうし）\n"
+    expect read_file("july.json")
+      == `{"pieces":[{"text":"※","reading":"こめじるし"},{"text":"雨天","reading":"うてん"},`
+        + `{"text":"中止","reading":"ちゅうし"}]}`
+  })
+}
+
+test "several signs don't push the text away from the caret" with scenarios {
+  on_first_start(process => expect_row(process, paste("①あ②い③う"), "① あ② い③ う", 13))
+}
+
+test "signs don't push the end of a full row off the screen" with scenarios {
+  on_first_start(process => {
+    kana = "{"あ".repeat(35)}ん"
+    expect_row(process, paste("○○○{kana}"), "○ ○ ○ {kana}", 79)
+  })
+}
+
+test "a sign takes two columns in the form" with scenarios {
+  on_first_start(process => expect_row(process, "{add}\t{paste("○印")}", " Written  ○ 印", 15))
+}
+
+test "a row is redrawn in place as a sign is converted, entered and deleted" with scenarios {
+  on_first_start(process => {
+    expect_row(process, "{paste("あい")}{home}", "あい", 1)
+    expect_row(process, "komejirushi ", "※ あい", 3)
+    expect_row(process, "\r", "※ あい", 3)
+    expect_row(process, backspace, "あい", 1)
   })
 }
