@@ -1,4 +1,7 @@
-import ./helpers { after_typing, backspace, down, escape, left, paste, right, shift_left, up }
+import unicode
+import ./dictionary_file
+import ./helpers { after_typing, backspace, down, escape, home, left, paste, right, shift_left, up }
+import ./terminals { Emulator, Signs }
 
 fn render(edit editor: Editor, size: (Int, Int), language: Language = :japanese) -> Frame {
   var session = ui.Session.new(size)
@@ -90,5 +93,103 @@ test "after any keys, the caret is on the screen and between characters" (
   for pick in picks {
     for event in helpers.events(keys[Int(pick) % keys.size]) { _ = editor.handle(event) }
     expect is_between_characters(render(edit editor, (20 + Int(width) % 8, 20)))
+  }
+}
+
+// Her terminal, which is sent only what has changed since the last frame, as a real one is.
+type Monitor { session: ui.Session, display: tui.Display, emulator: Emulator }
+
+fn Monitor.new(signs: Signs, columns: tui.Dimension) -> Monitor {
+  Monitor {
+    session: ui.Session.new((columns, 20)),
+    display: tui.Display.new(tui.Modes {}),
+    emulator: Emulator.new(signs, columns, 20),
+  }
+}
+
+// Draws the editor, and expects to see every character of the frame in its own column.
+fn Monitor.draw(edit self, edit editor: Editor, title: Str, save_error: Text? = none) {
+  frame = @session.render((edit provider) => with ui.View = edit provider {
+    show(edit editor, title, :english, save_error)
+  })
+
+  @emulator.receive(@display.draw(frame))
+  expect @emulator.rows().join("\n") == frame.text().lines().join("\n")
+  expect @emulator.caret() == frame.cursor
+}
+
+// Returns the character that begins at the caret, which is empty at the end of a row, or none if
+// the caret is hidden or inside a character.
+fn Monitor.at_caret(self) -> Text? {
+  (column, row) = try @emulator.caret()
+  var edge = 0
+  for grapheme in unicode.graphemes(@emulator.rows()[row]) {
+    if edge == column { return grapheme }
+    edge += tui.display_width(grapheme)
+  }
+
+  if edge <= column { "" } else { none }
+}
+
+// Returns the character of the notice that the next key would go in front of.
+fn after_caret(editor: Editor) -> Text {
+  piece = editor.notice.pieces.get(editor.notice.caret) else return ""
+  unicode.first_graphemes(piece.text, 1).trim_end()
+}
+
+const words_with_signs: Dictionary = dictionary_file.parse("""
+  こめ ※ 1
+  まる ○ 1
+  まる ①→②→③ 2
+  まる ○印の①から③までと※印の①から③まで 3
+  """)
+
+// Whole phrases, so that a few steps put signs in every part of the screen.
+const steps_with_signs: List<Text> = [
+  "kome ",
+  "marukome  ",
+  "maru   \r",
+  "a",
+  " ",
+  "\r",
+  "\x01",
+  "\x01a\t{paste("○印→")}\t",
+  "\x01a\t{paste("※①②③と①②③→①②③")}\r",
+  "\t",
+  "\x10",
+  "\x12",
+  left,
+  right,
+  up,
+  down,
+  home,
+  escape,
+  backspace,
+  paste("※"),
+  paste("x"),
+  paste("①あ②ｱ③\n"),
+  paste("○".repeat(9)),
+]
+
+test "either kind of terminal shows all that's drawn, and the caret where the next key goes" (
+  picks: List<u8>,
+  width: u8,
+  signs: Signs,
+  has_signs_in_name: Bool,
+  is_unsaved: Bool,
+) {
+  name: Text = if has_signs_in_name { "①回覧→".repeat(1 + Int(width) % 3) } else { "回覧" }
+  save_error: Text? = if is_unsaved { "\"{name}.json\": the disk is full" } else { none }
+  var editor = Editor.new([], words_with_signs), monitor = Monitor.new(signs, 20 + Int(width) % 8)
+  for pick in picks {
+    for event in helpers.events(steps_with_signs[Int(pick) % steps_with_signs.size]) {
+      if editor.handle(event) is some(:add_entry(entry)) { editor.learn(entry) }
+    }
+
+    monitor.draw(edit editor, name, save_error)
+    expect monitor.at_caret() is not none
+    if editor.form is none and not editor.input.has_phrase() {
+      expect monitor.at_caret() == after_caret(editor)
+    }
   }
 }
