@@ -11,9 +11,12 @@
 1. The first proposal is the division with the lowest total dictionary cost.
 2. Canceling gives me back exactly the kana that I typed, whatever I moved or chose.
 3. Each converted word keeps the reading that I entered it with.
-4. The caret never lands in the middle of a double-width character.
+4. The caret never lands in the middle of a double-width character, and is shown where my next key
+   will go, whether my terminal draws signs such as ※ wide or narrow.
 5. Both exports say just what my notice says, and the easy one adds the readings.
 6. Neither my notice nor my dictionary is lost or damaged, and I'm told if a save fails.
+7. No character of a row is pushed off the screen.
+8. Drawing adds nothing to my saved notice or my exports.
 
 ## Other rules
 - Canceling also restores an unfinished syllable: かn converts as かん, and goes back to かn.
@@ -31,8 +34,10 @@
   full-width parentheses. Pasted kanji have none: they're drawn in red, and the export says so.
 - Saves and exports include the phrase that's being typed, as if it were accepted.
 - An export is UTF-8, ends with a line feed unless it's empty, and replaces the last one.
-- Signs whose width depends on the terminal, such as ※ and ①, always get two columns. An invisible
-  character is drawn as 〓.
+- Signs whose width depends on the terminal, such as ※ and ①, get two columns everywhere on the
+  screen. So does the … that ends a title or a status row that's too long.
+- A message with such a sign in it wraps at any character, and other messages wrap between words.
+- An invisible character is drawn as 〓.
 - A damaged notice or dictionary stops the program at the start, and is left alone.
 - A notice can be open in only one editor, which holds the hidden file `.NAME.lock`.
 - If the notice can't be saved, quitting takes a second Ctrl-Q, prints the easy version and exits

@@ -7,6 +7,9 @@ pub data Spot { column: Size, row: Size }
 // One character on the screen. `piece` is the position of the text that it's part of.
 pub data Glyph { text: Text, width: Size, spot: Spot, piece: Size }
 
+// Returns the column after it.
+pub fn Glyph.end(self) -> Int { @spot.column + @width }
+
 spec fn ends_by(glyph: Glyph, spot: Spot) -> Bool {
   glyph.spot.row < spot.row
     or (glyph.spot.row == spot.row and glyph.spot.column + glyph.width <= spot.column)
@@ -30,6 +33,10 @@ fn appearance(grapheme: Str) -> (Text, Size) {
   if has_uncertain_width(grapheme) { return (grapheme, 2) }
   width = tui.display_width(grapheme)
   if width == 0 { ("〓", 2) } else { (grapheme, width) }
+}
+
+pub fn width_of(text: Str) -> Int {
+  unicode.graphemes(text).map(grapheme => appearance(grapheme).1).sum()
 }
 
 // `end` is the spot after the last glyph.
@@ -66,6 +73,11 @@ fn Layout.break_row(edit self) { @end = Spot { column: 0, row: @end.row + 1 } }
 fn Layout.add(edit self, take text: Text, width: Size, piece: Size) {
   @glyphs.push(Glyph { text, width, spot: @end, piece })
   @end.column += width
+}
+
+pub fn Layout.row(self, row: Size) -> [Glyph] {
+  start = @glyphs.partition_point(glyph => glyph.spot.row < row)
+  @glyphs[start..@glyphs.partition_point(glyph => glyph.spot.row <= row)]
 }
 
 // Returns where the caret is drawn when this many pieces are before it.

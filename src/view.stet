@@ -1,14 +1,15 @@
-// Draws the editor.
+// Draws the editor. Any text that may have a sign such as ※ in it has to be shown by grid.
 import extra/term_ui as ui
-import extra/tui { Frame, Run, Style }
+import extra/tui { Run, Style }
 import ./conversion { Conversion }
 import ./dictionary { Dictionary }
 import ./editor { Editor, Window }
 import ./entry_form { EntryForm, Field }
+import ./grid
 import ./input { Input }
 import ./kana { text_of }
 import ./labels { Label, Language }
-import ./layout { Glyph, Layout }
+import ./layout { Layout }
 
 const highlighted = Style { reverse: true }
 const underlined = Style { underline: true }
@@ -16,25 +17,30 @@ const muted = Style { dim: true }
 
 pub fn show(edit editor: Editor, title: Str, language: Language, save_error: Text? = none) {
   ui.row(padding: (1, 0), style: highlighted, () => {
-    ui.label(title, width: :fill)
+    grid.label(title)
     ui.label(if editor.active_input() is :letters { "[A]" } else { "[あ]" })
   })
 
-  ui.canvas((edit frame) => {
+  ui.with_size((columns, rows) => {
     runs = editor.notice.pieces.map(piece => Run {
       text: editor.shown_text(piece),
       style: Style { color: if piece.lacks_reading() { :red } else { :usual } },
     })
 
-    editor.window =
-      draw_text(edit frame, runs, editor.notice.caret, editor.input, editor.window.top)
-    if editor.form is not none { frame.cursor = none }
+    editor.window = show_text(
+      runs,
+      editor.notice.caret,
+      editor.input,
+      (columns, rows),
+      top: editor.window.top,
+      shows_caret: editor.form is none,
+    )
   })
 
   if editor.form is some(form) { show_form(form, language) }
 
   if save_error is some(reason) {
-    ui.text("{language.say(:not_saved)}: {reason}", style: Style { color: :red, bold: true })
+    grid.paragraph("{language.say(:not_saved)}: {reason}", Style { color: :red, bold: true })
   }
 
   show_status(editor, language)
@@ -51,10 +57,10 @@ fn show_form(form: EntryForm, language: Language) {
     ui.row(padding: (1, 0), () => {
       has_caret = field == form.field
       ui.label(language.say(:field(field)), style: Style { bold: has_caret }, width: :fixed(9))
-      if not has_caret { return ui.label(form.value(field)) }
+      if not has_caret { return grid.label(form.value(field)) }
 
-      ui.canvas(height: :fixed(1), (edit frame) => {
-        _ = draw_text(edit frame, [Run { text: form.value(field) }], 1, form.input, 0)
+      ui.with_size(height: :fixed(1), (columns, rows) => {
+        _ = show_text([Run { text: form.value(field) }], 1, form.input, (columns, rows))
       })
     })
   }
@@ -79,50 +85,39 @@ fn phrase_runs(input: Input) -> (List<Run>, Size) {
   (runs, 2 * phrase.focus + 1)
 }
 
-// Draws the text with the phrase at its caret, scrolled from `top` just enough to show the caret.
-fn draw_text(
-  edit frame: Frame,
+// Shows the text with the phrase at its caret, scrolled from `top` just enough to show the caret.
+fn show_text(
   take runs: List<Run>,
   caret: Size,
   input: Input,
-  top: Size,
+  size: (Size, Size),
+  top: Size = 0,
+  shows_caret: Bool = true,
 ) -> Window {
   (phrase, before_caret) = phrase_runs(input)
   for at, run in take phrase { runs.insert(caret + at, run) }
-  columns = max(frame.columns - 1, 0)
+  (columns, rows) = (max(size.0 - 1, 0), size.1)
   placed = Layout.new(runs.map(run => run.text), columns)
   spot = placed.spot_of(caret + before_caret)
-  first_row = max(min(top, spot.row), spot.row - frame.rows + 1)
+  first_row = max(min(top, spot.row), spot.row - rows + 1)
 
-  for glyph in placed.glyphs {
-    row = glyph.spot.row - first_row
-    if 0 <= row < frame.rows { draw_glyph(edit frame, glyph, row, runs[glyph.piece].style) }
+  for row in first_row..first_row + rows {
+    has_caret = shows_caret and row == spot.row
+    grid.row(placed.row(row), runs, if has_caret { spot.column } else { none })
   }
 
-  frame.cursor = (spot.column, spot.row - first_row)
-  Window { columns, rows: frame.rows, top: first_row }
-}
-
-fn draw_glyph(edit frame: Frame, glyph: Glyph, row: Size, style: Style) {
-  if not layout.has_uncertain_width(glyph.text) {
-    return frame.put(glyph.spot.column, row, glyph.text, style)
-  }
-
-  // After a frame of its own, the terminal is told where the next character goes.
-  var box = Frame.new((glyph.width, 1))
-  box.put(0, 0, "{glyph.text} ", style)
-  frame.put_frame(glyph.spot.column, row, box)
+  Window { columns, rows, top: first_row }
 }
 
 fn show_status(editor: Editor, language: Language) {
   if editor.message is some(message) {
-    ui.text(language.tell(message), style: Style { bold: true })
+    grid.paragraph(language.tell(message), Style { bold: true })
   } else if editor.active_input() is :converting(phrase) {
     ui.with_size(height: :fixed(1), (columns, _) => {
-      ui.styled_text(alternative_runs(phrase, editor.dictionary.value, columns), wraps: false)
+      grid.line(alternative_runs(phrase, editor.dictionary.value, columns), columns)
     })
   } else if editor.notice.before_caret() is some(piece) and piece.reading is some(reading) {
-    ui.label("{piece.text}（{reading}）", style: Style { color: :cyan })
+    grid.label("{piece.text}（{reading}）", Style { color: :cyan })
   } else {
     ui.label("")
   }
@@ -140,7 +135,7 @@ fn alternative_runs(phrase: Conversion, dictionary: Dictionary, columns: Size) -
   var page: List<Run> = [heading]
   for at, form in forms {
     run = Run { text: " {form} ", style: Style { reverse: at == chosen } }
-    if tui.row_width(page) + tui.display_width(run.text) > columns {
+    if page.sum(shown => layout.width_of(shown.text)) + layout.width_of(run.text) > columns {
       if at > chosen { break }
       page.truncate(1)
     }

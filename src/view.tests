@@ -1,4 +1,5 @@
 import unicode
+import extra/tui { Frame }
 import ./dictionary_file
 import ./helpers { after_typing, backspace, down, escape, home, left, paste, right, shift_left, up }
 import ./terminals { Emulator, Signs }
@@ -192,4 +193,38 @@ test "either kind of terminal shows all that's drawn, and the caret where the ne
       expect monitor.at_caret() == after_caret(editor)
     }
   }
+}
+
+// Returns the rows of a terminal of 20 columns, after these keys.
+fn rows_after(keys: Str, signs: Signs, title: Str = "回覧") -> List<Text> {
+  var editor = Editor.new([], words_with_signs), monitor = Monitor.new(signs, 20)
+  for event in helpers.events(keys) {
+    if editor.handle(event) is some(:add_entry(entry)) { editor.learn(entry) }
+  }
+
+  monitor.draw(edit editor, title)
+  monitor.emulator.rows()
+}
+
+test "a sign takes two columns in the title, the status row and a field without the caret" {
+  signs = each(Signs.all)
+  expect rows_after("", signs, title: "①班")[0] == " ① 班          [あ]"
+  expect rows_after("kome \r", signs).has("※ （こめ）")
+  expect rows_after("\x01\t{paste("○印")}\t", signs).has(" Written  ○ 印")
+}
+
+test "signs count as two columns when the alternatives are divided into pages" {
+  expect rows_after("maru ", each(Signs.all)).has("まる 1/5  ○")
+}
+
+test "a message with signs wraps, and loses none of them" {
+  rows = rows_after("\x01a\t{paste("①②③①②③①②")}\r", each(Signs.all))
+  expect rows.join("\n").contains("Added: ① ② ③ ① ② ③\n① ② （あ）\n")
+}
+
+test "a row may fill the screen, and a longer one ends in an ellipsis" {
+  signs = each(Signs.all)
+  expect rows_after("\x01ko\t{paste("※町内会夏祭り")}\r{escape}ko \r", signs)
+    .has("※ 町内会夏祭り（こ）")
+  expect rows_after("maru   \r", signs).has("○ 印の① から③ ま…")
 }
