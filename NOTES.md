@@ -1,14 +1,8 @@
 # Notes
 
-## Open questions
-- **What does kana that's not in the dictionary cost?** SPEC.md doesn't say. A division that leaves
-  fewer kana outside the dictionary always wins, and cost decides among the rest. So whenever
-  dictionary words can cover the phrase, the proposal is the cheapest such cover.
-- **What's the reading of half a word?** Nobody can say for a name such as 東雲 (しののめ). So a
-  converted word is one unit: the caret steps over it, and Backspace removes all of it.
-
 ## Rules that must always hold
-1. The first proposal is the division with the lowest total dictionary cost.
+1. The first proposal is the division with the lowest total dictionary cost, among those that leave
+   the fewest kana outside the dictionary.
 2. Canceling gives me back exactly the kana that I typed, whatever I moved or chose.
 3. Each converted word keeps the reading that I entered it with.
 4. The caret never lands in the middle of a double-width character, and is shown where my next key
@@ -19,6 +13,7 @@
 8. Drawing adds nothing to my saved notice or my exports.
 
 ## Other rules
+- A converted word is one unit: the caret steps over it, and Backspace removes all of it.
 - Canceling also restores an unfinished syllable: かn converts as かん, and goes back to かn.
 - Of two divisions that tie, the one with the longer last word wins. Of two forms at one cost, the
   later line comes first. Choosing an alternative never changes a cost.
