@@ -132,6 +132,8 @@ fn Monitor.at_caret(self) -> Text? {
   if edge <= column { "" } else { none }
 }
 
+fn without_selectors(text: Str) -> Text { text.replace("\u{fe0e}", "").replace("\u{fe00}", "") }
+
 // Returns the character of the notice that the next key would go in front of.
 fn after_caret(editor: Editor) -> Text {
   piece = editor.notice.pieces.get(editor.notice.caret) else return ""
@@ -167,6 +169,7 @@ const steps_with_signs: List<Text> = [
   escape,
   backspace,
   paste("※"),
+  paste("→\u{fe0e}"),
   paste("x"),
   paste("①あ②ｱ③\n"),
   paste("○".repeat(9)),
@@ -190,7 +193,7 @@ test "either kind of terminal shows all that's drawn, and the caret where the ne
     monitor.draw(edit editor, name, save_error)
     expect monitor.at_caret() is not none
     if editor.form is none and not editor.input.has_phrase() {
-      expect monitor.at_caret() == after_caret(editor)
+      expect monitor.at_caret().map(without_selectors) == without_selectors(after_caret(editor))
     }
   }
 }
@@ -227,4 +230,9 @@ test "a row may fill the screen, and a longer one ends in an ellipsis" {
   expect rows_after("\x01ko\t{paste("※町内会夏祭り")}\r{escape}ko \r", signs)
     .has("※ 町内会夏祭り（こ）")
   expect rows_after("maru   \r", signs).has("○ 印の① から③ ま…")
+}
+
+test "a sign is shown when it's pasted with a variation selector" {
+  pasted = "○{each("\u{fe0e}", "\u{fe00}")}印"
+  expect without_selectors(rows_after(paste(pasted), each(Signs.all))[1]) == "○ 印"
 }
