@@ -32,7 +32,8 @@
 - Signs whose width depends on the terminal, such as ※ and ①, get two columns everywhere on the
   screen. So does the … that ends a title or a status row that's too long.
 - A message with such a sign in it wraps at any character, and other messages wrap between words.
-- An invisible character is drawn as 〓.
+- A sign is drawn without its variation selector, which stays in the notice. An invisible character
+  is drawn as 〓.
 - A damaged notice or dictionary stops the program at the start, and is left alone.
 - A notice can be open in only one editor, which holds the hidden file `.NAME.lock`.
 - If the notice can't be saved, quitting takes a second Ctrl-Q, prints the easy version and exits

@@ -26,11 +26,17 @@ pub fn has_uncertain_width(grapheme: Str) -> Bool {
   not grapheme.is_ascii() and not is_half_width_kana and tui.display_width(grapheme) == 1
 }
 
+// After a sign with a variation selector, tui moves to the sign's second column to write the blank,
+// and on a wide terminal that erases the sign.
+fn without_selectors(sign: Str) -> Text {
+  Text.from_chars(sign.chars.filter(c => c is not '\u{fe00}'..='\u{fe0f}'))
+}
+
 // Returns what's drawn for a character, and its width. An invisible one is drawn as the mark that
 // printers use for a missing character, so that it can be seen and deleted.
 fn appearance(grapheme: Str) -> (Text, Size) {
   if grapheme == "\n" { return ("", 0) }
-  if has_uncertain_width(grapheme) { return (grapheme, 2) }
+  if has_uncertain_width(grapheme) { return (without_selectors(grapheme), 2) }
   width = tui.display_width(grapheme)
   if width == 0 { ("〓", 2) } else { (grapheme, width) }
 }
