@@ -2,7 +2,8 @@
 
 A full-screen terminal editor for neighborhood circulars (回覧) in Japanese. It turns Roman
 keystrokes into kana, converts phrases with your own dictionary, and remembers each word's reading.
-It needs a UTF-8 terminal with a Japanese font, and no other input method.
+It needs a UTF-8 terminal with a Japanese font, and no other input method. Signs such as ※, ○ and ①
+take two columns whether your terminal draws them wide or narrow, so there's nothing to set.
 
     stet build
     tmp/main july --folder tmp/notices --english
@@ -67,7 +68,8 @@ Proved, for every call that returns:
   only once it has been saved.
 
 Only tested: the Roman spellings, both exports, the screen, and saving through kills, power cuts and
-disk failures. Indexes and arithmetic are checked as the program runs. If such a check fails while
-a key is handled, that key is undone and the editor carries on.
+disk failures. The screen and the caret are tested on emulated terminals of both kinds, with signs
+drawn wide and narrow. Indexes and arithmetic are checked as the program runs. If such a check fails
+while a key is handled, that key is undone and the editor carries on.
 
 With 300,000 entries and a notice of 40,000 characters, it started in 0.1 s and took 4 ms for a key.
