@@ -171,6 +171,8 @@ const steps_with_signs: List<Text> = [
   paste("※"),
   paste("→\u{fe0e}"),
   paste("x"),
+  paste("■3×4℃"),
+  paste("┌─┐"),
   paste("①あ②ｱ③\n"),
   paste("○".repeat(9)),
 ]
