@@ -34,8 +34,6 @@
 - A message with such a sign in it wraps at any character, and other messages wrap between words.
 - A sign is drawn without its variation selector, which stays in the notice. An invisible character
   is drawn as 〓.
-- A sign with a separate combining mark, such as ○ and U+0338, is blank on a terminal that draws it
-  wide. It still takes its two columns, and is saved and exported.
 - A damaged notice or dictionary stops the program at the start, and is left alone.
 - A notice can be open in only one editor, which holds the hidden file `.NAME.lock`.
 - If the notice can't be saved, quitting takes a second Ctrl-Q, prints the easy version and exits

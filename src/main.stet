@@ -10,6 +10,7 @@ import extra/term_ui as ui
 import ./app { App }
 import ./files { Files }
 import ./labels { Language }
+import ./sign_output { SignOutput }
 
 type Name = Text
   where not it.trim_suffix(".json").is_empty() and not it.contains("/"),
@@ -33,9 +34,11 @@ fn run_on_screen(edit app: App, files: Files, language: Language) -> ui.Ending {
   // With Alt turned off, a letter that's typed straight after Esc doesn't swallow the Esc.
   options = ui.Options { uses_mouse: false, uses_alt: false }
   (ending, received) = terminal.full_screen(time_to_stop, screen => with ScreenIo = screen.io() {
-    ui.run(edit app, options, (edit draft, edit provider) => with ui.View = edit provider {
-      draft.show(files, language)
-    })
+    with ScreenIo = SignOutput {} {
+      ui.run(edit app, options, (edit draft, edit provider) => with ui.View = edit provider {
+        draft.show(files, language)
+      })
+    }
   })
 
   // If a signal stopped the program, it exits by that signal once main has returned.

@@ -280,6 +280,10 @@ test "several signs don't push the text away from the caret" with scenarios {
   on_first_start(process => expect_row(process, paste("①あ②い③う"), "① あ② い③ う", 13))
 }
 
+test "a sign or a name's private kanji above U+FFFF isn't erased" with scenarios {
+  on_first_start(process => expect_row(process, paste("🅐棟\u{f0000}田"), "🅐 棟\u{f0000} 田", 9))
+}
+
 test "signs don't push the end of a full row off the screen" with scenarios {
   on_first_start(process => {
     kana = "{"あ".repeat(35)}ん"

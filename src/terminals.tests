@@ -1,4 +1,5 @@
 // The two kinds of terminal, for the tests that judge by what she'd see.
+import unicode
 import extra/tui
 
 // How a terminal draws signs such as ※. One that's set up for Japanese draws them wide.
@@ -69,8 +70,10 @@ pub fn Emulator.receive(edit self, output: Str) {
 // characters begin in the same columns.
 pub fn Emulator.rows(self) -> List<Text> {
   var text = ""
-  for char in @pane.frame(0).text().chars {
-    text += if @seen.get(Int(char) - first_stand_in) is some(sign) { "{sign} " } else { "{char}" }
+  for cell in unicode.graphemes(@pane.frame(0).text()) {
+    (first, size) = cell.decode_char(0) else panic("no grapheme is empty")
+    sign = @seen.get(Int(first) - first_stand_in)
+    text += if sign is some(drawn) { "{drawn}{cell[size..]} " } else { "{cell}" }
   }
 
   text.lines().map(row => "{row.trim_end()}")

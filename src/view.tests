@@ -2,6 +2,7 @@ import unicode
 import extra/tui { Frame }
 import ./dictionary_file
 import ./helpers { after_typing, backspace, down, escape, home, left, paste, right, shift_left, up }
+import ./sign_output
 import ./terminals { Emulator, Signs }
 
 fn render(edit editor: Editor, size: (Int, Int), language: Language = :japanese) -> Frame {
@@ -114,7 +115,7 @@ fn Monitor.draw(edit self, edit editor: Editor, title: Str, save_error: Text? = 
     show(edit editor, title, :english, save_error)
   })
 
-  @emulator.receive(@display.draw(frame))
+  @emulator.receive(sign_output.mended(@display.draw(frame)))
   expect @emulator.rows().join("\n") == frame.text().lines().join("\n")
   expect @emulator.caret() == frame.cursor
 }
@@ -173,6 +174,9 @@ const steps_with_signs: List<Text> = [
   paste("x"),
   paste("■3×4℃"),
   paste("┌─┐"),
+  paste("🅐"),
+  paste("\u{f0000}田○\u{338}"),
+  "\x01a\t{paste("🅐棟と🅑棟と🅒🅓")}\r",
   paste("①あ②ｱ③\n"),
   paste("○".repeat(9)),
 ]
@@ -237,4 +241,30 @@ test "a row may fill the screen, and a longer one ends in an ellipsis" {
 test "a sign is shown when it's pasted with a variation selector" {
   pasted = "○{each("\u{fe0e}", "\u{fe00}")}印"
   expect without_selectors(rows_after(paste(pasted), each(Signs.all))[1]) == "○ 印"
+}
+
+// Returns every sign, except that the vast ranges for private use give just their ends.
+fn all_signs() -> List<Char> {
+  terminals.sign_ranges.flat_map(((first, last)) => {
+    if unicode.category(first) is :private_use { return [first, last] }
+    List.filled_by(
+      Int(last) - Int(first) + 1,
+      at => Char.of(u32(Int(first) + at)) else panic("it's a character"),
+    )
+  })
+}
+
+test "every sign takes two columns on either kind of terminal, up to the end of a row" {
+  signs = each(Signs.all)
+  known = all_signs()
+  for start in 0..known.size by 8 {
+    group = known[min(start, known.size - 8)..][..8]
+    rows = rows_after(paste("aあ{text_of(group)}い"), signs)
+    expect rows[1] == "aあ{group.map(sign => "{sign}").join(" ")}" and rows[2] == "い"
+  }
+}
+
+test "a sign is shown when it has a combining mark, or a kanji's variation selector" {
+  sign = each("○\u{338}", "○\u{20dd}", "\u{e000}\u{e0100}", "\u{f0000}\u{e0100}", "e\u{301}")
+  expect rows_after(paste("{sign}印"), each(Signs.all))[1] == "{sign} 印"
 }
