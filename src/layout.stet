@@ -4,8 +4,15 @@ import extra/tui
 
 pub data Spot { column: Size, row: Size }
 
-// One character on the screen. `piece` is the position of the text that it's part of.
-pub data Glyph { text: Text, width: Size, spot: Spot, piece: Size }
+// One character on the screen. `piece` is the position of the text that it's part of, and `source`
+// is the character as that text has it.
+pub data Glyph {
+  text: Text,
+  width: Size,
+  spot: Spot,
+  piece: Size,
+  source: ProofOnly<Text> = proof_only(""),
+}
 
 // Returns the column after it.
 pub fn Glyph.end(self) -> Int { @spot.column + @width }
@@ -13,6 +20,48 @@ pub fn Glyph.end(self) -> Int { @spot.column + @width }
 spec fn ends_by(glyph: Glyph, spot: Spot) -> Bool {
   glyph.spot.row < spot.row
     or (glyph.spot.row == spot.row and glyph.spot.column + glyph.width <= spot.column)
+}
+
+spec fn starts_from(glyph: Glyph, spot: Spot) -> Bool {
+  spot.row < glyph.spot.row or (spot.row == glyph.spot.row and spot.column <= glyph.spot.column)
+}
+
+// Whether the spot is where the text goes on after the first `count` glyphs, if there's room.
+spec fn comes_next(spot: Spot, glyphs: [Glyph], count: Int) -> Bool {
+  last = glyphs.get(count - 1) else return spot.column == 0 and spot.row == 0
+  if last.source == "\n" {
+    spot.column == 0 and spot.row == last.spot.row + 1
+  } else {
+    spot.column == last.spot.column + last.width and spot.row == last.spot.row
+  }
+}
+
+// Whether this glyph begins a row, since it wouldn't fit after the one before it.
+spec fn is_wrapped(glyphs: [Glyph], at: Int, columns: Int) -> Bool {
+  0 < at < glyphs.size
+    and glyphs[at - 1].spot.column + glyphs[at - 1].width + glyphs[at].width > columns
+    and glyphs[at].spot.column == 0
+    and glyphs[at].spot.row == glyphs[at - 1].spot.row + 1
+}
+
+// A character that a person sees, and the position of the text that it's part of.
+pub spec data Character { text: [u8], piece: Int }
+
+pub spec fn characters_in(text: Str, piece: Int) -> [Character] {
+  decreases text.size
+
+  size = unicode.first_grapheme_size(text)
+  if size == 0 { return [] }
+  [Character { text: text[..size], piece }] + characters_in(text[size..], piece)
+}
+
+pub spec fn all_characters(pieces: [Text]) -> [Character] {
+  last = pieces.last() else return []
+  all_characters(pieces[..pieces.size - 1]) + characters_in(last, pieces.size - 1)
+}
+
+pub spec fn sources(glyphs: [Glyph]) -> [Character] {
+  glyphs.map(glyph => Character { text: glyph.source, piece: glyph.piece })
 }
 
 pub spec fn is_inside(spot: Spot, glyph: Glyph) -> Bool {
@@ -35,6 +84,14 @@ fn without_selectors(sign: Str) -> Text {
 // Returns what's drawn for a character, and its width. An invisible one is drawn as the mark that
 // printers use for a missing character, so that it can be seen and deleted.
 fn appearance(grapheme: Str) -> (Text, Size) {
+  // Only a line break takes no room.
+  claim (result.1 == 0) == (grapheme == "\n")
+
+  // Nothing that a terminal might draw wide is given just one column.
+  claim if result.1 == 1 {
+    grapheme.is_ascii() or grapheme.decode_char(0) is some(('｡'..='ﾟ', _))
+  }
+
   if grapheme == "\n" { return ("", 0) }
   if has_uncertain_width(grapheme) { return (without_selectors(grapheme), 2) }
   width = tui.display_width(grapheme)
@@ -54,6 +111,10 @@ pub type Layout { pub readonly glyphs: List<Glyph>, end: Spot }
     every earlier in 0..later { ends_by(@glyphs[earlier], @glyphs[later].spot) }
   }
 
+  claim every later in 0..@glyphs.size {
+    every earlier in 0..later { @glyphs[earlier].piece <= @glyphs[later].piece }
+  }
+
 // Wraps the pieces at `columns`. The caret needs one more column, for the end of a full row.
 pub fn Layout.new(pieces: [Text], columns: Int) -> Layout {
   // No character is cut by the right edge, unless it's wider than a whole row.
@@ -61,12 +122,35 @@ pub fn Layout.new(pieces: [Text], columns: Int) -> Layout {
     glyph.spot.column + glyph.width <= max(columns, glyph.width)
   }
 
+  // Every character is placed once, whole and in order.
+  claim sources(result.glyphs) == all_characters(pieces)
+  claim every glyph in result.glyphs {
+    glyph.source.size <= Size.max_items() and (glyph.text, glyph.width) == appearance(glyph.source)
+  }
+
+  // There are no gaps, and a row ends only at a line break or when it's full.
+  claim every at, glyph in result.glyphs {
+    comes_next(glyph.spot, result.glyphs, at) or is_wrapped(result.glyphs, at, columns)
+  }
+
+  claim comes_next(result.end, result.glyphs, result.glyphs.size)
+
   var layout = Layout { glyphs: [], end: Spot { column: 0, row: 0 } }
   for piece, written in pieces {
-    for grapheme in unicode.graphemes(written) {
+    invariant sources(layout.glyphs) == all_characters(pieces[..piece])
+    invariant every glyph in layout.glyphs { glyph.piece <= piece }
+
+    var rest = written[..]
+    while not rest.is_empty() {
+      invariant sources(layout.glyphs) + characters_in(rest, piece)
+        == all_characters(pieces[..piece + 1])
+      invariant every glyph in layout.glyphs { glyph.piece <= piece }
+
+      grapheme = unicode.first_graphemes(rest, 1)
+      rest = rest[grapheme.size..]
       (text, width) = appearance(grapheme)
       if layout.end.column > 0 and layout.end.column + width > columns { layout.break_row() }
-      layout.add(text, width, piece)
+      layout.add(text, width, piece, proof_only(grapheme))
       if grapheme == "\n" { layout.break_row() }
     }
   }
@@ -76,12 +160,16 @@ pub fn Layout.new(pieces: [Text], columns: Int) -> Layout {
 
 fn Layout.break_row(edit self) { @end = Spot { column: 0, row: @end.row + 1 } }
 
-fn Layout.add(edit self, take text: Text, width: Size, piece: Size) {
-  @glyphs.push(Glyph { text, width, spot: @end, piece })
+fn Layout.add(edit self, take text: Text, width: Size, piece: Size, source: ProofOnly<Text>) {
+  proved require every glyph in @glyphs { glyph.piece <= piece }
+
+  @glyphs.push(Glyph { text, width, spot: @end, piece, source })
   @end.column += width
 }
 
 pub fn Layout.row(self, row: Size) -> [Glyph] {
+  claim result == @glyphs.filter(glyph => glyph.spot.row == row)
+
   start = @glyphs.partition_point(glyph => glyph.spot.row < row)
   @glyphs[start..@glyphs.partition_point(glyph => glyph.spot.row <= row)]
 }
@@ -90,8 +178,29 @@ pub fn Layout.row(self, row: Size) -> [Glyph] {
 pub fn Layout.spot_of(self, caret: Size) -> Spot {
   claim every glyph in @glyphs { not is_inside(result, glyph) }
 
+  // It's on the character that her next key would go in front of, or else at the end.
+  claim result
+    == if @glyphs.first_where(glyph => glyph.piece >= caret) is some(glyph) {
+      glyph.spot
+    } else {
+      @end
+    }
+
+  // What's before the caret in the text is before it on the screen, and the rest isn't.
+  claim every glyph in @glyphs {
+    if glyph.piece < caret { ends_by(glyph, result) } else { starts_from(glyph, result) }
+  }
+
   next = @glyphs.partition_point(glyph => glyph.piece < caret)
   if next < @glyphs.size { @glyphs[next].spot } else { @end }
+}
+
+// The caret is never past the one spare column, unless a character is wider than a whole row.
+pub proof fn caret_is_in_its_row(pieces: [Text], columns: Size, caret: Size) {
+  claim if Layout.new(pieces, columns) returns placed
+      and every glyph in placed.glyphs { glyph.width <= columns } {
+    placed.spot_of(caret).column <= columns
+  }
 }
 
 pub table Direction | step: Int {

@@ -204,6 +204,20 @@ test "either kind of terminal shows all that's drawn, and the caret where the ne
   }
 }
 
+type Picks = List<u8> where it.size <= 60
+
+test "either kind of terminal shows the whole notice, in order" (
+  picks: Picks,
+  width: u8,
+  signs: Signs,
+) {
+  samples: List<Text> = ["a", "あ", "ｱ", "𠮷", "■", "×", "℃", "─", "🅐", "\u{e000}"]
+  text = picks.map(pick => samples[Int(pick) % samples.size]).join("")
+  var editor = after_typing(paste(text)), monitor = Monitor.new(signs, 20 + Int(width) % 8)
+  monitor.draw(edit editor, "回覧")
+  expect monitor.emulator.rows()[1..=editor.window.rows].join("").replace(" ", "") == text
+}
+
 // Returns the rows of a terminal of 20 columns, after these keys.
 fn rows_after(keys: Str, signs: Signs, title: Str = "回覧") -> List<Text> {
   var editor = Editor.new([], words_with_signs), monitor = Monitor.new(signs, 20)
