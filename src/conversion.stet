@@ -2,18 +2,30 @@
 import ./dictionary { Dictionary }
 import ./division { Span }
 import ./kana { Kana, text_of }
-import ./notice { Piece }
+import ./notice { Piece, is_control, sounds_of, words_in }
 import ./romaji { Typing }
 
 pub data Word { reading: Kana, written: Text }
 
 pub spec fn readings(words: [Word]) -> [Char] { words.flat_map(word => word.reading) }
 
+// The words that are written in some other way than they were typed, as the notice keeps them.
+pub spec fn converted(words: [Word]) -> [notice.Kept] {
+  words.flat_map(word => if word.written.char_list() == word.reading {
+    []
+  } else {
+    [notice.Kept { written: word.written, reading: word.reading }]
+  })
+}
+
 // Returns what the word becomes in the notice. One that's left as it was typed is just characters.
 pub fn Word.pieces(self) -> List<Piece> {
   claim if @written != text_of(@reading) {
     result is [piece] and piece.text == @written and piece.reading == text_of(@reading)
   }
+
+  claim words_in(result) == converted([self])
+  claim if not @reading.any(is_control) { sounds_of(result) == @reading }
 
   reading = text_of(@reading)
   if @written == reading { notice.characters(reading) } else { [Piece { text: @written, reading }] }
@@ -66,6 +78,17 @@ pub fn Conversion.new(take typed: Typing, dictionary: Dictionary) -> Conversion 
 
 // Returns a conversion of a word that's already in the notice, or none if the piece has no reading.
 pub fn Conversion.reopen(piece: Piece) -> Conversion? {
+  claim if piece.reading is some(reading) {
+    result is some(phrase)
+      and phrase.words is [word]
+      and word.written == piece.text
+      and word.reading == reading.char_list()
+      and phrase.typed.kana == reading.char_list()
+      and phrase.typed.pending == []
+  } else {
+    result is none
+  }
+
   word = Word { reading: (try piece.reading).char_list(), written: piece.text }
   Conversion { typed: Typing { kana: word.reading }, words: [word], focus: 0, original: word }
 }
@@ -126,4 +149,21 @@ fn Conversion.resize(edit self, size: Int, dictionary: Dictionary) {
   @words = @words[..@focus] + [resized] + propose(rest[size..], dictionary)
 }
 
-pub fn Conversion.pieces(self) -> List<Piece> { @words.flat_map(word => word.pieces()) }
+pub fn Conversion.pieces(self) -> List<Piece> {
+  claim words_in(result) == converted(@words)
+
+  // Read aloud, they say just what she typed.
+  claim if not @typed.finished().any(is_control) { sounds_of(result) == @typed.finished() }
+
+  var pieces = List<Piece>()
+  for at, word in @words {
+    invariant words_in(pieces) == converted(@words[..at])
+    invariant if not readings(@words[..at]).any(is_control) {
+      sounds_of(pieces) == readings(@words[..at])
+    }
+
+    pieces.append(word.pieces())
+  }
+
+  pieces
+}

@@ -29,15 +29,64 @@ pub fn Piece.easy(self) -> Text {
   if @reading is some(reading) and needs_reading(@text) { "{@text}（{reading}）" } else { @text }
 }
 
+// A converted word, and the reading that's kept with it.
+pub spec data Kept { written: [u8], reading: [Char] }
+
+// The converted words among the pieces, in order.
+pub spec fn words_in(pieces: [Piece]) -> [Kept] {
+  pieces.flat_map(piece => if piece.reading is some(reading) and reading != piece.text {
+    [Kept { written: piece.text, reading: reading.char_list() }]
+  } else {
+    []
+  })
+}
+
+// What the pieces say when they're read aloud.
+pub spec fn sounds_of(pieces: [Piece]) -> [Char] {
+  pieces.flat_map(piece => (piece.reading else piece.text).char_list())
+}
+
+// Whether it's a line break, a tab or another control character.
+pub spec fn is_control(char: Char) -> Bool {
+  char is '\0'..='\x1f' | '\x7f'..='\u{9f}' | '\u{2028}' | '\u{2029}'
+}
+
+fn character(grapheme: Str) -> Piece? {
+  claim if result is some(piece) { piece.reading is none }
+  claim if not grapheme.char_list().any(is_control) {
+    result is some(piece) and piece.text == grapheme
+  }
+
+  match grapheme.char_list()[0] {
+    '\n'..='\r' | '\u{85}' | '\u{2028}' | '\u{2029}' => Piece { text: "\n" }
+    '\t' => Piece { text: " " }
+    '\0'..='\x1f' | '\x7f'..='\u{9f}' => none
+    else => Piece { text: grapheme }
+  }
+}
+
 // Splits text that has no readings into the characters that a person sees. Any kind of line break
 // becomes a line feed and a tab becomes a space. Other control characters are dropped.
 pub fn characters(text: Str) -> List<Piece> {
-  unicode.graphemes(text).filter_map(grapheme => match grapheme.char_list()[0] {
-    '\n'..='\r' | '\u{85}' | '\u{2028}' | '\u{2029}' => some(Piece { text: "\n" })
-    '\t' => some(Piece { text: " " })
-    char if unicode.category(char) is :control => none
-    else => some(Piece { text: grapheme })
-  })
+  claim every piece in result { piece.reading is none }
+  claim words_in(result) == []
+  claim if not text.char_list().any(is_control) { sounds_of(result) == text.char_list() }
+
+  var pieces = List<Piece>(), rest = text
+  while not rest.is_empty() {
+    invariant if not text.char_list().any(is_control) {
+      sounds_of(pieces) + rest.char_list() == text.char_list()
+        and not rest.char_list().any(is_control)
+    }
+
+    grapheme = unicode.first_graphemes(rest, 1)
+    proof utf8_chars_cut(rest, grapheme.size)
+    prove rest.char_list() == grapheme.char_list() + rest[grapheme.size..].char_list()
+    rest = rest[grapheme.size..]
+    pieces.push(character(grapheme) else continue)
+  }
+
+  pieces
 }
 
 // `caret` is the number of pieces before the caret.

@@ -31,3 +31,9 @@ test "pasted text is split into whole characters, without control characters" {
   expect pieces.map(piece => piece.text[..]).join("|") == "葛\u{e0100}|か\u{3099}|\n| |a|\n"
   expect pieces.count(piece => piece.lacks_reading()) == 1
 }
+
+test "only control characters are dropped or replaced" {
+  char = Char(u8(each(0..256)))
+  is_kept = characters("{char}") == [Piece { text: "{char}" }]
+  expect is_kept == (unicode.category(char) != :control or char == '\n')
+}
