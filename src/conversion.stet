@@ -89,7 +89,10 @@ pub fn Conversion.reopen(piece: Piece) -> Conversion? {
     result is none
   }
 
+  claim if result is some(phrase) { converted(phrase.words) == words_in([piece]) }
+
   word = Word { reading: (try piece.reading).char_list(), written: piece.text }
+  proof utf8_back(piece.text, piece.reading else piece.text)
   Conversion { typed: Typing { kana: word.reading }, words: [word], focus: 0, original: word }
 }
 

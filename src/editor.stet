@@ -3,11 +3,11 @@ import extra/tui { Keystroke }
 import ./conversion { Conversion }
 import ./dictionary { Dictionary, Entry }
 import ./entry_form { EntryForm }
-import ./input { Input }
+import ./input { Input, cancels, keeps_typed }
 import ./kana { text_of }
 import ./labels { Message }
 import ./layout { Direction, Layout }
-import ./notice { Notice, Piece, characters }
+import ./notice { Kept, Notice, Piece, characters, words_in }
 
 // What a key asks of the program around the editor.
 pub type Request = save | export | add_entry(Entry) | quit
@@ -34,8 +34,51 @@ pub fn Editor.new(take pieces: List<Piece>, take dictionary: Dictionary) -> Edit
   Editor { notice: Notice.new(pieces), dictionary: Frozen.of(dictionary) }
 }
 
+// All her converted words with their readings, in order, whether or not they've been entered yet.
+pub spec fn Editor.words(self) -> [Kept] {
+  words_in(@notice.pieces[..@notice.caret])
+    + @input.words()
+    + words_in(@notice.pieces[@notice.caret..])
+}
+
+// Whether `after` is `before`, or is `before` without one word.
+spec fn loses_at_most_one(before: [Kept], after: [Kept]) -> Bool {
+  after == before or any at in 0..before.size { after == before.without(at) }
+}
+
+proof fn a_piece_is_at_most_one_word(pieces: [Piece], at: Int) {
+  claim if 0 <= at < pieces.size {
+    loses_at_most_one(words_in(pieces), words_in(pieces[..at] + pieces[at + 1..]))
+  }
+
+  if 0 <= at < pieces.size {
+    (before, after) = (words_in(pieces[..at]), words_in(pieces[at + 1..]))
+    prove pieces == pieces[..at] + [pieces[at]] + pieces[at + 1..]
+    prove words_in(pieces) == before + words_in([pieces[at]]) + after
+    prove words_in(pieces[..at] + pieces[at + 1..]) == before + after
+    if words_in([pieces[at]]) != [] {
+      prove words_in(pieces).without(before.size) == before + after
+    }
+  }
+}
+
+// Whether the key converts the phrase, or changes or cancels its conversion.
+spec fn reworks(stroke: Keystroke, input: Input) -> Bool {
+  stroke.mods is :plain | :shift and match input {
+    :typing(typing) => not typing.is_empty() and stroke.key is :char(' ') | :function(7)
+    :converting(_) => cancels(stroke)
+      or stroke.key is :char(' ') | :up | :down | :function(6 | 7)
+      or (stroke.key is :left | :right and stroke.mods is :shift)
+    :letters => false
+  }
+}
+
 // Returns the notice as it would be if the phrase that's being typed were accepted.
 pub fn Editor.with_phrase(self) -> Notice {
+  claim result.pieces
+    == @notice.pieces[..@notice.caret] + @input.pieces() + @notice.pieces[@notice.caret..]
+  claim words_in(result.pieces) == @words()
+
   var whole = @notice
   whole.insert(@input.pieces())
   whole
@@ -50,6 +93,64 @@ pub fn Editor.shown_text(self, piece: Piece) -> Text {
 }
 
 pub fn Editor.handle(edit self, event: tui.Event) -> Request? {
+  // Accepting, reopening, typing on, pasting and moving keep every word with its reading.
+  claim if old @form is none and Keystroke.from_event(event) is some(stroke) {
+    if reworks(stroke, old @input) {
+      (@notice == old @notice and (@input is :converting(_) or cancels(stroke)))
+        or (stroke.key is :function(7) and old @input is :typing(_))
+    } else if stroke.key is :backspace | :delete {
+      loses_at_most_one((old self).words(), @words())
+    } else {
+      @words() == (old self).words()
+    }
+  } else {
+    @words() == (old self).words()
+  }
+
+  // Space makes the first proposal from her dictionary, and Enter puts the phrase at the caret.
+  claim if old @form is none and (old @input).has_phrase() and event is :key(key, :plain) {
+    if key is :enter {
+      @notice == (old self).with_phrase() and not @input.has_phrase()
+    } else if key is :char(' ') and old @input is :typing(typing) {
+      @input == :converting(Conversion.new(typing, @dictionary.value))
+    }
+  }
+
+  claim identical(@dictionary, old @dictionary)
+
+  // F7 enters its word at once, with the kana that was being typed as its reading.
+  claim if old @input is :typing(typing) and event is :key(:function(7), _) {
+    old @notice.caret <= @notice.caret
+      and @notice.pieces[..old @notice.caret] + @notice.pieces[@notice.caret..]
+        == old @notice.pieces
+      and every word in words_in(@notice.pieces[old @notice.caret..@notice.caret]) {
+        word.reading == typing.finished()
+      }
+  }
+
+  // A conversion holds on to what was typed, or to the reading of the word that it reopened.
+  claim keeps_typed(old @input, @input)
+    or (event is :key(:char('r'), :ctrl)
+      and not (old @input).has_phrase()
+      and (old @notice).before_caret() is some(piece)
+      and Conversion.reopen(piece) is some(phrase)
+      and @input == :converting(phrase))
+  claim if old @form is some(before) {
+    @input == old @input
+      and @notice == old @notice
+      and if @form is some(after) { keeps_typed(before.input, after.input) }
+  }
+
+  // Canceling gives back what was typed, in the notice or in the form, and changes nothing else.
+  claim if Keystroke.from_event(event) is some(stroke)
+      and cancels(stroke)
+      and (old self).active_input() is :converting(phrase) {
+    @active_input() == :typing(phrase.typed)
+      and @notice == old @notice
+      and @form?.values == (old @form)?.values
+      and result is none
+  }
+
   if event is :paste(text) { @paste(text) }
   stroke = try Keystroke.from_event(event)
   @message = none
@@ -74,6 +175,8 @@ pub fn Editor.handle(edit self, event: tui.Event) -> Request? {
 }
 
 fn Editor.paste(edit self, text: Str) {
+  claim @words() == (old self).words()
+
   @message = none
   if edit @form is some(form) {
     form.paste(text)
@@ -83,6 +186,9 @@ fn Editor.paste(edit self, text: Str) {
 }
 
 fn Editor.enter(edit self, pieces: [Piece]) {
+  claim @notice.pieces[..@notice.caret] == (old @notice).pieces[..old @notice.caret] + pieces
+  claim @notice.pieces[@notice.caret..] == (old @notice).pieces[old @notice.caret..]
+
   @notice.insert(pieces)
   @goal_column = none
 }
@@ -105,6 +211,8 @@ fn Editor.press_in_form(edit self, stroke: Keystroke) -> Request? {
 pub fn Editor.learn(edit self, entry: Entry) {
   // A new entry changes no word that's already in the notice.
   claim @notice == old @notice
+  claim keeps_typed(old @input, @input)
+  claim (@input is :converting(_)) == (old @input is :converting(_))
 
   @dictionary.edit_value(dictionary => dictionary.add(entry))
   if edit @input is :converting(phrase) and phrase.focused().reading == entry.reading {
@@ -117,16 +225,30 @@ pub fn Editor.learn(edit self, entry: Entry) {
 
 // Reopens the word before the caret, with the reading that it was entered with.
 fn Editor.reconvert(edit self) {
+  claim @words() == (old self).words()
+
   if @input.has_phrase() { return }
   piece = @notice.before_caret() else return
   @input = :converting(Conversion.reopen(piece) else return)
+  prove @input.words() == words_in([piece])
+  prove @notice.pieces[..@notice.caret] == @notice.pieces[..@notice.caret - 1] + [piece]
   @notice.backspace()
 }
 
 // Handles a key that the input method has no use for, which accepts any phrase first.
 fn Editor.edit_notice(edit self, key: tui.Key) {
+  claim if key is :backspace | :delete {
+    loses_at_most_one((old self).words(), @words())
+  } else {
+    @words() == (old self).words()
+  }
+
   goal = @goal_column
   @enter(@input.accept())
+
+  prove words_in(@notice.pieces) == (old self).words()
+  proof a_piece_is_at_most_one_word(@notice.pieces, @notice.caret - 1)
+  proof a_piece_is_at_most_one_word(@notice.pieces, @notice.caret)
 
   caret = @notice.caret
   size = @notice.pieces.size
@@ -144,9 +266,13 @@ fn Editor.edit_notice(edit self, key: tui.Key) {
     :page_down => @move_rows(:down, @window.rows, goal)
     else => {}
   }
+
+  prove @words() == words_in(@notice.pieces)
 }
 
 fn Editor.move_rows(edit self, direction: Direction, rows: Size, goal: Size?) {
+  claim @notice.pieces == old @notice.pieces
+
   layout = Layout.new(@notice.pieces.map(piece => @shown_text(piece)), @window.columns)
   column = goal else layout.spot_of(@notice.caret).column
   for _ in 0..rows {

@@ -4,7 +4,7 @@ import unicode
 import extra/tui { Keystroke }
 import ./dictionary { Dictionary, Entry }
 import ./dictionary_file
-import ./input { Input }
+import ./input { Input, cancels, keeps_typed }
 import ./notice { Piece, characters }
 
 // Only the lowest cost makes a new name the first proposal, whatever scale her dictionary uses.
@@ -34,6 +34,11 @@ pub fn EntryForm.paste(edit self, text: Str) {
 }
 
 pub fn EntryForm.press(edit self, stroke: Keystroke, dictionary: Dictionary) -> Outcome? {
+  claim keeps_typed(old @input, @input)
+  claim if old @input is :converting(phrase) and cancels(stroke) {
+    self == EntryForm { ..old self, input: :typing(phrase.typed) } and result is none
+  }
+
   if @input.press(stroke, dictionary) is some(entered) {
     @enter(entered)
     return none

@@ -3,7 +3,7 @@ import extra/tui { Keystroke }
 import ./conversion { Change, Conversion, Word }
 import ./dictionary { Dictionary }
 import ./kana { text_of }
-import ./notice { Piece, characters }
+import ./notice { Kept, Piece, characters, words_in }
 import ./romaji { Typing }
 
 // With `letters`, keys are entered as they are, as for an e-mail address.
@@ -11,8 +11,29 @@ pub type Input = typing(Typing) | converting(Conversion) | letters
 
 pub fn Input.new() -> Input { :typing(Typing {}) }
 
+// The converted words that are waiting to be entered.
+pub spec fn Input.words(self) -> [Kept] {
+  if self is :converting(phrase) { conversion.converted(phrase.words) } else { [] }
+}
+
+// Whether a conversion that's open after a step goes back to what had been typed before it.
+pub spec fn keeps_typed(before: Input, after: Input) -> Bool {
+  :converting(phrase) = after else return true
+  match before {
+    :typing(typing) => phrase.typed == typing
+    :converting(earlier) => phrase.typed == earlier.typed
+    :letters => false
+  }
+}
+
+pub spec fn cancels(stroke: Keystroke) -> Bool {
+  stroke.key is :escape | :backspace and stroke.mods is :plain | :shift
+}
+
 // Returns what accepting the phrase now would enter.
 pub fn Input.pieces(self) -> List<Piece> {
+  claim words_in(result) == @words()
+
   match self {
     :typing(typing) => characters(text_of(typing.finished()))
     :converting(phrase) => phrase.pieces()
@@ -22,6 +43,7 @@ pub fn Input.pieces(self) -> List<Piece> {
 
 pub fn Input.accept(edit self) -> List<Piece> {
   claim self is not :converting(_)
+  claim result == (old self).pieces() and not @has_phrase()
 
   entered = @pieces()
   if self is not :letters { self = Input.new() }
@@ -30,6 +52,8 @@ pub fn Input.accept(edit self) -> List<Piece> {
 
 // Switches between kana and letters, and returns the phrase that this accepts.
 pub fn Input.switch_script(edit self) -> List<Piece> {
+  claim result == (old self).pieces() and not @has_phrase()
+
   entered = @pieces()
   self = if self is :letters { Input.new() } else { :letters }
   entered
@@ -43,8 +67,26 @@ pub fn Input.press(edit self, stroke: Keystroke, dictionary: Dictionary) -> List
     after.typed == before.typed
   }
 
-  claim if old self is :converting(before) and stroke == Keystroke { key: :escape } {
+  claim if old self is :converting(before) and cancels(stroke) {
     self == :typing(before.typed) and result is some([])
+  }
+
+  claim keeps_typed(old self, self)
+  claim if result is none { self == old self }
+
+  // Nothing is entered while a conversion is open, and a key that ends one without canceling it
+  // enters all its words.
+  claim if self is :converting(_) { result is none | some([]) }
+  claim if old self is :converting(_) and self is not :converting(_) and not cancels(stroke) {
+    result is some(entered) and words_in(entered) == (old self).words()
+  }
+
+  // The only other word is F7's, whose reading is the kana that was being typed.
+  claim if old self is not :converting(_) and result is some(entered) and words_in(entered) != [] {
+    stroke.key is :function(7)
+      and old self is :typing(typing)
+      and words_in(entered) is [word]
+      and word.reading == typing.finished()
   }
 
   if stroke.mods is not :plain | :shift { return none }
@@ -96,6 +138,7 @@ pub fn Input.current_reading(self) -> Text {
 // method, so it's entered as it is.
 fn Input.type_char(edit self, char: Char) -> List<Piece> {
   claim self is not :converting(_)
+  claim words_in(result) == (old self).words()
 
   if self is :letters { return characters("{char}") }
   if char == ' ' { return @accept() + characters("\u{3000}") }

@@ -116,6 +116,7 @@ pub fn Notice.move_to(edit self, caret: Size) {
 
 pub fn Notice.insert(edit self, added: [Piece]) {
   claim @pieces == (old @pieces)[..old @caret] + added + (old @pieces)[old @caret..]
+  claim @caret == old @caret + added.size
 
   after = @pieces.split_off(@caret)
   @pieces.extend(added)
@@ -125,6 +126,7 @@ pub fn Notice.insert(edit self, added: [Piece]) {
 
 pub fn Notice.backspace(edit self) {
   claim @pieces == (old @pieces)[..max(old @caret - 1, 0)] + (old @pieces)[old @caret..]
+  claim @caret == max(old @caret - 1, 0)
 
   if @caret == 0 { return }
   @caret -= 1
