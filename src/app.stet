@@ -46,6 +46,10 @@ pub fn App.show(edit self, files: Files, language: Language) {
 
 // Returns false for the keys at which the event loop redraws and suspends.
 fn App.handle(edit self, event: tui.Event, files: Files) -> Bool {
+  // What's exported is her notice as it stands, with the phrase that she's typing.
+  claim before Files.export(_, exported) { exported == (old @editor).with_phrase() }
+  claim if event is :key(:char('e'), :ctrl) { Files.export called }
+
   if event is :key(:char('l' | 'z'), :ctrl) { return false }
 
   was_warned = @editor.message?.label == :quit_unsaved
@@ -83,6 +87,8 @@ fn App.add_entry(edit self, entry: Entry, files: Files) {
 }
 
 fn export(notice: Notice, files: Files) -> Message {
+  claim (result.label is :exported | :exported_with_gaps) == (Files.export returned _)
+
   names = files.export(notice) catch e { return Message { label: :not_exported, detail: "{e}" } }
   has_gaps = notice.pieces.any(piece => piece.lacks_reading())
   Message {

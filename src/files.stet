@@ -4,7 +4,7 @@ import io
 import json { Json }
 import ./dictionary { Dictionary, Entry }
 import ./dictionary_file
-import ./notice { Notice, Piece }
+import ./notice { Notice, Piece, easy_text, plain_text }
 
 // `name` is the notice's, and begins the name of each of its files in `folder`.
 pub data Files { folder: Path, name: Text, dictionary: Path }
@@ -39,16 +39,44 @@ pub fn Files.save_notice(self, pieces: [Piece]) {
   io.save(@notice(), json.encode(SavedNotice { pieces }))
 }
 
+// Whether the file is the text, with a line feed added if its last line has none.
+spec fn is_export_of(file: [u8], text: [u8]) -> Bool {
+  file == if text.last() is none | some('\n') { text } else { text + "\n" }
+}
+
+fn Files.in_folder(self, name: Str) -> Path { "{@folder}/{name}" }
+
+fn Files.export_version(self, name: Str, text: Str) {
+  // An export never replaces her dictionary.
+  claim before io.save(path, _, _) { io.is_same_file(path, @dictionary) returned false }
+
+  target = @in_folder(name)
+  if io.is_same_file(target, @dictionary) { fail error.other("{name} is the dictionary") }
+  io.save(target, if text.is_empty() or text.ends_with("\n") { text } else { "{text}\n" })
+}
+
 // Writes both versions, and returns the names of their files.
 pub fn Files.export(self, notice: Notice) -> List<Text> {
-  versions = [("{@name}.plain.txt", notice.plain()), ("{@name}.easy.txt", notice.easy())]
-  for (name, text) in versions {
-    path: Path = "{@folder}/{name}"
-    if io.is_same_file(path, @dictionary) { fail error.other("{name} is the dictionary") }
-    io.save(path, if text.is_empty() or text.ends_with("\n") { text } else { "{text}\n" })
+  claim if succeeds {
+    any io.save(path, file, _) returned _ {
+      path == @in_folder("{@name}.plain.txt") and is_export_of(file, plain_text(notice.pieces))
+    }
   }
 
-  versions.map(((name, _)) => name)
+  claim if succeeds {
+    any io.save(path, file, _) returned _ {
+      path == @in_folder("{@name}.easy.txt") and is_export_of(file, easy_text(notice.pieces))
+    }
+  }
+
+  // It writes nothing else.
+  claim io.save.calls.size <= 2
+  claim never uses files except [io.save, io.is_same_file]
+
+  (plain, easy) = ("{@name}.plain.txt", "{@name}.easy.txt")
+  @export_version(plain, notice.plain())
+  @export_version(easy, notice.easy())
+  [plain, easy]
 }
 
 // Writes the starter dictionary if there's no dictionary yet, and returns whether it did.

@@ -25,7 +25,20 @@ fn needs_reading(written: Str) -> Bool {
 
 pub fn Piece.lacks_reading(self) -> Bool { @reading is none and @text.char_list().any(is_hard) }
 
+// What the easy version adds after the piece.
+pub spec fn Piece.gloss(self) -> [u8] {
+  reading = @reading else return []
+  if needs_reading(@text) { "（".bytes + reading + "）" } else { [] }
+}
+
 pub fn Piece.easy(self) -> Text {
+  claim result == @text + @gloss()
+
+  // A word with kanji is never left without the reading that she gave it.
+  claim if @reading is some(reading) and any char in @text.chars { unicode.script(char) is :han } {
+    result == "{@text}（{reading}）"
+  }
+
   if @reading is some(reading) and needs_reading(@text) { "{@text}（{reading}）" } else { @text }
 }
 
@@ -140,6 +153,20 @@ pub fn Notice.delete(edit self) {
   if @caret < @pieces.size { _ = @pieces.remove(@caret) }
 }
 
-pub fn Notice.plain(self) -> Text { @pieces.map(piece => piece.text[..]).join("") }
+pub spec fn plain_text(pieces: [Piece]) -> [u8] { pieces.flat_map(piece => piece.text.bytes) }
 
-pub fn Notice.easy(self) -> Text { @pieces.map(piece => piece.easy()).join("") }
+pub spec fn easy_text(pieces: [Piece]) -> [u8] {
+  pieces.flat_map(piece => piece.text.bytes + piece.gloss())
+}
+
+pub fn Notice.plain(self) -> Text {
+  claim result == plain_text(@pieces)
+
+  @pieces.map(piece => piece.text[..]).join("")
+}
+
+pub fn Notice.easy(self) -> Text {
+  claim result == easy_text(@pieces)
+
+  @pieces.map(piece => piece.easy()).join("")
+}
