@@ -14,11 +14,17 @@ pub type Dictionary { forms: Map<Kana, List<Form>> = Map(), longest_reading: Siz
 
 pub spec fn Dictionary.listed(self, reading: [Char]) -> [Form] { @forms.get(reading) else [] }
 
+// A reading's forms after one more is added, which replaces any that's written in the same way.
+pub spec fn with_form(forms: [Form], added: Form) -> [Form] {
+  [added] + forms.filter(form => form.written != added.written)
+}
+
 pub fn Dictionary.new() -> Dictionary { Dictionary {} }
 
 // Adds the entry. If its reading already has that written form, the new cost replaces the old.
 pub fn Dictionary.add(edit self, entry: Entry) {
   claim @listed(entry.reading).has(entry.form)
+  claim @listed(entry.reading) == with_form((old self).listed(entry.reading), entry.form)
 
   // No other entry is lost.
   claim every other: Kana {

@@ -37,3 +37,14 @@ test "any entry that's accepted can be added to a file and read back" (written: 
     expect forms(text, "は") == forms(file, "は")
   }
 }
+
+test "every sign that's typed among the kana can be in a reading" {
+  reading = "ぁゖー09、。「」・〜！？（）："
+  expect forms("{reading} 語 1", reading) == ["語"]
+}
+
+test "an entry is added after a lone byte order mark or carriage return" {
+  file = each("\u{feff}", "\u{feff}\u{feff}は 葉 1", "は 葉 1\r", "# comment\r")
+  text = with_entry(file, parse_entry("ナ", "#名", "７")).into_text() else panic("it isn't UTF-8")
+  expect parse(text).cheapest(['な']) == Form { written: "#名", cost: 7 }
+}
