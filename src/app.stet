@@ -2,6 +2,7 @@
 import extra/term_ui as ui
 import extra/tui
 import ./dictionary { Entry }
+import ./dictionary_file
 import ./editor { Editor, Request }
 import ./files { Files }
 import ./labels { Language, Message }
@@ -27,6 +28,16 @@ pub fn App.open(files: Files) -> App {
 // Saves the notice if it has changed. A save that failed may have replaced the file all the same,
 // so it's tried again even if the change has been taken back.
 pub fn App.save(edit self, files: Files) {
+  // With no error to show her, all of the notice has been saved, now or earlier.
+  claim if @save_error is none {
+    @saved.value == @editor.with_phrase().pieces
+      and (Files.save_notice returned _ or (@saved == old @saved and old @save_error is none))
+  }
+
+  claim before Files.save_notice(_, written) { written == (old @editor).with_phrase().pieces }
+  claim if Files.save_notice failed _ { @save_error is not none }
+  claim identical(@editor, old @editor)
+
   pieces = @editor.with_phrase().pieces
   if pieces == @saved.value and @save_error is none { return }
   files.save_notice(pieces) catch e {
@@ -49,6 +60,10 @@ fn App.handle(edit self, event: tui.Event, files: Files) -> Bool {
   // What's exported is her notice as it stands, with the phrase that she's typing.
   claim before Files.export(_, exported) { exported == (old @editor).with_phrase() }
   claim if event is :key(:char('e'), :ctrl) { Files.export called }
+
+  // Every key but Ctrl-L and Ctrl-Z goes to the editor, once and unchanged.
+  claim before Editor.handle(_, passed) { passed == event }
+  claim Editor.handle.calls.size == if event is :key(:char('l' | 'z'), :ctrl) { 0 } else { 1 }
 
   if event is :key(:char('l' | 'z'), :ctrl) { return false }
 
@@ -75,6 +90,8 @@ fn App.handle(edit self, event: tui.Event, files: Files) -> Bool {
 }
 
 fn App.add_entry(edit self, entry: Entry, files: Files) {
+  proved require dictionary_file.is_valid(entry)
+
   // She's never told that an entry was added unless it's in her file.
   claim before Editor.learn(_, learned) { Files.add_entry(_, learned) returned _ }
 

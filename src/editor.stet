@@ -1,10 +1,11 @@
 // The editor's state, and what each key does to it. Nothing here draws or uses a file.
 import extra/tui { Keystroke }
 import ./conversion { Conversion }
-import ./dictionary { Dictionary, Entry }
+import ./dictionary { Dictionary, Entry, with_form }
+import ./dictionary_file
 import ./entry_form { EntryForm }
 import ./input { Input, cancels, keeps_typed }
-import ./kana { text_of }
+import ./kana { Kana, text_of }
 import ./labels { Message }
 import ./layout { Direction, Layout }
 import ./notice { Kept, Notice, Piece, characters, words_in }
@@ -117,6 +118,7 @@ pub fn Editor.handle(edit self, event: tui.Event) -> Request? {
   }
 
   claim identical(@dictionary, old @dictionary)
+  claim if result is some(:add_entry(entry)) { dictionary_file.is_valid(entry) }
 
   // F7 enters its word at once, with the kana that was being typed as its reading.
   claim if old @input is :typing(typing) and event is :key(:function(7), _) {
@@ -213,6 +215,13 @@ pub fn Editor.learn(edit self, entry: Entry) {
   claim @notice == old @notice
   claim keeps_typed(old @input, @input)
   claim (@input is :converting(_)) == (old @input is :converting(_))
+
+  // The dictionary in use changes just as the one in her file does.
+  claim every reading: Kana {
+    forms = (old @dictionary).listed(reading)
+    @dictionary.listed(reading)
+      == if reading == entry.reading { with_form(forms, entry.form) } else { forms }
+  }
 
   @dictionary.edit_value(dictionary => dictionary.add(entry))
   if edit @input is :converting(phrase) and phrase.focused().reading == entry.reading {

@@ -27,6 +27,16 @@ pub fn Files.lock_notice(self) -> io.Lock {
 }
 
 pub fn Files.load_notice(self) -> List<Piece> {
+  // Only a missing file is taken for an empty notice, which the next save would write over it.
+  claim if succeeds {
+    (result.is_empty() and io.read failed io.Error { reason: :missing, .. })
+      or any io.read(path, _) returned file {
+        path == @notice()
+          and json.decode_saved<SavedNotice>(file) returns found
+          and found.pieces == result
+      }
+  }
+
   bytes = io.read(@notice()) catch io.Error { reason: :missing, .. } { return [] }
   saved = json.decode_saved<SavedNotice>(bytes) catch e {
     fail error.other("{@notice().display()} isn't a notice: {e}")
@@ -36,6 +46,12 @@ pub fn Files.load_notice(self) -> List<Piece> {
 }
 
 pub fn Files.save_notice(self, pieces: [Piece]) {
+  claim before io.save(path, file, _) {
+    path == @notice() and file == json.encode(SavedNotice { pieces })
+  }
+
+  claim succeeds == (io.save returned _)
+
   io.save(@notice(), json.encode(SavedNotice { pieces }))
 }
 
@@ -99,6 +115,10 @@ pub fn Files.load_dictionary(self) -> Dictionary {
 // Adds to the file as it is now, since she or another editor may have changed it since it was
 // loaded.
 pub fn Files.add_entry(self, entry: Entry) {
+  // Any other entry would stop the next start.
+  proved require dictionary_file.is_valid(entry)
+  claim if succeeds { io.update returned _ }
+
   io.update(@dictionary, wait: 5s, file => {
     dictionary_file.with_entry(file else fail io.error(@dictionary, :missing), entry)
   })

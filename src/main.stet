@@ -12,6 +12,16 @@ import ./files { Files }
 import ./labels { Language }
 import ./sign_output { SignOutput }
 
+// Files are only ever written whole, and none is removed or renamed.
+claim never uses files except [
+  files.read,
+  io.save,
+  io.save_new,
+  io.update,
+  io.make_folders,
+  io.lock,
+]
+
 type Name = Text
   where not it.trim_suffix(".json").is_empty() and not it.contains("/"),
     "must be a name, and not a path (see --folder)"

@@ -16,6 +16,9 @@ const underlined = Style { underline: true }
 const muted = Style { dim: true }
 
 pub fn show(edit editor: Editor, title: Str, language: Language, save_error: Text? = none) {
+  // Drawing changes nothing that's saved or exported.
+  claim identical(editor, Editor { ..old editor, window: editor.window })
+
   ui.row(padding: (1, 0), style: highlighted, () => {
     grid.label(title)
     ui.label(if editor.active_input() is :letters { "[A]" } else { "[あ]" })
