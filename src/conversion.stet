@@ -32,6 +32,13 @@ pub fn Word.pieces(self) -> List<Piece> {
 }
 
 fn word_for(span: Span) -> Word {
+  claim result.reading == span.reading
+  claim if span.form is some(form) {
+    result.written == form.written
+  } else {
+    result.written.char_list() == span.reading
+  }
+
   written = if span.form is some(form) { form.written } else { text_of(span.reading) }
   Word { reading: span.reading, written }
 }

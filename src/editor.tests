@@ -46,3 +46,51 @@ test "no moving, choosing or reconverting changes how the notice reads" (picks: 
     expect readings.join("") == "しののめのこうえんのあずま"
   }
 }
+
+test "Page Up and Page Down move by the window's rows" {
+  lines = paste("あ\n".repeat(50))
+  expect after_typing("{lines}\x1b[5~\x1b[5~").notice.caret == 2 * 10
+  expect after_typing("{lines}\x1b[5~\x1b[5~\x1b[6~").notice.caret == 2 * 30
+}
+
+table Step  | keys: Str {
+  higashi   | "higashi \r"
+  azuma     | "azuma \r"
+  kana      | "no\r"
+  canceled  | "kouen  \x1b[1;2D\x7f\r"
+  new_line  | "\r"
+  reopen    | "\x12\x14\x14"
+  go_left   | left
+  go_right  | right
+  go_home   | helpers.home
+  go_to_end | "\x1b[F"
+  erase     | backspace
+  delete    | "\x1b[3~"
+}
+
+test "the notice agrees with two plain lists, of what's before the caret and after it" (
+  steps: List<Step>,
+) {
+  var editor = after_typing(""), before = List<Text>(), after = List<Text>()
+  for step in steps {
+    for event in helpers.events(step.keys) { _ = editor.handle(event) }
+    match step {
+      :higashi => before.push("東（ひがし）")
+      :azuma => before.push("東（あずま）")
+      :kana => before.push("の")
+      :canceled => before += ["こ", "う", "え", "ん"]
+      :new_line => before.push("\n")
+      :reopen => {}
+      :go_left => if before.pop() is some(text) { after.insert(0, text) }
+      :go_right => if not after.is_empty() { before.push(after.remove(0)) }
+      :go_home => while before.last() is not none | some("\n") {
+        after.insert(0, before.remove(before.size - 1))
+      }
+      :go_to_end => while after.first() is not none | some("\n") { before.push(after.remove(0)) }
+      :erase => _ = before.pop()
+      :delete => if not after.is_empty() { _ = after.remove(0) }
+    }
+
+    expect editor.notice.easy() == (before + after).join("") and editor.notice.caret == before.size
+  }
+}

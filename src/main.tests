@@ -151,6 +151,16 @@ test "Ctrl-E exports the plain and the easy version of what's on the screen" wit
   })
 }
 
+test "an export gets no line feed if it's empty or already ends in one" with scenarios {
+  on_machine(() => {
+    (keys, expected) = each(("", ""), ("no\r\r", "の\n"))
+    process = open("july")
+    press(process, "{keys}{export}", "Exported")
+    expect read_file("july.plain.txt") == expected and read_file("july.easy.txt") == expected
+    close(process)
+  })
+}
+
 test "an export that fails says so, and leaves the last one whole" with scenarios {
   on_machine(() => {
     process = open("july")

@@ -60,5 +60,6 @@ test "a key never changes the kana before it" (keys: List<u8>) {
     before = typing.kana
     typing.press(Char('!' + key % 94))
     expect typing.kana[..before.size] == before and typing.pending.size <= 3
+    expect not typing.finished().any(char => char.is_space() or char.is_unsafe_to_print())
   }
 }
