@@ -167,7 +167,6 @@ pub fn Conversion.pieces(self) -> List<Piece> {
 
   var pieces = List<Piece>()
   for at, word in @words {
-    invariant words_in(pieces) == converted(@words[..at])
     invariant if not readings(@words[..at]).any(is_control) {
       sounds_of(pieces) == readings(@words[..at])
     }

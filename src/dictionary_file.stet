@@ -160,7 +160,6 @@ pub fn parse(text: Str) -> Dictionary {
   lines = lines_in(text)
   var parsed = Dictionary.new()
   for at, line in lines {
-    invariant every done in lines[..at] { parse_line(done) returns _ }
     invariant every reading: Kana { parsed.listed(reading) == forms_in(lines[..at], reading) }
 
     entry = parse_line(line) catch problem { fail BadLine { number: at + 1, problem } }

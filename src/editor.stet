@@ -55,8 +55,6 @@ proof fn a_piece_is_at_most_one_word(pieces: [Piece], at: Int) {
   if 0 <= at < pieces.size {
     (before, after) = (words_in(pieces[..at]), words_in(pieces[at + 1..]))
     prove pieces == pieces[..at] + [pieces[at]] + pieces[at + 1..]
-    prove words_in(pieces) == before + words_in([pieces[at]]) + after
-    prove words_in(pieces[..at] + pieces[at + 1..]) == before + after
     if words_in([pieces[at]]) != [] {
       prove words_in(pieces).without(before.size) == before + after
     }

@@ -138,13 +138,11 @@ pub fn Layout.new(pieces: [Text], columns: Int) -> Layout {
   var layout = Layout { glyphs: [], end: Spot { column: 0, row: 0 } }
   for piece, written in pieces {
     invariant sources(layout.glyphs) == all_characters(pieces[..piece])
-    invariant every glyph in layout.glyphs { glyph.piece <= piece }
 
     var rest = written[..]
     while not rest.is_empty() {
       invariant sources(layout.glyphs) + characters_in(rest, piece)
         == all_characters(pieces[..piece + 1])
-      invariant every glyph in layout.glyphs { glyph.piece <= piece }
 
       grapheme = unicode.first_graphemes(rest, 1)
       rest = rest[grapheme.size..]

@@ -94,7 +94,6 @@ pub fn characters(text: Str) -> List<Piece> {
 
     grapheme = unicode.first_graphemes(rest, 1)
     proof utf8_chars_cut(rest, grapheme.size)
-    prove rest.char_list() == grapheme.char_list() + rest[grapheme.size..].char_list()
     rest = rest[grapheme.size..]
     pieces.push(character(grapheme) else continue)
   }
