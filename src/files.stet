@@ -27,7 +27,8 @@ pub fn Files.lock_notice(self) -> io.Lock {
 }
 
 pub fn Files.load_notice(self) -> List<Piece> {
-  // Only a missing file is taken for an empty notice, which the next save would write over it.
+  // Only a missing file is taken for an empty notice, since the next save would write over any
+  // other.
   claim if succeeds {
     (result.is_empty() and io.read failed io.Error { reason: :missing, .. })
       or any io.read(path, _) returned file {

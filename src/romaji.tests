@@ -54,12 +54,14 @@ test "every spelling can be typed, and every hiragana has one" {
   }
 }
 
+fn is_invisible(char: Char) -> Bool { char.is_space() or char.is_unsafe_to_print() }
+
 test "a key never changes the kana before it" (keys: List<u8>) {
   var typing = Typing {}
   for key in keys {
     before = typing.kana
     typing.press(Char('!' + key % 94))
     expect typing.kana[..before.size] == before and typing.pending.size <= 3
-    expect not typing.finished().any(char => char.is_space() or char.is_unsafe_to_print())
+    expect not typing.kana[before.size..].any(is_invisible) and not typing.pending.any(is_invisible)
   }
 }
