@@ -54,22 +54,40 @@ convert another word and delete what you don't need, or paste it. For a kanji th
 type its code point in capitals and press Ctrl-U: `9AD9` becomes 髙.
 
 ## What's proved, and what's tested
-Proved, for every call that returns:
-- The first proposal covers the phrase. No other division leaves less kana outside the dictionary,
-  or leaves as little and costs less. Reading the dictionary's file is only tested.
-- Esc in a conversion gives back exactly what was typed, whatever was moved or chosen.
-- The readings of a conversion's words always add up to the phrase, and a converted word gets its
-  own reading. Inserting and deleting change no other word, and nor does a new entry. A notice's
-  JSON reads back with the same words and readings. The code that passes keys to these steps, and
-  words from one to the next, is only tested.
-- The layout never puts the caret inside a character, and no two characters overlap. Measuring the
-  characters' widths and drawing them are only tested.
-- Adding an entry keeps the other entries and the file's earlier text, and the editor takes it in
-  only once it has been saved.
+Proved, for every call that returns. Each item ends with where its proof stops.
+- **The first proposal.** Space divides the whole phrase, and no other division leaves less kana
+  outside the dictionary, or leaves as little and costs less. Turning Roman letters into that phrase
+  is only tested.
+- **Canceling.** Esc or Backspace in a conversion gives back exactly what was typed, whatever was
+  moved or chosen, and changes neither the notice nor the form's fields. That holds in the form too.
+  Reading keys from the terminal is only tested.
+- **Readings.** The readings of a conversion's words always add up to the phrase, and each converted
+  word goes into the notice with its own. Accepting, reopening, typing on, pasting and moving keep
+  every converted word and its reading, in order. Converting or adding an entry changes no word in
+  the notice, and Backspace or Delete there takes at most one, whole. Which one that is, where the
+  caret moves and which alternative a key picks are only tested.
+- **The layout.** Every character is placed once, whole and in order, with no gaps or overlaps. None
+  passes the right edge, unless it's wider than a whole row. The caret is put at the start of the
+  character that follows it, or at the end of the text, and never inside a character. Measuring
+  widths, handing the text and the caret to the layout, scrolling and drawing are only tested.
+- **Exports.** If Ctrl-E reports success, the plain file was saved with just the notice's text and
+  the phrase being typed, and a last line feed if it needs one. The easy file adds only readings in
+  parentheses, and has one for every converted word with kanji. Telling kanji from other characters,
+  and the rule for words that have none, are only tested.
+- **The dictionary.** Adding an entry keeps the file's earlier text. If that could be read, so can
+  the new text, and it gives the same entries and the new one, which replaces only one with the same
+  reading and written form. The editor's own dictionary changes in the same way, and only once the
+  file has been saved. Getting that text to and from the disk is only tested, and so are comments,
+  katakana readings, full-width costs and refusing a bad line.
+- **Saving.** A save writes the whole notice if it has changed, or else records an error. Its JSON
+  reads back with the same words and readings, and a file that can't be read is never taken for an
+  empty notice. Drawing changes nothing that's saved or exported, and files are only written whole.
+  When saves happen, showing their errors, and saving through kills, power cuts and disk failures
+  are only tested.
 
-Only tested: the Roman spellings, both exports, the screen, and saving through kills, power cuts and
-disk failures. The screen and the caret are tested on emulated terminals of both kinds, with signs
-drawn wide and narrow. Indexes and arithmetic are checked as the program runs. If such a check fails
-while a key is handled, that key is undone and the editor carries on.
+The screen and the caret are tested on emulated terminals of both kinds. The wide one draws every
+character wide that Unicode 14 lists as of ambiguous width. Each is tried on both, apart from the
+ranges for private use, where just the ends are. Indexes and arithmetic are checked as the program
+runs. If such a check fails while a key is handled, that key is undone and the editor carries on.
 
 With 300,000 entries and a notice of 40,000 characters, it started in 0.1 s and took 4 ms for a key.
