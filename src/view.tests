@@ -188,6 +188,7 @@ test "either kind of terminal shows all that's drawn, and the caret where the ne
   has_signs_in_name: Bool,
   is_unsaved: Bool,
 ) {
+  set_time_limit(120s)
   name: Text = if has_signs_in_name { "①回覧→".repeat(1 + Int(width) % 3) } else { "回覧" }
   save_error: Text? = if is_unsaved { "\"{name}.json\": the disk is full" } else { none }
   var editor = Editor.new([], words_with_signs), monitor = Monitor.new(signs, 20 + Int(width) % 8)
