@@ -109,6 +109,17 @@ test "a second editor can't open the same notice" with scenarios {
   })
 }
 
+test "a version that's put in the notice's place while it's open isn't lost" with scenarios {
+  on_machine(() => {
+    process = open("july")
+    write_file("july.json", saved_park)
+    press(process, "no\r{save}", "Saved")
+    close(process)
+    expect read_file("july.json") == `{"pieces":[{"text":"の"}]}`
+    expect scenarios.count_files_containing(saved_park) == 1
+  })
+}
+
 test "a full disk is reported, and the save goes through once there's room" with scenarios {
   on_machine(() => {
     process = open("july")
