@@ -120,6 +120,44 @@ test "a version that's put in the notice's place while it's open isn't lost" wit
   })
 }
 
+// What may happen to the notice's file while it's open.
+type Meddling = nothing | replaced | cut_short
+type Meddlings = List<Meddling> where it.size <= 4
+
+// Changes the file as another program would, and returns what it left there, if anything.
+fn meddle(meddling: Meddling, turn: Int) -> Text? {
+  version: Text = match meddling {
+    :nothing => return none
+    :replaced => `{"pieces":[{"text":"` + "{turn}" + `"}]}`
+    :cut_short => `{"pieces":[{"text":"` + "{turn}番"
+  }
+
+  write_file("july.json", version)
+  version
+}
+
+// The file of a notice that has just の, this many times.
+fn saved_kana(count: Int) -> Text {
+  `{"pieces":[` + List.filled(count, `{"text":"の"}`).join(",") + "]}"
+}
+
+test "saving loses neither her notice nor anything else that was in its file" (meddlings: Meddlings)
+    with scenarios {
+  on_machine(() => {
+    process = open("july")
+    var others = List<Text>()
+    for turn, meddling in meddlings {
+      if meddle(meddling, turn) is some(version) { others.push(version) }
+      process.type_text("no\r")
+      _ = tasks.sleep(1100ms)
+      expect read_file("july.json") == saved_kana(turn + 1)
+    }
+
+    close(process)
+    for version in others { expect scenarios.count_files_containing(version) == 1 }
+  })
+}
+
 test "a full disk is reported, and the save goes through once there's room" with scenarios {
   on_machine(() => {
     process = open("july")
