@@ -36,5 +36,8 @@
   is drawn as 〓.
 - A damaged notice or dictionary stops the program at the start, and is left alone.
 - A notice can be open in only one editor, which holds the hidden file `.NAME.lock`.
+- If something else changes the notice's file while it's open, my next save first copies that
+  version to `NAME.other1.json`, or the next free number. A red line says so until I quit, and is
+  then printed. If the copy can't be made, the save fails.
 - If the notice can't be saved, quitting takes a second Ctrl-Q, prints the easy version and exits
   with 1.

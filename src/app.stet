@@ -11,8 +11,15 @@ import ./view
 
 const save_interval = 1s
 
-// `saved` is what the file holds. `save_error` stays on the screen until a save succeeds.
-pub data App { editor: Editor, saved: Frozen<List<Piece>>, save_error: Text? = none }
+pub data App {
+  editor: Editor,
+  // What was last read from the file or saved in it.
+  saved: Frozen<List<Piece>>,
+  // This stays on the screen until a save succeeds.
+  save_error: Text? = none,
+  // The names of the copies of what something else put in the file.
+  other_versions: List<Text> = [],
+}
 
 pub fn App.open(files: Files) -> App {
   pieces = files.load_notice()
@@ -35,12 +42,19 @@ pub fn App.save(edit self, files: Files) {
   }
 
   claim before Files.save_notice(_, written) { written == (old @editor).with_phrase().pieces }
+  claim before Files.save_notice(_, _) { Files.keep_other_version returned _ }
   claim if Files.save_notice failed _ { @save_error is not none }
   claim identical(@editor, old @editor)
 
   pieces = @editor.with_phrase().pieces
   if pieces == @saved.value and @save_error is none { return }
-  files.save_notice(pieces) catch e {
+  {
+    if files.keep_other_version(@saved.value, pieces) is some(name) {
+      @other_versions.push_unique(name)
+    }
+
+    files.save_notice(pieces)
+  } catch e {
     @save_error = "{e}"
     return
   }
@@ -49,10 +63,16 @@ pub fn App.save(edit self, files: Files) {
   @save_error = none
 }
 
+// She may be typing when a copy is made, so this outlasts her next key.
+pub fn App.warning(self) -> Message? {
+  if @other_versions.is_empty() { return none }
+  Message { label: :other_version_kept, detail: @other_versions.join(", ") }
+}
+
 pub fn App.show(edit self, files: Files, language: Language) {
   ui.intercept_keys(event => @handle(event, files))
   if ui.every("save", save_interval) { @save(files) }
-  view.show(edit @editor, files.name, language, @save_error)
+  view.show(edit @editor, files.name, language, @save_error, @warning())
 }
 
 // Returns false for the keys at which the event loop redraws and suspends.

@@ -46,6 +46,31 @@ pub fn Files.load_notice(self) -> List<Piece> {
   saved.pieces
 }
 
+// Copies the notice's file if it has neither `last` nor `next`, and so was changed by something
+// that the lock can't keep out, such as a synced folder. Returns the name of the copy.
+pub fn Files.keep_other_version(self, last: [Piece], next: [Piece]) -> Text? {
+  file = io.read(@notice()) catch io.Error { reason: :missing, .. } { return none }
+  found = json.decode_saved<SavedNotice>(file) catch _ { return @keep_copy(file) }
+  if found.pieces == last or found.pieces == next { none } else { @keep_copy(file) }
+}
+
+// A save that fails is tried every second, so a copy that's already there isn't made again.
+fn Files.keep_copy(self, file: [u8]) -> Text {
+  claim never uses files except [io.save_new, io.exists, io.read]
+
+  var number = 1
+  loop {
+    name = "{@name}.other{number}.json"
+    if not io.exists(@in_folder(name)) {
+      io.save_new(@in_folder(name), file)
+      return name
+    }
+
+    if io.read(@in_folder(name)) == file { return name }
+    number += 1
+  }
+}
+
 pub fn Files.save_notice(self, pieces: [Piece]) {
   claim before io.save(path, file, _) {
     path == @notice() and file == json.encode(SavedNotice { pieces })

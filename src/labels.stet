@@ -11,6 +11,7 @@ pub type Label =
   | dictionary_created
   | saved
   | not_saved
+  | other_version_kept
   | quit_unsaved
   | exported
   | exported_with_gaps
@@ -31,6 +32,7 @@ table in_japanese(label: Label) -> Text {
   :dictionary_created     => "新しい辞書を作りました"
   :saved                  => "保存しました"
   :not_saved              => "保存できません"
+  :other_version_kept     => "ファイルが他で変更されていたため、その内容を別に残しました"
   :quit_unsaved           => "もう一度 ^Q を押すと、保存せずに本文を表示して終了します"
   :exported               => "書き出しました"
   :exported_with_gaps     => "書き出しました（赤い漢字には読みがありません）"
@@ -55,6 +57,7 @@ table in_english(label: Label) -> Text {
   :dictionary_created => "Created a new dictionary"
   :saved              => "Saved"
   :not_saved          => "Not saved"
+  :other_version_kept => "The file was changed elsewhere. That version is now in"
   :quit_unsaved       => "Press ^Q again to print the notice and quit without saving"
   :exported           => "Exported"
   :exported_with_gaps => "Exported, but the kanji in red have no readings"

@@ -64,6 +64,7 @@ fn edit_notice(files: Files, language: Language) -> ui.Ending {
   }
 
   app.save(files)
+  if app.warning() is some(message) { Console.print(language.tell(message)) }
   if app.save_error is some(reason) {
     Console.print(app.editor.with_phrase().easy())
     fail error.other("can't save the notice, so it's printed above: {reason}")

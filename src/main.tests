@@ -114,9 +114,30 @@ test "a version that's put in the notice's place while it's open isn't lost" wit
     process = open("july")
     write_file("july.json", saved_park)
     press(process, "no\r{save}", "Saved")
+    press(process, "no", "is now in: july.other1.json\n\nSpace convert")
     close(process)
-    expect read_file("july.json") == `{"pieces":[{"text":"の"}]}`
+    expect screen(process).contains("july.other1.json")
+    expect read_file("july.json") == saved_kana(2)
     expect scenarios.count_files_containing(saved_park) == 1
+    expect read_file("july.other1.json") == saved_park
+  })
+}
+
+test "another version is left in place until it can be copied" with scenarios {
+  on_machine(() => {
+    process = open("july")
+    write_file("july.json", saved_park)
+    main_host().edit_disk(disk => disk.free_bytes = saved_park.size - 1)
+    press(process, "no\r", "Not saved")
+    expect read_file("july.json") == saved_park
+
+    // There's now room for the copy, but not for her notice.
+    main_host().edit_disk(disk => disk.free_bytes = saved_park.size)
+    _ = tasks.sleep(3s)
+    main_host().edit_disk(disk => disk.free_bytes = 1 << 20)
+    close(process)
+    expect read_file("july.json") == saved_kana(1)
+    expect read_file("july.other1.json") == saved_park and read_file("july.other2.json") is none
   })
 }
 
@@ -155,6 +176,7 @@ test "saving loses neither her notice nor anything else that was in its file" (m
 
     close(process)
     for version in others { expect scenarios.count_files_containing(version) == 1 }
+    expect read_file("july.other{others.size + 1}.json") is none
   })
 }
 

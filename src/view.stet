@@ -8,14 +8,20 @@ import ./entry_form { EntryForm, Field }
 import ./grid
 import ./input { Input }
 import ./kana { text_of }
-import ./labels { Label, Language }
+import ./labels { Label, Language, Message }
 import ./layout { Layout }
 
 const highlighted = Style { reverse: true }
 const underlined = Style { underline: true }
 const muted = Style { dim: true }
 
-pub fn show(edit editor: Editor, title: Str, language: Language, save_error: Text? = none) {
+pub fn show(
+  edit editor: Editor,
+  title: Str,
+  language: Language,
+  save_error: Text? = none,
+  warning: Message? = none,
+) {
   // Drawing changes nothing that's saved or exported.
   claim identical(editor, Editor { ..old editor, window: editor.window })
 
@@ -44,6 +50,10 @@ pub fn show(edit editor: Editor, title: Str, language: Language, save_error: Tex
 
   if save_error is some(reason) {
     grid.paragraph("{language.say(:not_saved)}: {reason}", Style { color: :red, bold: true })
+  }
+
+  if warning is some(message) {
+    grid.paragraph(language.tell(message), Style { color: :red })
   }
 
   show_status(editor, language)
