@@ -2,7 +2,8 @@
 import tasks
 import extra/tui
 import server/scenarios {
-  HostProcess, becomes_true, main_host, read_file, run_command, start_command, write_file,
+  HostProcess, becomes_true, main_host, read_file, remove_file, run_command, start_command,
+  write_file,
 }
 import ./dictionary_file
 import ./helpers { backspace, home, left, paste, sample_file }
@@ -138,6 +139,28 @@ test "another version is left in place until it can be copied" with scenarios {
     close(process)
     expect read_file("july.json") == saved_kana(1)
     expect read_file("july.other1.json") == saved_park and read_file("july.other2.json") is none
+  })
+}
+
+test "Saved means that the file has her notice, even if it was removed or replaced" with scenarios {
+  on_machine(() => {
+    process = open("july")
+    press(process, "kouen \r", "公園")
+    _ = tasks.sleep(1100ms)
+    if each(true, false) { remove_file("july.json") } else { write_file("july.json", "") }
+    press(process, save, "Saved")
+    expect read_file("july.json") == saved_park
+    close(process)
+  })
+}
+
+test "a notice whose file is removed while it's open isn't lost when she quits" with scenarios {
+  on_machine(() => {
+    write_file("july.json", saved_park)
+    process = open("july")
+    remove_file("july.json")
+    close(process)
+    expect read_file("july.json") == saved_park
   })
 }
 
