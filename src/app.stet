@@ -81,6 +81,11 @@ fn App.handle(edit self, event: tui.Event, files: Files) -> Bool {
   claim before Files.export(_, exported) { exported == (old @editor).with_phrase() }
   claim if event is :key(:char('e'), :ctrl) { Files.export called }
 
+  // She's told that it's saved only if this key wrote the file.
+  claim if event is :key(:char('s'), :ctrl) and @editor.message?.label == :saved {
+    Files.save_notice returned _
+  }
+
   // Every key but Ctrl-L and Ctrl-Z goes to the editor, once and unchanged.
   claim before Editor.handle(_, passed) { passed == event }
   claim Editor.handle.calls.size == if event is :key(:char('l' | 'z'), :ctrl) { 0 } else { 1 }
