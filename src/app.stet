@@ -32,22 +32,16 @@ pub fn App.open(files: Files) -> App {
   App { editor, saved: Frozen.of(pieces) }
 }
 
-// Saves the notice if it has changed. A save that failed may have replaced the file all the same,
-// so it's tried again even if the change has been taken back.
-pub fn App.save(edit self, files: Files) {
-  // With no error to show her, all of the notice has been saved, now or earlier.
-  claim if @save_error is none {
-    @saved.value == @editor.with_phrase().pieces
-      and (Files.save_notice returned _ or (@saved == old @saved and old @save_error is none))
-  }
+fn App.save(edit self, files: Files) {
+  // With no error to show her, all of the notice has been saved.
+  claim (@save_error is none) == (Files.save_notice returned _)
+  claim if @save_error is none { @saved.value == @editor.with_phrase().pieces }
 
   claim before Files.save_notice(_, written) { written == (old @editor).with_phrase().pieces }
   claim before Files.save_notice(_, _) { Files.keep_other_version returned _ }
-  claim if Files.save_notice failed _ { @save_error is not none }
   claim identical(@editor, old @editor)
 
   pieces = @editor.with_phrase().pieces
-  if pieces == @saved.value and @save_error is none { return }
   {
     if files.keep_other_version(@saved.value, pieces) is some(name) {
       @other_versions.push_unique(name)
@@ -63,6 +57,28 @@ pub fn App.save(edit self, files: Files) {
   @save_error = none
 }
 
+// A save that failed may have replaced the file all the same, so it's tried again even if the
+// change has been taken back.
+fn App.save_changes(edit self, files: Files) {
+  // With no error to show her, all of the notice has been saved, now or earlier.
+  claim if @save_error is none {
+    @saved.value == @editor.with_phrase().pieces
+      and (Files.save_notice returned _ or (@saved == old @saved and old @save_error is none))
+  }
+
+  claim identical(@editor, old @editor)
+
+  if @editor.with_phrase().pieces != @saved.value or @save_error is not none { @save(files) }
+}
+
+// If the file has been removed or damaged, the editor has the only copy. But a notice that she
+// hasn't changed doesn't replace a sound one, which may be newer.
+pub fn App.save_before_leaving(edit self, files: Files) {
+  claim if @save_error is none { @saved.value == @editor.with_phrase().pieces }
+
+  if @saved.is_empty() or files.has_notice() { @save_changes(files) } else { @save(files) }
+}
+
 // She may be typing when a copy is made, so this outlasts her next key.
 pub fn App.warning(self) -> Message? {
   if @other_versions.is_empty() { return none }
@@ -71,7 +87,7 @@ pub fn App.warning(self) -> Message? {
 
 pub fn App.show(edit self, files: Files, language: Language) {
   ui.intercept_keys(event => @handle(event, files))
-  if ui.every("save", save_interval) { @save(files) }
+  if ui.every("save", save_interval) { @save_changes(files) }
   view.show(edit @editor, files.name, language, @save_error, @warning())
 }
 
@@ -102,7 +118,7 @@ fn App.handle(edit self, event: tui.Event, files: Files) -> Bool {
     :export => @editor.message = export(@editor.with_phrase(), files)
     :add_entry(entry) => @add_entry(entry, files)
     :quit => {
-      @save(files)
+      @save_before_leaving(files)
       if @save_error is none or was_warned {
         ui.quit()
       } else {

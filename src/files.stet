@@ -46,6 +46,12 @@ pub fn Files.load_notice(self) -> List<Piece> {
   saved.pieces
 }
 
+// Whether the notice's file is there, and can be read as a notice.
+pub fn Files.has_notice(self) -> Bool {
+  _ = json.decode_saved<SavedNotice>(io.read(@notice())) catch _ { return false }
+  true
+}
+
 // Copies the notice's file if it has neither `last` nor `next`, and so was changed by something
 // that the lock can't keep out, such as a synced folder. Returns the name of the copy.
 pub fn Files.keep_other_version(self, last: [Piece], next: [Piece]) -> Text? {

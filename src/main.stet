@@ -63,7 +63,7 @@ fn edit_notice(files: Files, language: Language) -> ui.Ending {
     fail error.other("can't use the terminal: {e}")
   }
 
-  app.save(files)
+  app.save_before_leaving(files)
   if app.warning() is some(message) { Console.print(language.tell(message)) }
   if app.save_error is some(reason) {
     Console.print(app.editor.with_phrase().easy())

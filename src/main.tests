@@ -154,13 +154,25 @@ test "Saved means that the file has her notice, even if it was removed or replac
   })
 }
 
-test "a notice whose file is removed while it's open isn't lost when she quits" with scenarios {
+test "a notice whose file is removed or damaged isn't lost when she quits" with scenarios {
   on_machine(() => {
     write_file("july.json", saved_park)
     process = open("july")
-    remove_file("july.json")
-    close(process)
+    if each(true, false) { remove_file("july.json") } else { write_file("july.json", "") }
+    if each(true, false) { process.type_text(quit) } else { process.signal(:hup) }
+    _ = process.wait_for_exit(10s)
     expect read_file("july.json") == saved_park
+  })
+}
+
+test "a notice that she has only read doesn't replace a newer one" with scenarios {
+  on_machine(() => {
+    write_file("july.json", saved_park)
+    process = open("july")
+    write_file("july.json", saved_kana(1))
+    _ = tasks.sleep(2s)
+    close(process)
+    expect read_file("july.json") == saved_kana(1) and read_file("july.other1.json") is none
   })
 }
 
