@@ -76,6 +76,16 @@ test "a kill loses nothing that's more than a second old" with scenarios {
   })
 }
 
+test "a kill while it's suspended loses nothing" with scenarios {
+  on_machine(() => {
+    process = open("july")
+    process.type_text("kouen \x1a")
+    _ = tasks.sleep(100ms)
+    process.signal(:kill)
+    expect read_file("july.json") == saved_park
+  })
+}
+
 test "a missing dictionary is created, and she's told" with scenarios {
   on_machine(() => {
     process = open("july --folder notices")
