@@ -102,6 +102,11 @@ fn App.handle(edit self, event: tui.Event, files: Files) -> Bool {
     Files.save_notice returned _
   }
 
+  // No key stops the editor, for now or for good, with a change that's neither saved nor reported.
+  claim if (event is :key(:char('z'), :ctrl) or ui.quit called) and @save_error is none {
+    @saved.value == @editor.with_phrase().pieces
+  }
+
   // Every key but Ctrl-L and Ctrl-Z goes to the editor, once and unchanged.
   claim before Editor.handle(_, passed) { passed == event }
   claim Editor.handle.calls.size == if event is :key(:char('l' | 'z'), :ctrl) { 0 } else { 1 }
