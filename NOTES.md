@@ -39,7 +39,7 @@
 - If something else changes the notice's file while it's open, my next save first copies that
   version to `NAME.other1.json`, or the next free number. A red line says so until I quit, and is
   then printed. If the copy can't be made, the save fails.
-- Ctrl-S always writes the file. Quitting writes an unchanged notice only if its file has been
-  removed or damaged.
+- Ctrl-S always writes the file. Quitting and Ctrl-Z save any change, but write an unchanged notice
+  only if its file has been removed or damaged.
 - If the notice can't be saved, quitting takes a second Ctrl-Q, prints the easy version and exits
   with 1.

@@ -102,7 +102,7 @@ fn App.handle(edit self, event: tui.Event, files: Files) -> Bool {
     Files.save_notice returned _
   }
 
-  // No key stops the editor, for now or for good, with a change that's neither saved nor reported.
+  // No key stops the editor, for now or for good, without first trying to save every change.
   claim if (event is :key(:char('z'), :ctrl) or ui.quit called) and @save_error is none {
     @saved.value == @editor.with_phrase().pieces
   }
@@ -111,6 +111,8 @@ fn App.handle(edit self, event: tui.Event, files: Files) -> Bool {
   claim before Editor.handle(_, passed) { passed == event }
   claim Editor.handle.calls.size == if event is :key(:char('l' | 'z'), :ctrl) { 0 } else { 1 }
 
+  // No timer runs while it's suspended.
+  if event is :key(:char('z'), :ctrl) { @save_before_leaving(files) }
   if event is :key(:char('l' | 'z'), :ctrl) { return false }
 
   was_warned = @editor.message?.label == :quit_unsaved
