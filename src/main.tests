@@ -340,6 +340,19 @@ test "an entry that's wrong or can't be saved stays in the form" with scenarios 
   })
 }
 
+test "an entry isn't added to a dictionary that has been saved in Shift JIS" with scenarios {
+  on_machine(() => {
+    process = open("july")
+    shift_jis: List<u8> = [0x82, 0xcc, ' ', 0x82, 0xcc, ' ', '1', '\n']
+    write_file("dictionary.txt", shift_jis)
+    process.type_text("a{add}亜\r")
+    _ = tasks.sleep(100ms)
+    expect scenarios.read_file_bytes("dictionary.txt") == shift_jis
+    expect screen(process).contains("Not added")
+    close(process)
+  })
+}
+
 test "whatever fails, each file is the old one or the new one" with scenarios {
   on_machine(() => {
     first = open("july")
