@@ -353,6 +353,27 @@ test "an entry isn't added to a dictionary that has been saved in Shift JIS" wit
   })
 }
 
+test "an entry is added just when the next start can use it, and else nothing changes"
+    with scenarios {
+  on_machine(() => {
+    process = open("july")
+    line = "\u{feff}の 野 1\n"
+    edited = line.bytes[..each(0..=line.size)]
+    write_file("dictionary.txt", edited)
+    press(process, "a{add}亜\r", "dded: ")
+    was_added = screen(process).contains("Added: ")
+    close(process)
+
+    if not was_added { expect scenarios.read_file_bytes("dictionary.txt") == edited }
+    expect run_command("august").stderr.contains("dictionary.txt") == not was_added
+    if was_added {
+      next = open("august")
+      press(next, "a ", "1/3  亜")
+      close(next)
+    }
+  })
+}
+
 test "whatever fails, each file is the old one or the new one" with scenarios {
   on_machine(() => {
     first = open("july")
