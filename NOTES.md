@@ -20,7 +20,8 @@
 - A cost is a whole number from 0 to 4,294,967,295. A new entry's is 0 unless she changes it.
 - A later line with the same reading and written form replaces the earlier one's cost.
 - A reading is kana, and may have digits and Japanese punctuation. A written form has no spaces.
-- The dictionary is read at the start, so an edit made elsewhere shows at the next start.
+- The dictionary is read at the start, so an edit made elsewhere shows at the next start. If that
+  edit has made it unreadable, a new entry is refused and stays in the form.
 - Moving a boundary keeps the words to its left, and divides those to its right afresh.
 - Canceling a word that was reopened with Ctrl-R gives its kana, as in any other conversion.
 - Capitals and digits stay as they're typed, and so does `-`, `,`, `.`, `:` or `/` after a digit.

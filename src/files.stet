@@ -137,8 +137,10 @@ pub fn Files.create_dictionary(self) -> Bool {
   true
 }
 
-pub fn Files.load_dictionary(self) -> Dictionary {
-  text = io.read_text(@dictionary)
+pub fn Files.load_dictionary(self) -> Dictionary { @parse_dictionary(io.read(@dictionary)) }
+
+fn Files.parse_dictionary(self, file: [u8]) -> Dictionary {
+  text = file.utf8() else fail io.error(@dictionary, :not_utf8)
   dictionary_file.parse(text) catch line {
     fail error.other("{@dictionary.display()}, line {line.number}: {line.problem.message}")
   }
@@ -151,7 +153,11 @@ pub fn Files.add_entry(self, entry: Entry) {
   proved require dictionary_file.is_valid(entry)
   claim if succeeds { io.update returned _ }
 
-  io.update(@dictionary, wait: 5s, file => {
-    dictionary_file.with_entry(file else fail io.error(@dictionary, :missing), entry)
+  io.update(@dictionary, wait: 5s, found => {
+    file = found else fail io.error(@dictionary, :missing)
+
+    // If she has saved it in another encoding, a line of UTF-8 would damage it.
+    _ = @parse_dictionary(file)
+    dictionary_file.with_entry(file, entry)
   })
 }
