@@ -48,3 +48,7 @@ test "an entry is added after a lone byte order mark or carriage return" {
   text = with_entry(file, parse_entry("ナ", "#名", "７")).into_text() else panic("it isn't UTF-8")
   expect parse(text).cheapest(['な']) == Form { written: "#名", cost: 7 }
 }
+
+test "a file whose lines end in a lone CR isn't taken for one long comment" {
+  expect parse("# 地名\rしののめ 東雲 1\r") fails BadLine { number: 1, .. }
+}
