@@ -52,3 +52,29 @@ test "an entry is added after a lone byte order mark or carriage return" {
 test "a file whose lines end in a lone CR isn't taken for one long comment" {
   expect parse("# 地名\rしののめ 東雲 1\r") fails BadLine { number: 1, .. }
 }
+
+table LineEnd         | text: Str {
+  lf                  | "\n"
+  cr_lf               | "\r\n"
+  cr                  | "\r"
+  next_line           | "\u{85}"
+  line_separator      | "\u{2028}"
+  paragraph_separator | "\u{2029}"
+}
+
+test "however its lines end, a file is refused or gives every entry" (
+  lines: List<(Bool, LineEnd)>,
+) {
+  var file = "", entries = 0
+  for (is_comment, end) in lines {
+    file += if is_comment { "# 地名{end.text}" } else { "な 名{entries} 1{end.text}" }
+    if not is_comment { entries += 1 }
+  }
+
+  found = forms(file, "な") catch _ {
+    expect lines.any(((_, end)) => end is not :lf | :cr_lf)
+    return
+  }
+
+  expect found.size == entries
+}
