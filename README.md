@@ -45,7 +45,8 @@ before a vowel, a y or another n (`annnai` is あんない).
 
 ## The dictionary
 Each line of this UTF-8 file has a reading, a written form and a cost, with spaces or tabs between
-them. A lower cost is preferred, and a line that begins with `#` is a comment.
+them, and ends in LF or CR LF. A lower cost is preferred, and a line that begins with `#` is a
+comment.
 
     しののめ 東雲 100
 

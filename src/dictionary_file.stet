@@ -13,6 +13,7 @@ const byte_order_mark = "\u{feff}"
 
 pub table Problem | message: LogLine {
   wrong_fields    | "expected a reading, a written form and a cost"
+  bad_line_end    | "lines must end in LF or CR LF"
   bad_reading     | "the reading must be in kana"
   bad_written     | "the written form must be one word, without spaces"
   bad_cost        | "the cost must be a whole number from 0 to 4294967295"
@@ -110,6 +111,8 @@ spec fn spell(fields: [[Char]], entry: Entry) -> Bool {
     and are_digits_of(cost, entry.form.cost)
 }
 
+fn is_other_line_end(char: Char) -> Bool { char is '\r' | '\u{85}' | '\u{2028}' | '\u{2029}' }
+
 fn parse_line(line: Str) -> Entry? {
   claim if line.is_empty() { succeeds and result is none }
   claim every entry: Entry {
@@ -120,7 +123,13 @@ fn parse_line(line: Str) -> Entry? {
 
   chars = line.char_list()
   fields = chars.split_where(char => char.is_space()).filter(field => field.size > 0)
-  if fields.is_empty() or fields[0][0] == '#' { return none }
+  if fields.is_empty() { return none }
+  if fields[0][0] == '#' {
+    // With any other kind of line end, a comment would hide all the entries after it.
+    if unicode.trim(line).chars.any(is_other_line_end) { fail Problem.bad_line_end }
+    return none
+  }
+
   [reading, written, cost] = fields else fail Problem.wrong_fields
   entry_of(reading, written, cost)
 }

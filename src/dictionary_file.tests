@@ -50,7 +50,7 @@ test "an entry is added after a lone byte order mark or carriage return" {
 }
 
 test "a file whose lines end in a lone CR isn't taken for one long comment" {
-  expect parse("# 地名\rしののめ 東雲 1\r") fails BadLine { number: 1, .. }
+  expect parse("# 地名\rしののめ 東雲 1\r") fails BadLine { number: 1, problem: :bad_line_end }
 }
 
 table LineEnd         | text: Str {

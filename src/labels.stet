@@ -43,6 +43,7 @@ table in_japanese(label: Label) -> Text {
   :field(:written)        => "表記"
   :field(:cost)           => "コスト"
   :refused(:wrong_fields) => "よみ・表記・コストを入力してください"
+  :refused(:bad_line_end) => "改行コードは、LF か CR LF にしてください"
   :refused(:bad_reading)  => "よみは、かなで入力してください"
   :refused(:bad_written)  => "表記は、空白を入れずに入力してください"
   :refused(:bad_cost)     => "コストは、0から4294967295までの整数で入力してください"
