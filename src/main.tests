@@ -400,6 +400,16 @@ test "whatever fails, each file is the old one or the new one" with scenarios {
   })
 }
 
+test "Backspace cancels a conversion on a terminal that sends it as Ctrl-H" with scenarios {
+  on_machine(() => {
+    process = open("july")
+    process.type_text("kouen \x08")
+    close(process)
+    expect read_file("july.json")
+      == `{"pieces":[{"text":"こ"},{"text":"う"},{"text":"え"},{"text":"ん"}]}`
+  })
+}
+
 // Runs the scene on an empty notice, with the starter dictionary.
 fn on_first_start(scene: fn(HostProcess)) {
   scenarios.run(main, autostart: false, () => {
