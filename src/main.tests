@@ -410,6 +410,33 @@ test "Backspace cancels a conversion on a terminal that sends it as Ctrl-H" with
   })
 }
 
+// The first is what the other tests send.
+const spellings_of_keys: List<List<Text>> = [
+  [backspace, "\x08"],
+  ["\r", "\x1bOM"],
+  [left, "\x1bOD"],
+  [helpers.up, "\x1bOA"],
+  [home, "\x1bOH", "\x1b[1~", "\x1b[7~"],
+  [helpers.shift_left, "\x1b[d"],
+]
+
+test "a key does the same in every state, however the terminal sends it" with scenarios {
+  on_machine(() => {
+    state = each("kouen \r", "kouen", "kouen ", "\x14ab", "kouen{add}", "{add}kouen ")
+    screens = each(spellings_of_keys).map(key => {
+      remove_file("july.json")
+      process = open("july")
+      process.type_text("no\r{state}{key}1")
+      _ = tasks.sleep(100ms)
+      shown = screen(process)
+      close(process)
+      shown
+    })
+
+    for shown in screens { expect shown == screens[0] }
+  })
+}
+
 // Runs the scene on an empty notice, with the starter dictionary.
 fn on_first_start(scene: fn(HostProcess)) {
   scenarios.run(main, autostart: false, () => {
