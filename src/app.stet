@@ -86,9 +86,14 @@ pub fn App.warning(self) -> Message? {
 }
 
 pub fn App.show(edit self, files: Files, language: Language) {
-  ui.intercept_keys(event => @handle(event, files))
+  ui.intercept_keys(event => @handle(as_meant(event), files))
   if ui.every("save", save_interval) { @save_changes(files) }
   view.show(edit @editor, files.name, language, @save_error, @warning())
+}
+
+// Some terminals send Backspace as Ctrl-H.
+fn as_meant(event: tui.Event) -> tui.Event {
+  if event is :key(:char('h'), :ctrl) { :key(:backspace, :plain) } else { event }
 }
 
 // Returns false for the keys at which the event loop redraws and suspends.
