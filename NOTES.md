@@ -1,5 +1,19 @@
 # Notes
 
+## Open questions
+- Should a new entry be for the whole phrase? In a conversion, Ctrl-A offers only the focused word's
+  kana: かみ, if かみやしき was divided wrongly. She has to press Esc first, or type the rest.
+- Should there be an undo? Backspace removes a whole word, and so do Ctrl-R, Esc and Esc. That's
+  saved within a second.
+- Should the easy version give a reading for every word that isn't kana? It gives none for a name in
+  Hangul or hentaigana, or for 〆 or ㈱, and the export doesn't say so.
+- Should a kanji and its variation selector be joined when they come as separate keys, as from
+  another input method? They show as 葛〓 and export correctly, but deleting the 〓 loses the variant.
+  A paste keeps them together.
+- Should an export keep an earlier one that she has edited by hand? It replaces it without asking.
+- Should links be followed? A notice whose file is a link opens, but every save is refused, with an
+  error. A dictionary.txt that links out of the folder stops the start: use `--dictionary` for that.
+
 ## Rules that must always hold
 1. The first proposal is the division with the lowest total dictionary cost, among those that leave
    the fewest kana outside the dictionary.

@@ -17,6 +17,9 @@ Type `natsumatsurinooshirase`, and press Space, Enter, Ctrl-E and Ctrl-Q. That l
 | july.json | The notice with its readings. Changes are saved every second, and at the end. |
 | dictionary.txt | Your dictionary. If there's none, you get a starter of about 700 entries. |
 
+If something else, such as a synced folder, changes july.json while it's open, your next save keeps
+that version as july.other1.json, and tells you. To read it, open the notice july.other1.
+
 Without `--english` the screen is in Japanese, and without `--folder` it uses the current folder.
 `--dictionary PATH` names another dictionary file.
 
@@ -58,7 +61,7 @@ type its code point in capitals and press Ctrl-U: `9AD9` becomes 髙.
 Proved, for every call that returns. Each item ends with where its proof stops.
 - **The first proposal.** Space divides the whole phrase, and no other division leaves less kana
   outside the dictionary, or leaves as little and costs less. Turning Roman letters into that phrase
-  is only tested.
+  is only tested, and so is Space in the form.
 - **Canceling.** Esc or Backspace in a conversion gives back exactly what was typed, whatever was
   moved or chosen, and changes neither the notice nor the form's fields. That holds in the form too.
   Reading keys from the terminal is only tested.
@@ -79,12 +82,13 @@ Proved, for every call that returns. Each item ends with where its proof stops.
   the new text, and it gives the same entries and the new one, which replaces only one with the same
   reading and written form. The editor's own dictionary changes in the same way, and only once the
   file has been saved. Getting that text to and from the disk is only tested, and so are comments,
-  katakana readings, full-width costs and refusing a bad line.
-- **Saving.** A save writes the whole notice if it has changed, or else records an error. Its JSON
-  reads back with the same words and readings, and a file that can't be read is never taken for an
-  empty notice. Drawing changes nothing that's saved or exported, and files are only written whole.
-  When saves happen, showing their errors, and saving through kills, power cuts and disk failures
-  are only tested.
+  katakana readings, full-width costs, and refusing a bad line or an entry for an unreadable file.
+- **Saving.** A save either writes the whole notice or records an error. Ctrl-S says Saved only if
+  it wrote the file, and Ctrl-Q and Ctrl-Z first try to save any change. The JSON reads back with
+  the same words and readings, and a file that can't be read is never taken for an empty notice.
+  Drawing changes nothing that's saved or exported, and files are only written whole. The rest is
+  only tested: saving every second, showing errors, a file that's changed or removed while it's
+  open, and saving through kills, power cuts and disk failures.
 
 The screen and the caret are tested on emulated terminals of both kinds. The wide one draws every
 character wide that Unicode 14 lists as of ambiguous width. Each is tried on both, apart from the
