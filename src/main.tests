@@ -6,7 +6,7 @@ import server/scenarios {
   write_file,
 }
 import ./dictionary_file
-import ./helpers { backspace, home, left, paste, sample_file }
+import ./helpers { backspace, escape, f7, home, left, paste, right, sample_file, shift_right }
 import ./terminals { Emulator, Signs }
 
 const quit = "\x11"
@@ -498,5 +498,44 @@ test "a row is redrawn in place as a sign is converted, entered and deleted" wit
     expect_row(process, "komejirushi ", "※ あい", 3)
     expect_row(process, "\r", "※ あい", 3)
     expect_row(process, backspace, "あい", 1)
+  })
+}
+
+test "a name that was divided wrongly is added under its whole reading" with scenarios {
+  on_first_start(process => {
+    expect_row(process, "kamiyashiki ", "上|や|し|き", 3)
+    expect_row(process, add, " Reading  かみやしき", 21)
+    expect_row(process, "\r{paste("上屋敷")}\r", "上屋敷", 7)
+    press(process, "\r{export}", "Exported")
+    expect read_file("july.easy.txt") == "上屋敷（かみやしき）\n"
+    expect_row(process, "kami ", "上屋敷上", 9)
+  })
+}
+
+test "a reading that she trims becomes one word, and canceling gives all her kana" with scenarios {
+  on_first_start(process => {
+    keys = "natsumatsurinokamiyashikikouenn {f7}{right}{right}{add}"
+    expect_row(process, keys, " Reading  かみやしきこうえん", 29)
+    expect_row(process, "{backspace.repeat(4)}\r{paste("上屋敷")}", " Written  上屋敷", 17)
+    expect_row(process, "\r", "ナツマツリ|の|上屋敷|公園", 21)
+    expect_row(process, escape, "なつまつりのかみやしきこうえん", 31)
+  })
+}
+
+test "a word whose end she has moved is offered alone, and the next one stays" with scenarios {
+  on_first_start(process => {
+    keys = "kamiyashikikouenn {shift_right.repeat(3)}{right}{f7}{left}{add}"
+    expect_row(process, keys, " Written", 11)
+    expect screen(process).contains("Reading  かみやしき\n")
+    expect_row(process, "{paste("上屋敷")}\r", "上屋敷|コウエン", 7)
+  })
+}
+
+test "closing the form, or a refused entry, leaves the conversion as it was" with scenarios {
+  on_first_start(process => {
+    press(process, "kamiyashiki  {add}", "Add a word")
+    if each(false, true) { press(process, "\r\r", "Not added") }
+    expect_row(process, escape, "神|や|し|き", 3)
+    expect read_file("dictionary.txt") == dictionary_file.starter
   })
 }
