@@ -1,6 +1,6 @@
 // The editor's state, and what each key does to it. Nothing here draws or uses a file.
 import extra/tui { Keystroke }
-import ./conversion { Conversion }
+import ./conversion { Conversion, readings }
 import ./dictionary { Dictionary, Entry, with_form }
 import ./dictionary_file
 import ./entry_form { EntryForm }
@@ -213,6 +213,23 @@ pub fn Editor.learn(edit self, entry: Entry) {
   claim @notice == old @notice
   claim keeps_typed(old @input, @input)
   claim (@input is :converting(_)) == (old @input is :converting(_))
+
+  // If the kana from the focus on begins with its reading, that much is one word, in the new form.
+  // The words to the left stay, and so do those to the right unless the word's end has moved.
+  claim if old @input is :converting(before) and @input is :converting(after) {
+    at = before.focus
+    if entry.reading.size > 0 and readings(before.words[at..]).starts_with(entry.reading) {
+      after.focus == at
+        and after.words[..at] == before.words[..at]
+        and after.words[at].reading == entry.reading
+        and after.words[at].written == entry.form.written
+        and if before.words[at].reading == entry.reading {
+          after.words[at + 1..] == before.words[at + 1..]
+        }
+    } else {
+      after == before
+    }
+  }
 
   // The dictionary in use changes just as the one in her file does.
   claim every reading: Kana {

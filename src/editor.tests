@@ -1,6 +1,7 @@
 import ./helpers {
   after_typing, backspace, down, escape, left, paste, right, shift_left, shift_right, up,
 }
+import ./romaji { Typing }
 
 fn easy(keys: Str) -> Text { after_typing(keys).notice.easy() }
 
@@ -93,4 +94,76 @@ test "the notice agrees with two plain lists, of what's before the caret and aft
 
     expect editor.notice.easy() == (before + after).join("") and editor.notice.caret == before.size
   }
+}
+
+// Types the keys, and takes any entry to have been saved.
+fn Editor.press(edit self, keys: Str) {
+  for event in helpers.events(keys) {
+    if @handle(event) is some(:add_entry(entry)) { @learn(entry) }
+  }
+}
+
+fn Editor.phrase(self) -> Conversion {
+  :converting(phrase) = @input else panic("a phrase is being converted")
+  phrase
+}
+
+// Presses Ctrl-A, trims the reading that's offered and adds the name, and checks each step.
+fn Editor.add_name(edit self, name: Str, trim: Int, has_moved_end: Bool) {
+  before = @phrase()
+  (at, own) = (before.focus, before.focused().reading)
+  rest = before.words[at..].flat_map(word => word.reading)
+  offer = if has_moved_end { own } else { rest }
+  @press("\x01")
+  form = @form else panic("the form is open")
+  expect form.value(:reading) == text_of(offer)
+  expect form.field == if offer == own { :written } else { :reading }
+
+  // The name is used even if it costs more than the other forms.
+  size = offer.size - trim % offer.size
+  if offer == own { @press(up) }
+  @press("{backspace.repeat(offer.size - size)}\r{paste(name)}\t{trim}\r")
+
+  after = @phrase()
+  expect after.focus == at and after.words[..at] == before.words[..at]
+  expect after.focused().reading == rest[..size] and after.focused().written == name
+  if size == own.size {
+    expect after.words[at + 1..] == before.words[at + 1..]
+  } else if size < rest.size {
+    afresh = Conversion.new(Typing { kana: rest[size..] }, @dictionary.value)
+    expect after.words[at + 1..] == afresh.words
+  }
+}
+
+type Rework = key(u8) | add_name(trim: u8) | add_other_word | close_form
+type Reworks = List<Rework> where it.size <= 30
+
+test "a name gets the reading that she sees, wherever it is in the phrase" (steps: Reworks) {
+  typed = "shinonomenokouennazuman"
+  keys = [left, right, right, shift_left, shift_right, " ", helpers.f7]
+
+  // `moved` has the positions of the words whose ends she has moved.
+  var editor = after_typing("azuma \r{typed} "), moved = List<Int>()
+  for turn, step in steps {
+    before = editor.phrase()
+    match step {
+      :key(pick) => editor.press(keys[Int(pick) % keys.size])
+      :add_name(trim) => editor.add_name("名{turn}", trim, moved.has(before.focus))
+      :add_other_word => {
+        editor.press("\x01")
+        if editor.form?.field == :written { editor.press(up) }
+        editor.press("ta\t田\r")
+      }
+      :close_form => editor.press("\x01{escape}")
+    }
+
+    if step is :add_other_word | :close_form { expect editor.phrase() == before }
+    if editor.phrase().words[before.focus].reading != before.focused().reading {
+      moved.retain(at => at < before.focus)
+      if step is :key(_) { moved.push(before.focus) }
+    }
+  }
+
+  editor.press(escape)
+  expect editor.input == after_typing(typed).input and editor.notice.easy() == "東（あずま）"
 }
