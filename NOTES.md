@@ -1,8 +1,6 @@
 # Notes
 
 ## Open questions
-- Should a new entry be for the whole phrase? In a conversion, Ctrl-A offers only the focused word's
-  kana: かみ, if かみやしき was divided wrongly. She has to press Esc first, or type the rest.
 - Should there be an undo? Backspace removes a whole word, and so do Ctrl-R, Esc and Esc. That's
   saved within a second.
 - Should the easy version give a reading for every word that isn't kana? It gives none for a name in
@@ -17,7 +15,8 @@
 ## Rules that must always hold
 1. The first proposal is the division with the lowest total dictionary cost, among those that leave
    the fewest kana outside the dictionary.
-2. Canceling gives me back exactly the kana that I typed, whatever I moved or chose.
+2. Canceling gives me back exactly the kana that I typed, whatever I moved or chose, and also after
+   an entry has changed the division.
 3. Each converted word keeps the reading that I entered it with.
 4. The caret never lands in the middle of a double-width character, and is shown where my next key
    will go, whether my terminal draws signs such as ※ wide or narrow.
@@ -25,6 +24,7 @@
 6. Neither my notice nor my dictionary is lost or damaged, and I'm told if a save fails.
 7. No character of a row is pushed off the screen.
 8. Drawing adds nothing to my saved notice or my exports.
+9. Adding an entry changes no word in my notice, and none to the left of the focused word.
 
 ## Other rules
 - A converted word is one unit: the caret steps over it, and Backspace removes all of it.
@@ -38,6 +38,11 @@
 - The dictionary is read at the start, so an edit made elsewhere shows at the next start. If that
   edit has made it unreadable, a new entry is refused and stays in the form.
 - Moving a boundary keeps the words to its left, and divides those to its right afresh.
+- For Ctrl-A, I've moved a word's end only if Shift-Left or Shift-Right did move it, even back to
+  where it was. That's forgotten once the word is divided afresh, or an entry moves its end.
+- A new entry is used at the focus whatever it costs. If that moves the word's end, the words to its
+  right are divided afresh, and otherwise they stay. Any other reading, a refused entry or closing
+  the form leaves the conversion as it was.
 - Canceling a word that was reopened with Ctrl-R gives its kana, as in any other conversion.
 - Capitals and digits stay as they're typed, and so does `-`, `,`, `.`, `:` or `/` after a digit.
   With no phrase, Space is a full-width space.

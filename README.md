@@ -57,6 +57,12 @@ To add a name, type its reading and press Ctrl-A. Spell out the written form a k
 convert another word and delete what you don't need, or paste it. For a kanji that's in no entry,
 type its code point in capitals and press Ctrl-U: `9AD9` becomes 髙.
 
+**The editor can't know where a name ends, so you must check the reading.** In a conversion, Ctrl-A
+offers the kana from the start of the focused word to the end of the phrase, or just that word's if
+you've moved its end yourself. If the offer is longer than the word, the form opens in Reading: trim
+it with Backspace, and press Enter. Once the entry is added, if the kana from the focused word onward
+begins with its reading, that much becomes one word in the new form.
+
 ## What's proved, and what's tested
 Proved, for every call that returns. Each item ends with where its proof stops.
 - **The first proposal.** Space divides the whole phrase, and no other division leaves less kana

@@ -1,11 +1,12 @@
 // A phrase that's being converted: where its words divide, and how each one is written.
-import ./dictionary { Dictionary }
+import ./dictionary { Dictionary, Entry }
 import ./division { Span }
 import ./kana { Kana, text_of }
 import ./notice { Piece, is_control, sounds_of, words_in }
 import ./romaji { Typing }
 
-pub data Word { reading: Kana, written: Text }
+// `has_moved_end` is true if she put the word's end where it is, with Shift and an arrow.
+pub data Word { reading: Kana, written: Text, has_moved_end: Bool = false }
 
 pub spec fn readings(words: [Word]) -> [Char] { words.flat_map(word => word.reading) }
 
@@ -105,6 +106,15 @@ pub fn Conversion.reopen(piece: Piece) -> Conversion? {
 
 pub fn Conversion.focused(self) -> read Word { @words[@focus] }
 
+// Returns the kana from the start of the focused word to the end of the phrase.
+fn Conversion.kana_from_focus(self) -> Kana { @words[@focus..].flat_map(word => word.reading) }
+
+// Returns the reading to offer for a new entry. A name that isn't in the dictionary has probably
+// been divided wrongly, so the focused word's end counts only if she put it there.
+pub fn Conversion.offered_reading(self) -> Kana {
+  if @focused().has_moved_end { @focused().reading } else { @kana_from_focus() }
+}
+
 // Returns the ways to write the focused word: the dictionary's, and then hiragana and katakana.
 pub fn Conversion.alternatives(self, dictionary: Dictionary) -> List<Text> {
   reading = @focused().reading
@@ -133,12 +143,21 @@ pub fn Conversion.apply(edit self, change: Change, dictionary: Dictionary) {
   match change {
     :focus_previous => if @focus > 0 { @focus -= 1 }
     :focus_next => if @focus + 1 < @words.size { @focus += 1 }
-    :shorten => @resize(@focused().reading.size - 1, dictionary)
-    :lengthen => @resize(@focused().reading.size + 1, dictionary)
+    :shorten => @move_end(-1, dictionary)
+    :lengthen => @move_end(1, dictionary)
     :previous_form => @write_as(@neighboring_form(-1, dictionary))
     :next_form => @write_as(@neighboring_form(1, dictionary))
     :choose(form) => if @alternatives(dictionary).has(form) { @write_as(form) }
   }
+}
+
+// If the kana from the focus on begins with the entry's reading, makes that much the focused word,
+// in the entry's form. The dictionary must already have the entry.
+pub fn Conversion.use_entry(edit self, entry: Entry, dictionary: Dictionary) {
+  if entry.reading.is_empty() or not @kana_from_focus().starts_with(entry.reading) { return }
+
+  if entry.reading != @focused().reading { @resize(entry.reading.size, dictionary) }
+  @write_as(entry.form.written)
 }
 
 fn Conversion.write_as(edit self, written: Str) { @words[@focus].written = written }
@@ -149,11 +168,20 @@ fn Conversion.neighboring_form(self, step: Int, dictionary: Dictionary) -> Text 
   forms[(at + step).floor_mod(forms.size)]
 }
 
-// Gives the focused word this many kana, if the phrase allows it, and divides the rest afresh.
-fn Conversion.resize(edit self, size: Int, dictionary: Dictionary) {
-  rest = @words[@focus..].flat_map(word => word.reading)
-  if not 1 <= size <= rest.size { return }
+// Moves the end of the focused word, if the phrase allows it.
+fn Conversion.move_end(edit self, step: Int, dictionary: Dictionary) {
+  size = @focused().reading.size + step
+  if not 1 <= size <= @kana_from_focus().size { return }
 
+  @resize(size, dictionary)
+  @words[@focus].has_moved_end = true
+}
+
+// Gives the focused word this many kana, and divides the rest afresh.
+fn Conversion.resize(edit self, size: Int, dictionary: Dictionary) {
+  require 1 <= size <= @kana_from_focus().size
+
+  rest = @kana_from_focus()
   reading = copy rest[..size]
   resized = word_for(Span { form: dictionary.cheapest(reading), reading })
   @words = @words[..@focus] + [resized] + propose(rest[size..], dictionary)

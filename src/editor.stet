@@ -160,7 +160,7 @@ pub fn Editor.handle(edit self, event: tui.Event) -> Request? {
     (:char('e'), :ctrl) => return :export
     (:char('q' | 'c'), :ctrl) => return :quit
     _ if @form is not none => return @press_in_form(stroke)
-    (:char('a'), :ctrl) => @form = EntryForm.new(@input.current_reading())
+    (:char('a'), :ctrl) => @form = EntryForm.new(@input)
     (:char('t'), :ctrl) => @enter(@input.switch_script())
     (:char('r'), :ctrl) => @reconvert()
     (:char('p'), :ctrl) => @shows_readings = not @shows_readings
@@ -207,7 +207,7 @@ fn Editor.press_in_form(edit self, stroke: Keystroke) -> Request? {
   }
 }
 
-// Takes in an entry that has been saved. If its reading is being converted, the entry is chosen.
+// Takes in an entry that has been saved. If its reading is at the focus, the entry is used there.
 pub fn Editor.learn(edit self, entry: Entry) {
   // A new entry changes no word that's already in the notice.
   claim @notice == old @notice
@@ -239,9 +239,7 @@ pub fn Editor.learn(edit self, entry: Entry) {
   }
 
   @dictionary.edit_value(dictionary => dictionary.add(entry))
-  if edit @input is :converting(phrase) and phrase.focused().reading == entry.reading {
-    phrase.apply(:choose(entry.form.written), @dictionary.value)
-  }
+  if edit @input is :converting(phrase) { phrase.use_entry(entry, @dictionary.value) }
 
   @form = none
   @message = Message { label: :added, detail: "{entry.form.written}（{text_of(entry.reading)}）" }

@@ -5,6 +5,7 @@ import extra/tui { Keystroke }
 import ./dictionary { Dictionary, Entry }
 import ./dictionary_file
 import ./input { Input, cancels, keeps_typed }
+import ./kana { Kana, text_of }
 import ./notice { Piece, characters }
 
 // Only the lowest cost makes a new name the first proposal, whatever scale her dictionary uses.
@@ -16,10 +17,18 @@ pub type Outcome = submitted | canceled
 // `values` has the text of each field, in the order of Field.
 pub data EntryForm { values: [Text; 3], field: Field, input: Input = Input.new() }
 
-pub fn EntryForm.new(reading: Str) -> EntryForm {
+// Returns a form for the phrase, if any. It opens in Reading if she has that to type or to trim.
+pub fn EntryForm.new(input: Input) -> EntryForm {
+  reading: Kana = match input {
+    :typing(typing) => typing.finished()
+    :converting(phrase) => phrase.offered_reading()
+    :letters => []
+  }
+
+  spans_words = input is :converting(phrase) and reading.size > phrase.focused().reading.size
   EntryForm {
-    values: [reading, "", usual_cost],
-    field: if reading.is_empty() { :reading } else { :written },
+    values: [text_of(reading), "", usual_cost],
+    field: if reading.is_empty() or spans_words { :reading } else { :written },
   }
 }
 

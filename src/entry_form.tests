@@ -2,7 +2,7 @@ import ./dictionary { Form }
 import ./helpers { backspace, escape, events, sample_words, up }
 
 fn filled(keys: Str) -> (EntryForm, Outcome?) {
-  var form = EntryForm.new(""), outcome: Outcome? = none
+  var form = EntryForm.new(Input.new()), outcome: Outcome? = none
   for event in events(keys) {
     outcome = form.press(Keystroke.from_event(event) else panic("that isn't a key"), sample_words)
   }

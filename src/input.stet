@@ -125,15 +125,6 @@ pub fn Input.has_phrase(self) -> Bool {
   }
 }
 
-// Returns the kana that's being typed, or the focused word's.
-pub fn Input.current_reading(self) -> Text {
-  match self {
-    :typing(typing) => text_of(typing.finished())
-    :converting(phrase) => text_of(phrase.focused().reading)
-    :letters => ""
-  }
-}
-
 // Typing on from a conversion accepts it. A character that isn't ASCII comes from some other input
 // method, so it's entered as it is.
 fn Input.type_char(edit self, char: Char) -> List<Piece> {
