@@ -539,3 +539,44 @@ test "closing the form, or a refused entry, leaves the conversion as it was" wit
     expect read_file("dictionary.txt") == dictionary_file.starter
   })
 }
+
+// Converts and accepts each word with this dictionary, and expects these exports.
+fn expect_exports(dictionary: Str, words: Str, plain: Str, easy: Str) {
+  on_machine(() => {
+    write_file("dictionary.txt", dictionary)
+    process = open("july")
+    press(process, "{words.replace(" ", " \r")} \r{export}", "Exported: ")
+    expect read_file("july.plain.txt") == "{plain}\n" and read_file("july.easy.txt") == "{easy}\n"
+    close(process)
+  })
+}
+
+test "the easy version gives the reading of a name in any script" with scenarios {
+  expect_exports(
+    "きむ 김 0\nいわん Иван 0\nしめ 〆 0\nかぶ ㈱ 0\nしづ \u{1b045}づ 0",
+    "kimu iwann shime kabu shidu",
+    "김Иван〆㈱\u{1b045}づ",
+    "김（きむ）Иван（いわん）〆（しめ）㈱（かぶ）\u{1b045}づ（しづ）",
+  )
+}
+
+test "the easy version gives no reading for signs or ordinary kana" with scenarios {
+  expect_exports(
+    "こめ ※ 0\nいち ① 0\nせんたー センター 0\nごみ ｺﾞﾐ 0\nすずき すゞき 0",
+    "kome ichi sennta- gomi suzuki",
+    "※①センターｺﾞﾐすゞき",
+    "※①センターｺﾞﾐすゞき",
+  )
+}
+
+test "Ctrl-P shows the reading of a saved name in Hangul, and a pasted one isn't a gap"
+    with scenarios {
+  on_machine(() => {
+    write_file("july.json", `{"pieces":[{"text":"김","reading":"きむ"},{"text":"이"}]}`)
+    process = open("july")
+    expect_row(process, "\x10", "김（きむ）이", 13)
+    press(process, export, "Exported: ")
+    expect read_file("july.easy.txt") == "김（きむ）이\n"
+    close(process)
+  })
+}
