@@ -39,6 +39,13 @@ pub fn Piece.easy(self) -> Text {
     result == "{@text}（{reading}）"
   }
 
+  // Nor is a word with a letter of any other script but kana.
+  claim if @reading is some(reading) and any char in @text.chars {
+    unicode.is_letter(char) and unicode.script(char) is not :hiragana | :katakana | :common
+  } {
+    result == "{@text}（{reading}）"
+  }
+
   if @reading is some(reading) and needs_reading(@text) { "{@text}（{reading}）" } else { @text }
 }
 
