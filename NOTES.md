@@ -3,8 +3,8 @@
 ## Open questions
 - Should there be an undo? Backspace removes a whole word, and so do Ctrl-R, Esc and Esc. That's
   saved within a second.
-- Should the easy version give a reading for every word that isn't kana? It gives none for a name in
-  Hangul or hentaigana, or for 〆 or ㈱, and the export doesn't say so.
+- Should a sign that's made of kanji or letters get a reading, as ㈱ does? ㍿, ㍻, 🈚, Ⓐ and ㎏ get
+  none, since they aren't a kanji in parentheses or a circle.
 - Should a kanji and its variation selector be joined when they come as separate keys, as from
   another input method? They show as 葛〓 and export correctly, but deleting the 〓 loses the variant.
   A paste keeps them together.
@@ -20,7 +20,8 @@
 3. Each converted word keeps the reading that I entered it with.
 4. The caret never lands in the middle of a double-width character, and is shown where my next key
    will go, whether my terminal draws signs such as ※ wide or narrow.
-5. Both exports say just what my notice says, and the easy one adds the readings.
+5. Both exports say just what my notice says, and the easy one adds the reading of every converted
+   word that someone who reads only kana couldn't read.
 6. Neither my notice nor my dictionary is lost or damaged, and I'm told if a save fails.
 7. No character of a row is pushed off the screen.
 8. Drawing adds nothing to my saved notice or my exports.
@@ -46,8 +47,9 @@
 - Canceling a word that was reopened with Ctrl-R gives its kana, as in any other conversion.
 - Capitals and digits stay as they're typed, and so does `-`, `,`, `.`, `:` or `/` after a digit.
   With no phrase, Space is a full-width space.
-- The easy version gives a reading after each whole word that has kanji or Roman letters, in
-  full-width parentheses. Pasted kanji have none: they're drawn in red, and the export says so.
+- The easy version gives a reading after the whole word, in full-width parentheses. Ⅲ, ℓ, 〼, ゟ and
+  ヿ count as letters that need one, and the small ㇰ counts as ordinary kana.
+- Pasted text has no readings. Only its kanji are drawn in red, and the export tells of only those.
 - Saves and exports include the phrase that's being typed, as if it were accepted.
 - An export is UTF-8, ends with a line feed unless it's empty, and replaces the last one.
 - Signs whose width depends on the terminal, such as ※ and ①, get two columns everywhere on the

@@ -17,6 +17,10 @@ Type `natsumatsurinooshirase`, and press Space, Enter, Ctrl-E and Ctrl-Q. That l
 | july.json | The notice with its readings. Changes are saved every second, and at the end. |
 | dictionary.txt | Your dictionary. If there's none, you get a starter of about 700 entries. |
 
+The easy version and Ctrl-P give the reading of each converted word that has a letter of any script
+but ordinary hiragana and katakana. That includes hentaigana, 〆, and a kanji in parentheses or a
+circle, such as ㈱ or ㊗. A word of only ordinary kana, digits, punctuation and signs gets none.
+
 If something else, such as a synced folder, changes july.json while it's open, your next save keeps
 that version as july.other1.json, and tells you. To read it, open the notice july.other1.
 
@@ -82,8 +86,9 @@ Proved, for every call that returns. Each item ends with where its proof stops.
   widths, handing the text and the caret to the layout, scrolling and drawing are only tested.
 - **Exports.** If Ctrl-E reports success, the plain file was saved with just the notice's text and
   the phrase being typed, and a last line feed if it needs one. The easy file adds only readings in
-  parentheses, and has one for every converted word with kanji. Telling kanji from other characters,
-  and the rule for words that have none, are only tested.
+  parentheses, and has one for every converted word with kanji, or with a letter that Unicode gives
+  to any one script but kana, such as Hangul or Cyrillic. Hentaigana, 〆, ㈱ and their like, and which
+  words get no reading, are only tested, on every character in Unicode.
 - **The dictionary.** Adding an entry keeps the file's earlier text. If that could be read, so can
   the new text, and it gives the same entries and the new one, which replaces only one with the same
   reading and written form. The editor's own dictionary changes in the same way, and only once the

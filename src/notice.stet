@@ -12,18 +12,36 @@ pub Piece is Json
 
 pub fn Piece.is_line_break(self) -> Bool { @text == "\n" }
 
-// Whether someone who reads only kana can't read it. Rare name kanji often have private code
-// points.
-fn is_hard(char: Char) -> Bool {
+// Rare name kanji often have private code points.
+fn is_kanji(char: Char) -> Bool {
   unicode.script(char) is :han or unicode.category(char) is :private_use
+}
+
+// Whether it's a kanji in parentheses or a circle, such as ㈱ or ㊗, which Unicode takes for a
+// sign.
+fn is_enclosed_kanji(char: Char) -> Bool {
+  char is '㈠'..='㉇' | '㊀'..='㊰' | '🉀'..='🉈' | '🉐' | '🉑'
+}
+
+// Whether it's any letter but ordinary kana. Unicode also counts ー, ﾞ and other such marks as
+// letters, but of no one script.
+fn is_other_letter(char: Char) -> Bool {
+  is_kana = char is 'ぁ'..='ゞ' | 'ァ'..='ヾ' | 'ㇰ'..='ㇿ' | 'ｦ'..='ﾝ'
+  is_mark = unicode.category(char) is :modifier_letter and unicode.script(char) is :common
+  unicode.is_letter(char) and not is_kana and not is_mark
 }
 
 // Whether the easy version gives a reading for a word that's written this way.
 fn needs_reading(written: Str) -> Bool {
-  written.char_list().any(char => is_hard(char) or unicode.script(char) is :latin)
+  written.char_list().any(char => {
+    is_kanji(char)
+      or unicode.script(char) is :latin
+      or is_other_letter(char)
+      or is_enclosed_kanji(char)
+  })
 }
 
-pub fn Piece.lacks_reading(self) -> Bool { @reading is none and @text.char_list().any(is_hard) }
+pub fn Piece.lacks_reading(self) -> Bool { @reading is none and @text.char_list().any(is_kanji) }
 
 // What the easy version adds after the piece.
 pub spec fn Piece.gloss(self) -> [u8] {
