@@ -580,3 +580,25 @@ test "Ctrl-P shows the reading of a saved name in Hangul, and a pasted one isn't
     close(process)
   })
 }
+
+test "a variation selector that comes as a key joins its kanji" with scenarios {
+  on_first_start(process => {
+    expect_row(process, "葛", "葛", 3)
+    expect_row(process, "\u{e0100}", "葛\u{e0100}", 3)
+    expect_row(process, "飾区", "葛\u{e0100}飾区", 7)
+    press(process, export, "Exported")
+    expect read_file("july.plain.txt") == "葛\u{e0100}飾区\n"
+
+    expect_row(process, "{left}{left}", "葛\u{e0100}飾区", 3)
+    press(process, "{backspace}{export}", "Exported")
+    expect read_file("july.plain.txt") == "飾区\n"
+  })
+}
+
+test "a variation selector stays apart from a converted word" with scenarios {
+  on_first_start(process => {
+    expect_row(process, "kouenn {each("\r", "")}\u{e0100}", "公園〓", 7)
+    press(process, "{backspace}{export}", "Exported")
+    expect read_file("july.easy.txt") == "公園（こうえん）\n"
+  })
+}
