@@ -167,3 +167,43 @@ test "a name gets the reading that she sees, wherever it is in the phrase" (step
   editor.press(escape)
   expect editor.input == after_typing(typed).input and editor.notice.easy() == "東（あずま）"
 }
+
+// The ends of each of Unicode's ranges of variation selectors.
+const selectors = "\u{180b}\u{180d}\u{180f}\u{fe00}\u{fe0f}\u{e0100}\u{e01ef}"
+
+// The ways to put a character that has no reading before the caret.
+table Base       | keys: Str     | text: Str {
+  kanji          | "葛"          | "葛"
+  private_kanji  | "\u{f0000}"   | "\u{f0000}"
+  sign           | "○"           | "○"
+  variant        | "辻\u{e0100}" | "辻\u{e0100}"
+  wide_space     | " "           | "\u{3000}"
+  accepted_kana  | "no\r"        | "の"
+  kana_in_typing | "kan"         | "かん"
+  left_as_kana   | "no "         | "の"
+  letter         | "\x14a"       | "a"
+}
+
+test "a character and its selector make the same notice as keys as they do in a paste" (
+  steps: List<Step>,
+  base: Base,
+  pick: u8,
+) {
+  earlier = steps.map(step => step.keys).join("")
+  selector = selectors.char_list()[Int(pick) % selectors.char_count()]
+  expect after_typing("{earlier}{base.keys}{selector}").notice
+    == after_typing("{earlier}{paste("{base.text}{selector}")}").notice
+}
+
+test "a selector stays apart at the start of a line, after a word, and where a paste parts it" {
+  keys = each("", "葛\r", "葛{helpers.home}", "kouen ", "kouen \r", "no{helpers.f7}", "\u{200b}")
+  selector = "{each(selectors.char_list())}"
+  var expected = after_typing(keys).with_phrase()
+  expected.insert([Piece { text: selector }])
+  expect after_typing("{keys}{selector}").notice == expected
+}
+
+test "a selector joins its kanji in the form, and not the one in the notice" {
+  editor = after_typing("葛\x01\t辻\u{e0100}葛\u{e0100}{backspace}")
+  expect editor.form?.value(:written) == "辻\u{e0100}" and editor.notice.plain() == "葛"
+}
