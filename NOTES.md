@@ -5,9 +5,9 @@
   saved within a second.
 - Should a sign that's made of kanji or letters get a reading, as ㈱ does? ㍿, ㍻, 🈚, Ⓐ and ㎏ get
   none, since they aren't a kanji in parentheses or a circle.
-- Should a kanji and its variation selector be joined when they come as separate keys, as from
-  another input method? They show as 葛〓 and export correctly, but deleting the 〓 loses the variant.
-  A paste keeps them together.
+- Should anything else join the character before it, as a variation selector's key does? A selector
+  that begins a paste, one that's already saved apart from its kanji, and a combining mark such as
+  U+3099 that comes as a key all show as 〓. They export correctly unless the 〓 is deleted.
 - Should an export keep an earlier one that she has edited by hand? It replaces it without asking.
 - Should links be followed? A notice whose file is a link opens, but every save is refused, with an
   error. A dictionary.txt that links out of the folder stops the start: use `--dictionary` for that.
@@ -55,6 +55,8 @@
 - Signs whose width depends on the terminal, such as ※ and ①, get two columns everywhere on the
   screen. So does the … that ends a title or a status row that's too long.
 - A message with such a sign in it wraps at any character, and other messages wrap between words.
+- A variation selector that comes as a key accepts any phrase, and joins the character before the
+  caret, as within a paste. At the start of a line, or after a converted word, it stays apart.
 - A sign is drawn without its variation selector, which stays in the notice. An invisible character
   is drawn as 〓.
 - A damaged notice or dictionary stops the program at the start, and is left alone.

@@ -8,7 +8,7 @@ import ./input { Input, cancels, keeps_typed }
 import ./kana { Kana, text_of }
 import ./labels { Message }
 import ./layout { Direction, Layout }
-import ./notice { Kept, Notice, Piece, characters, words_in }
+import ./notice { Kept, Notice, Piece, characters, is_selector, words_in }
 
 // What a key asks of the program around the editor.
 pub type Request = save | export | add_entry(Entry) | quit
@@ -164,6 +164,7 @@ pub fn Editor.handle(edit self, event: tui.Event) -> Request? {
     (:char('t'), :ctrl) => @enter(@input.switch_script())
     (:char('r'), :ctrl) => @reconvert()
     (:char('p'), :ctrl) => @shows_readings = not @shows_readings
+    (:char(char), :plain | :shift) if is_selector(char) => @enter_selector(char)
     else => if @input.press(stroke, @dictionary.value) is some(entered) {
       @enter(entered)
     } else {
@@ -191,6 +192,13 @@ fn Editor.enter(edit self, pieces: [Piece]) {
 
   @notice.insert(pieces)
   @goal_column = none
+}
+
+fn Editor.enter_selector(edit self, selector: Char) {
+  claim @words() == (old self).words()
+
+  @enter(@input.accept())
+  @notice.insert_selector(selector)
 }
 
 fn Editor.press_in_form(edit self, stroke: Keystroke) -> Request? {

@@ -126,6 +126,11 @@ pub fn characters(text: Str) -> List<Piece> {
   pieces
 }
 
+// Whether it's a variation selector, which picks a shape for the character before it.
+pub fn is_selector(char: Char) -> Bool {
+  char is '\u{180b}'..='\u{180d}' | '\u{180f}' | '\u{fe00}'..='\u{fe0f}' | '\u{e0100}'..='\u{e01ef}'
+}
+
 // `caret` is the number of pieces before the caret.
 pub type Notice { pub readonly pieces: List<Piece>, pub readonly caret: Size }
   claim @caret <= @pieces.size
@@ -159,6 +164,24 @@ pub fn Notice.insert(edit self, added: [Piece]) {
   @pieces.extend(added)
   @caret = @pieces.size
   @pieces.append(after)
+}
+
+// Joins the selector to the character before the caret, if a paste would. It never joins a line
+// break or a converted word.
+pub fn Notice.insert_selector(edit self, selector: Char) {
+  require is_selector(selector)
+  claim words_in(@pieces[..@caret]) == words_in((old @pieces)[..old @caret])
+  claim @pieces[@caret..] == (old @pieces)[old @caret..]
+
+  if @before_caret() is some(piece) and piece.reading is none {
+    joined = "{piece.text}{selector}"
+    if unicode.grapheme_count(joined) == 1 {
+      @pieces[@caret - 1].text = joined
+      return
+    }
+  }
+
+  @insert([Piece { text: "{selector}" }])
 }
 
 pub fn Notice.backspace(edit self) {
