@@ -44,13 +44,20 @@ try:
     press("one key", "1", "katakana")
     press("a long phrase", "shinonome" * WORDS_IN_PHRASE + ".", "。")
     press("convert", " ", "東雲")
-    press("export", "\r\x05", "Exported")
+    press("open the form", "\x01", "Add a word")
+    press("trim the reading", "\x7f" * (4 * (WORDS_IN_PHRASE - 2) + 1) + "\r暁", "暁")
+    press("add the entry", "\r", "Added")
+    press("a variant", "\r葛\U000e0100", "\U000e0100")
+    press("export", "\x05", "Exported")
     press("quit", "\x11", "\x1b[?1049l")
     assert editor.wait(30) == 0
 finally:
     editor.kill()
 
 assert termios.tcgetattr(terminal) == usual_modes, "the terminal wasn't put back"
-for version, park, name in [("plain", "公園", "東雲"), ("easy", "公園（こうえん）", "東雲（しののめ）")]:
-    expected = f"{park}で\n" * LINES + "1" + name * WORDS_IN_PHRASE + "。\n"
+for version, park, added, name in [
+    ("plain", "公園", "暁", "東雲"),
+    ("easy", "公園（こうえん）", "暁（1しののめしののめ）", "東雲（しののめ）"),
+]:
+    expected = f"{park}で\n" * LINES + added + name * (WORDS_IN_PHRASE - 2) + "。葛\U000e0100\n"
     assert pathlib.Path(f"large.{version}.txt").read_text("utf-8") == expected, version
