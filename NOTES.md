@@ -1,16 +1,11 @@
 # Notes
 
 ## Open questions
-- Should there be an undo? Backspace removes a whole word, and so do Ctrl-R, Esc and Esc. That's
-  saved within a second.
 - Should a sign that's made of kanji or letters get a reading, as ㈱ does? ㍿, ㍻, 🈚, Ⓐ and ㎏ get
   none, since they aren't a kanji in parentheses or a circle.
 - Should anything else join the character before it, as a variation selector's key does? A selector
   that begins a paste, one that's already saved apart from its kanji, and a combining mark such as
   U+3099 that comes as a key all show as 〓. They export correctly unless the 〓 is deleted.
-- Should an export keep an earlier one that she has edited by hand? It replaces it without asking.
-- Should links be followed? A notice whose file is a link opens, but every save is refused, with an
-  error. A dictionary.txt that links out of the folder stops the start: use `--dictionary` for that.
 
 ## Rules that must always hold
 1. The first proposal is the division with the lowest total dictionary cost, among those that leave
@@ -41,6 +36,8 @@
 - Moving a boundary keeps the words to its left, and divides those to its right afresh.
 - For Ctrl-A, I've moved a word's end only if Shift-Left or Shift-Right did move it, even back to
   where it was. That's forgotten once the word is divided afresh, or an entry moves its end.
+- A field of the form has one row. A longer text shows only its last row while it has the caret, so
+  on 80 columns the start of a reading of more than 34 kana is out of sight until she trims it.
 - A new entry is used at the focus whatever it costs. If that moves the word's end, the words to its
   right are divided afresh, and otherwise they stay. Any other reading, a refused entry or closing
   the form leaves the conversion as it was.
@@ -51,7 +48,7 @@
   ヿ count as letters that need one, and the small ㇰ counts as ordinary kana.
 - Pasted text has no readings. Only its kanji are drawn in red, and the export tells of only those.
 - Saves and exports include the phrase that's being typed, as if it were accepted.
-- An export is UTF-8, ends with a line feed unless it's empty, and replaces the last one.
+- An export is UTF-8, and ends with a line feed unless it's empty.
 - Signs whose width depends on the terminal, such as ※ and ①, get two columns everywhere on the
   screen. So does the … that ends a title or a status row that's too long.
 - A message with such a sign in it wraps at any character, and other messages wrap between words.

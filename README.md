@@ -64,8 +64,16 @@ type its code point in capitals and press Ctrl-U: `9AD9` becomes 髙.
 **The editor can't know where a name ends, so you must check the reading.** In a conversion, Ctrl-A
 offers the kana from the start of the focused word to the end of the phrase, or just that word's if
 you've moved its end yourself. If the offer is longer than the word, the form opens in Reading: trim
-it with Backspace, and press Enter. Once the entry is added, if the kana from the focused word onward
-begins with its reading, that much becomes one word in the new form.
+it with Backspace, and press Enter. Once the entry is added, if the kana from the focused word
+onward begins with its reading, that much becomes one word in the new form.
+
+## Limits
+- There's no undo.
+- An export replaces the last one, even if you've edited that by hand, so edit a copy.
+- A notice whose file is a link can't be saved, and a dictionary outside the folder must be named by
+  `--dictionary`.
+- A notice belongs to one account. A second account is refused at the start, for lack of access to
+  the lock file.
 
 ## What's proved, and what's tested
 Proved, for every call that returns. Each item ends with where its proof stops.
@@ -79,7 +87,11 @@ Proved, for every call that returns. Each item ends with where its proof stops.
   word goes into the notice with its own. Accepting, reopening, typing on, pasting and moving keep
   every converted word and its reading, in order. Converting or adding an entry changes no word in
   the notice, and Backspace or Delete there takes at most one, whole. Which one that is, where the
-  caret moves and which alternative a key picks are only tested.
+  caret moves, which alternative a key picks and what a variation selector joins are only tested.
+- **A new name.** If the kana from the focused word onward begins with a new entry's reading, that
+  much becomes the focused word, in the new form. The words to its left stay, and so do those to its
+  right unless its end moves. Any other entry leaves the conversion as it was. What Ctrl-A offers,
+  which field opens, and how the rest is divided afresh are only tested.
 - **The layout.** Every character is placed once, whole and in order, with no gaps or overlaps. None
   passes the right edge, unless it's wider than a whole row. The caret is put at the start of the
   character that follows it, or at the end of the text, and never inside a character. Measuring
