@@ -135,9 +135,10 @@ fn Monitor.at_caret(self) -> Text? {
 
 fn without_selectors(text: Str) -> Text { text.replace("\u{fe0e}", "").replace("\u{fe00}", "") }
 
-// Returns the character of the notice that the next key would go in front of.
+// Returns the character of the notice that the next key would go in front of, as it's drawn.
 fn after_caret(editor: Editor) -> Text {
   piece = editor.notice.pieces.get(editor.notice.caret) else return ""
+  if piece.text.char_list()[0] is '\u{e0100}' | '\u{fe00}' { return "〓" }
   unicode.first_graphemes(piece.text, 1).trim_end()
 }
 
@@ -179,6 +180,8 @@ const steps_with_signs: List<Text> = [
   "\x01a\t{paste("🅐棟と🅑棟と🅒🅓")}\r",
   paste("①あ②ｱ③\n"),
   paste("○".repeat(9)),
+  "\u{e0100}",
+  "\u{fe00}",
 ]
 
 test "either kind of terminal shows all that's drawn, and the caret where the next key goes" (
