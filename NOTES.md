@@ -1,11 +1,7 @@
 # Notes
 
 ## Open questions
-- Should a sign that's made of kanji or letters get a reading, as ㈱ does? ㍿, ㍻, 🈚, Ⓐ and ㎏ get
-  none, since they aren't a kanji in parentheses or a circle.
-- Should anything else join the character before it, as a variation selector's key does? A selector
-  that begins a paste, one that's already saved apart from its kanji, and a combining mark such as
-  U+3099 that comes as a key all show as 〓. They export correctly unless the 〓 is deleted.
+None.
 
 ## Rules that must always hold
 1. The first proposal is the division with the lowest total dictionary cost, among those that leave
@@ -21,6 +17,12 @@
 7. No character of a row is pushed off the screen.
 8. Drawing adds nothing to my saved notice or my exports.
 9. Adding an entry changes no word in my notice, and none to the left of the focused word.
+10. Giving readings never changes a character of my notice's text, or a word that's already
+    converted.
+11. No reading from Ctrl-F reaches a save or an export until I accept the stretch, and canceling
+    leaves my notice just as it was.
+12. No other division of a stretch leaves fewer kanji without a reading than the proposal, or as few
+    at a lower cost.
 
 ## Other rules
 - A converted word is one unit: the caret steps over it, and Backspace removes all of it.
@@ -45,8 +47,10 @@
 - Capitals and digits stay as they're typed, and so does `-`, `,`, `.`, `:` or `/` after a digit.
   With no phrase, Space is a full-width space.
 - The easy version gives a reading after the whole word, in full-width parentheses. Ⅲ, ℓ, 〼, ゟ and
-  ヿ count as letters that need one, and the small ㇰ counts as ordinary kana.
-- Pasted text has no readings. Only its kanji are drawn in red, and the export tells of only those.
+  ヿ count as letters that need one, and the small ㇰ counts as ordinary kana. ㍿, ㍻, 🈚, Ⓐ and ㎏ get
+  none.
+- Pasted text has no readings until Ctrl-F gives them. Only its kanji are drawn in red, and the
+  export tells of only those.
 - Saves and exports include the phrase that's being typed, as if it were accepted.
 - An export is UTF-8, and ends with a line feed unless it's empty.
 - Signs whose width depends on the terminal, such as ※ and ①, get two columns everywhere on the
@@ -54,6 +58,8 @@
 - A message with such a sign in it wraps at any character, and other messages wrap between words.
 - A variation selector that comes as a key accepts any phrase, and joins the character before the
   caret, as within a paste. At the start of a line, or after a converted word, it stays apart.
+- Nothing else joins the character before it. A selector that begins a paste or was saved apart, and
+  a combining mark that comes as a key, show as 〓.
 - A sign is drawn without its variation selector, which stays in the notice. An invisible character
   is drawn as 〓.
 - A damaged notice or dictionary stops the program at the start, and is left alone.
@@ -65,3 +71,26 @@
   only if its file has been removed or damaged.
 - If the notice can't be saved, quitting takes a second Ctrl-Q, prints the easy version and exits
   with 1.
+
+## Other rules of Ctrl-F
+- Only 。 ends a sentence, so a 」 after it begins the next stretch.
+- A full-width digit matches its ordinary one, and variation selectors are ignored in matching, in
+  the notice and in the dictionary alike. My own characters always stay.
+- No proposed word begins or ends between two digits, even if one of them is in a converted word or
+  in a word whose end I've moved. Nor does one begin with a selector that stands apart.
+- Neighboring kanji that are left over make one word, with no reading.
+- Of two divisions that tie, the one with the longer last word wins, and then the one whose last
+  word ends later. Kanji that are left over count as a word, and the text outside the words doesn't.
+  Of two readings at one cost, the later line comes first.
+- A word's end stays within the stretch, and the word keeps a kanji. Once it has moved, the word
+  takes its cheapest reading and forgets any that I spelled. The words to its left stay, and the
+  rest is divided afresh.
+- A spelling is in kana even after Ctrl-T, and takes kana that comes as keys. It ends if Backspace
+  empties it. While it's open, the arrows, Space and Ctrl-A do nothing.
+- A spelling that the dictionary would refuse stays open, with a message. One that's set joins the
+  word's alternatives, after the dictionary's and before no reading, and changes no dictionary.
+- A new entry gives its reading to the focused word if the written form matches, whatever it costs.
+  No other word changes, though it's then among the alternatives of any that it matches.
+- Saving, exporting, quitting, suspending and redrawing work in a stretch, and leave its readings
+  out. Other keys and pastes do nothing there, and that includes Backspace with no spelling.
+- The form ignores Ctrl-F, which doesn't even accept the phrase in its field.
