@@ -7,12 +7,23 @@ pub type Cost = u32
 pub data Form { written: Text, cost: Cost }
 pub data Entry { reading: Kana, form: Form }
 
+// `order` is how many entries had been added before this one.
+data Listing { form: Form, order: Size }
+
 // Each reading's forms are kept newest first, so that the newer of two at one cost is offered
 // first.
-pub type Dictionary { forms: Map<Kana, List<Form>> = Map(), longest_reading: Size = 0 }
+pub type Dictionary {
+  forms: Map<Kana, List<Listing>> = Map(),
+  longest_reading: Size = 0,
+  added: Size = 0,
+}
   claim every reading, _ in @forms { reading.size <= @longest_reading }
 
-pub spec fn Dictionary.listed(self, reading: [Char]) -> [Form] { @forms.get(reading) else [] }
+pub spec fn Dictionary.listed(self, reading: [Char]) -> [Form] {
+  (@forms.get(reading) else []).map(listing => listing.form)
+}
+
+pub spec fn Dictionary.has(self, entry: Entry) -> Bool { @listed(entry.reading).has(entry.form) }
 
 // A reading's forms after one more is added, which replaces any that's written in the same way.
 pub spec fn with_form(forms: [Form], added: Form) -> [Form] {
@@ -37,8 +48,9 @@ pub fn Dictionary.add(edit self, entry: Entry) {
 
   @longest_reading = max(@longest_reading, entry.reading.size)
   edit forms = @forms.get_or_insert(entry.reading, [])
-  forms.retain(form => form.written != entry.form.written)
-  forms.insert(0, entry.form)
+  forms.retain(listing => listing.form.written != entry.form.written)
+  forms.insert(0, Listing { form: entry.form, order: @added })
+  @added += 1
 }
 
 pub fn Dictionary.cheapest(self, reading: [Char]) -> Form? {
@@ -50,11 +62,29 @@ pub fn Dictionary.cheapest(self, reading: [Char]) -> Form? {
   // Dividing a phrase looks up every stretch of it, and most of those are too long to be worth
   // hashing.
   if reading.size > @longest_reading { return none }
-  (try @forms.get(reading)).min_by(form => form.cost)
+  (try @forms.get(reading)).min_by(listing => listing.form.cost)?.form
 }
 
 // Returns the ways to write a reading, cheapest first.
 pub fn Dictionary.written_forms(self, reading: [Char]) -> List<Text> {
   forms = @forms.get(reading) else return []
-  forms.sorted_by(form => form.cost).map(form => form.written)
+  forms.sorted_by(listing => listing.form.cost).map(listing => listing.form.written)
+}
+
+// Returns the entries whose written forms are wanted, oldest first.
+pub fn Dictionary.entries_where(self, is_wanted: fn(Str) -> Bool) -> List<Entry> {
+  claim every entry: Entry {
+    result.has(entry) == (@has(entry) and is_wanted(entry.form.written))
+  }
+
+  var found = List<(Size, Entry)>()
+  for reading, listings in @forms {
+    for listing in listings {
+      if is_wanted(listing.form.written) {
+        found.push((listing.order, Entry { reading, form: listing.form }))
+      }
+    }
+  }
+
+  found.sorted_by(((order, _)) => order).map(((_, entry)) => entry)
 }

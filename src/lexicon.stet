@@ -1,0 +1,68 @@
+// The dictionary the other way round: the entries that a piece of written text may be read by.
+import ./dictionary { Dictionary, Entry }
+import ./kana { Kana }
+import ./notice { Piece, is_selector }
+
+// Written text as it's compared: with ordinary digits, and without variation selectors.
+pub type Key = List<Char>
+
+table ordinary(char: Char) -> Char {
+  '０' => '0'
+  '１' => '1'
+  '２' => '2'
+  '３' => '3'
+  '４' => '4'
+  '５' => '5'
+  '６' => '6'
+  '７' => '7'
+  '８' => '8'
+  '９' => '9'
+  else => char
+}
+
+pub fn key_of(written: Str) -> Key {
+  written.char_list().filter(char => not is_selector(char)).map(ordinary)
+}
+
+pub fn key_in(pieces: [Piece]) -> Key { pieces.flat_map(piece => key_of(piece.text)) }
+
+// Each key's entries are kept newest first, as the dictionary keeps a reading's forms.
+pub type Lexicon { entries: Map<Key, List<Entry>> = Map(), pub readonly longest_key: Size = 0 }
+  claim every key, _ in @entries { key.size <= @longest_key }
+
+pub spec fn Lexicon.listed(self, key: [Char]) -> [Entry] { @entries.get(key) else [] }
+
+// Gathers just the entries that are written with the characters of this text. To index all of a
+// large dictionary would slow every start.
+pub fn Lexicon.new(dictionary: Dictionary, text: [Char]) -> Lexicon {
+  chars = Set.of(text)
+  var lexicon = Lexicon {}
+  for entry in dictionary.entries_where(written => key_of(written).all(char => chars.has(char))) {
+    lexicon.add(entry)
+  }
+
+  lexicon
+}
+
+fn Lexicon.add(edit self, entry: Entry) {
+  key = key_of(entry.form.written)
+  @longest_key = max(@longest_key, key.size)
+  @entries.get_or_insert(key, []).insert(0, entry)
+}
+
+pub fn Lexicon.cheapest(self, key: [Char]) -> Entry? {
+  claim (result is none) == @listed(key).is_empty()
+  claim if result is some(best) {
+    @listed(key).has(best) and every entry in @listed(key) { best.form.cost <= entry.form.cost }
+  }
+
+  (try @entries.get(key)).min_by(entry => entry.form.cost)
+}
+
+// Returns the ways to read the text, cheapest first.
+pub fn Lexicon.readings(self, key: [Char]) -> List<Kana> {
+  entries = @entries.get(key) else return []
+  var readings = List<Kana>()
+  for entry in entries.sorted_by(entry => entry.form.cost) { readings.push_unique(entry.reading) }
+  readings
+}
