@@ -9,6 +9,7 @@ import ./kana { Kana, text_of }
 import ./labels { Message }
 import ./layout { Direction, Layout }
 import ./notice { Kept, Notice, Piece, characters, is_selector, words_in }
+import ./stretch { Stretch }
 
 // What a key asks of the program around the editor.
 pub type Request = save | export | add_entry(Entry) | quit
@@ -21,7 +22,9 @@ pub data Editor {
   // The editor is copied for each key, and a dictionary may be large.
   dictionary: Frozen<Dictionary>,
   input: Input = Input.new(),
-  // While this is open it takes the keys, and the phrase in `input` waits.
+  // While this is open there's no phrase, and the notice and its caret stay as they are.
+  stretch: Stretch? = none,
+  // While this is open it takes the keys, and the stretch or the phrase in `input` waits.
   form: EntryForm? = none,
   window: Window = Window {},
   shows_readings: Bool = false,
@@ -159,7 +162,9 @@ pub fn Editor.handle(edit self, event: tui.Event) -> Request? {
     (:char('s'), :ctrl) => return :save
     (:char('e'), :ctrl) => return :export
     (:char('q' | 'c'), :ctrl) => return :quit
+    (:char('f'), :ctrl) => if @form is none and @stretch is none { @open_stretch() }
     _ if @form is not none => return @press_in_form(stroke)
+    _ if @stretch is not none => @press_in_stretch(stroke)
     (:char('a'), :ctrl) => @form = EntryForm.new(@input)
     (:char('t'), :ctrl) => @enter(@input.switch_script())
     (:char('r'), :ctrl) => @reconvert()
@@ -181,7 +186,7 @@ fn Editor.paste(edit self, text: Str) {
   @message = none
   if edit @form is some(form) {
     form.paste(text)
-  } else {
+  } else if @stretch is none {
     @enter(@input.accept() + characters(text))
   }
 }
@@ -212,6 +217,24 @@ fn Editor.press_in_form(edit self, stroke: Keystroke) -> Request? {
       @message = Message { label: :refused(problem) }
       return none
     })
+  }
+}
+
+fn Editor.open_stretch(edit self) {
+  @enter(@input.accept())
+  @stretch = Stretch.open(@notice, @dictionary.value)
+  if @stretch is none { @message = Message { label: :no_gaps } }
+}
+
+fn Editor.press_in_stretch(edit self, stroke: Keystroke) {
+  edit stretch = @stretch else panic("a stretch is open")
+  match (stroke.key, stroke.mods) {
+    (:enter, :plain | :shift) => {
+      @notice.replace(stretch.start, stretch.end, stretch.accepted(@notice.pieces))
+      @stretch = none
+    }
+    (:escape, :plain | :shift) => @stretch = none
+    else => {}
   }
 }
 

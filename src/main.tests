@@ -6,7 +6,9 @@ import server/scenarios {
   write_file,
 }
 import ./dictionary_file
-import ./helpers { backspace, escape, f7, home, left, paste, right, sample_file, shift_right }
+import ./helpers {
+  backspace, escape, f7, furigana, home, left, paste, right, sample_file, shift_right,
+}
 import ./terminals { Emulator, Signs }
 
 const quit = "\x11"
@@ -600,5 +602,45 @@ test "a variation selector stays apart from a converted word" with scenarios {
     expect_row(process, "kouenn {each("\r", "")}\u{e0100}", "公園〓", 7)
     press(process, "{backspace}{export}", "Exported")
     expect read_file("july.easy.txt") == "公園（こうえん）\n"
+  })
+}
+
+// Types the keys and Ctrl-E, and expects these exports.
+fn expect_exported(process: HostProcess, keys: Str, plain: Str, easy: Str) {
+  process.type_text("{keys}{export}")
+  _ = tasks.sleep(100ms)
+  expect read_file("july.plain.txt") == "{plain}\n" and read_file("july.easy.txt") == "{easy}\n"
+}
+
+test "Ctrl-F gives readings to pasted text, and they're kept like any others" with scenarios {
+  scenarios.run(main, autostart: false, () => {
+    text = "東雲公園で餅つき大会を行います。"
+    easy =
+      "東雲（しののめ）公園（こうえん）で餅つき（もちつき）大会（たいかい）を行い（おこない）ます。"
+    first = open("july")
+    expect_exported(first, "{paste(text)}{furigana}\r", text, easy)
+    expect screen(first).contains("Exported: ")
+    press(first, furigana, "No kanji lacks a reading")
+    close(first)
+
+    second = open("july")
+    expect_row(second, "{home}{right}\x12{escape}", "しののめ公園で餅つき大会を行います。", 9)
+    close(second)
+  })
+}
+
+test "Ctrl-F takes a sentence at a time, and keeps a kanji's variant" with scenarios {
+  on_first_start(process => {
+    plain = "東は雨天中止。葛\u{e0100}飾区"
+    first = "東（ひがし）は雨天（うてん）中止（ちゅうし）。"
+    keys = "higashi \r{paste("は雨天中止。葛\u{e0100}飾区\n集合")}{furigana}\r"
+    expect_row(process, keys, plain, 15)
+    expect_exported(process, "", "{plain}\n集合", "{first}葛\u{e0100}飾区\n集合")
+    expect_exported(
+      process,
+      "{furigana}\r",
+      "{plain}\n集合",
+      "{first}葛\u{e0100}飾（かつしか）区（く）\n集合",
+    )
   })
 }

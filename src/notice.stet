@@ -166,6 +166,17 @@ pub fn Notice.insert(edit self, added: [Piece]) {
   @pieces.append(after)
 }
 
+// Replaces characters that have no readings, and leaves the caret after what takes their place.
+pub fn Notice.replace(edit self, start: Size, end: Size, added: [Piece]) {
+  require start <= end <= @pieces.size, @pieces[start..end].all(piece => piece.reading is none)
+  claim @pieces == (old @pieces)[..start] + added + (old @pieces)[end..]
+  claim @caret == start + added.size
+
+  @pieces.remove_range(start, end)
+  @caret = start
+  @insert(added)
+}
+
 // Joins the selector to the character before the caret, if a paste would. It never joins a line
 // break or a converted word.
 pub fn Notice.insert_selector(edit self, selector: Char) {
@@ -206,10 +217,16 @@ pub spec fn easy_text(pieces: [Piece]) -> [u8] {
   pieces.flat_map(piece => piece.text.bytes + piece.gloss())
 }
 
+pub fn text_in(pieces: [Piece]) -> Text {
+  claim result == plain_text(pieces)
+
+  pieces.map(piece => piece.text[..]).join("")
+}
+
 pub fn Notice.plain(self) -> Text {
   claim result == plain_text(@pieces)
 
-  @pieces.map(piece => piece.text[..]).join("")
+  text_in(@pieces)
 }
 
 pub fn Notice.easy(self) -> Text {

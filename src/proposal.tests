@@ -2,9 +2,7 @@ import ./dictionary { Dictionary, Form }
 import ./dictionary_file
 import ./kana { text_of }
 import ./lexicon { key_in }
-import ./notice { characters }
-
-fn text_in(pieces: [Piece]) -> Text { pieces.map(piece => piece.text[..]).join("") }
+import ./notice { characters, text_in }
 
 fn words_of(pieces: [Piece], from: Size, to: Size, dictionary: Dictionary) -> List<Span> {
   propose(pieces, from, to, Lexicon.new(dictionary, key_in(pieces[from..to])))

@@ -1,0 +1,72 @@
+// A stretch of the notice that's being given readings: where its words are, and how each one is
+// read. It holds none of the text, so the notice doesn't change until the stretch is accepted.
+import ./dictionary { Dictionary }
+import ./kana { Kana, text_of }
+import ./lexicon { Lexicon, key_in, key_of }
+import ./notice { Notice, Piece, plain_text, text_in }
+import ./proposal { Span, propose }
+
+// `start` and `end` count the notice's pieces, here and in a Stretch.
+pub data Word { start: Size, end: Size, reading: Kana? }
+
+fn word_for(span: Span) -> Word {
+  Word { start: span.start, end: span.end, reading: span.entry?.reading }
+}
+
+// `focus` is the word that the keys act on.
+pub type Stretch {
+  pub readonly start: Size,
+  pub readonly end: Size,
+  pub readonly words: List<Word>,
+  pub readonly focus: Size = 0,
+}
+
+fn cuts_stretch(piece: Piece) -> Bool { piece.is_line_break() or piece.reading is not none }
+
+fn ends_sentence(piece: Piece) -> Bool { key_of(piece.text) == ['。'] }
+
+// Returns where the first red kanji after the caret is, or else the first in the notice.
+fn next_red_kanji(notice: Notice) -> Size? {
+  ahead = notice.pieces[notice.caret..].find_where(piece => piece.lacks_reading())
+    else return notice.pieces.find_where(piece => piece.lacks_reading())
+  notice.caret + ahead
+}
+
+// Returns the start and the end of the stretch that has this kanji.
+fn bounds_around(pieces: [Piece], kanji: Size) -> (Size, Size) {
+  var start = kanji, end = kanji
+  while start > 0 and not cuts_stretch(pieces[start - 1]) and not ends_sentence(pieces[start - 1]) {
+    start -= 1
+  }
+
+  while end < pieces.size and not cuts_stretch(pieces[end]) {
+    end += 1
+    if ends_sentence(pieces[end - 1]) { break }
+  }
+
+  (start, end)
+}
+
+// Returns the next stretch with its proposal, or none if no kanji lacks a reading.
+pub fn Stretch.open(notice: Notice, dictionary: Dictionary) -> Stretch? {
+  (start, end) = bounds_around(notice.pieces, try next_red_kanji(notice))
+  lexicon = Lexicon.new(dictionary, key_in(notice.pieces[start..end]))
+  Stretch { start, end, words: propose(notice.pieces, start, end, lexicon).map(word_for) }
+}
+
+pub fn Stretch.focused(self) -> read Word { @words[@focus] }
+
+// Returns what the stretch becomes when it's accepted. A word with no reading stays as characters.
+pub fn Stretch.accepted(self, pieces: [Piece]) -> List<Piece> {
+  claim plain_text(result) == plain_text(pieces[@start..@end])
+
+  var given = List<Piece>(), at = @start
+  for word in @words {
+    reading = word.reading else continue
+    given.extend(pieces[at..word.start])
+    given.push(Piece { text: text_in(pieces[word.start..word.end]), reading: text_of(reading) })
+    at = word.end
+  }
+
+  given + pieces[at..@end]
+}

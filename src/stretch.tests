@@ -1,0 +1,48 @@
+import ./helpers { after_typing, escape, furigana, home, left, paste, right }
+
+// Returns the text of the stretch that Ctrl-F opens after these keys.
+fn opened(keys: Str) -> Text? {
+  editor = after_typing("{keys}{furigana}")
+  stretch = try editor.stretch
+  text_in(editor.notice.pieces[stretch.start..stretch.end])
+}
+
+test "the first red kanji after the caret is found, or else the first in the notice" {
+  text = paste("あ東い。う西。え")
+  expect opened("{text}{home}{right.repeat(each(0..=1))}") == "あ東い。"
+  expect opened("{text}{home}{right.repeat(each(2..=5))}") == "う西。"
+  expect opened("{text}{left.repeat(each(0..=2))}") == "あ東い。"
+  expect opened(each("", "kouen ", paste("かな、㈱、김"))) is none
+}
+
+test "a stretch is a sentence, cut short by a line break or a converted word" {
+  (before, after) = (each("", "。\r", "a\r\r", "kouen "), each("", "\r", "kouen "))
+  expect opened("{before}{paste("「あ東！い")}{after}{home}") == "「あ東！い"
+  expect opened(paste("あ。」東。。い")) == "」東。"
+  expect opened(paste("あ。\u{fe00}東。\u{fe00}い")) == "東。\u{fe00}"
+}
+
+test "Ctrl-F accepts the phrase, which canceling leaves in the notice" {
+  keys = "{paste("東")}{each("kouen ", "kan")}"
+  expect after_typing("{keys}{furigana}{escape}") == after_typing("{keys}\r")
+}
+
+test "accepting makes the same words as typing does, and leaves the caret at the stretch's end" {
+  editor = after_typing("{paste("西の東雲公園。南")}{home}{furigana}\r")
+  expect editor.notice
+    == after_typing("{paste("西の")}shinonomekouen \r{paste("。南")}{left}").notice
+  expect editor.stretch is none
+}
+
+test "other keys and pastes do nothing in a stretch" {
+  keys = "{paste("東雲の東")}{left}{furigana}"
+  control = ["\x06", "\x08", "\x10", "\x12", "\x14", "\x15", "\t", "\x1b[1;5C", helpers.backspace]
+  others = [home, "\x1b[F", "\x1b[3~", "\x1b[5~", helpers.f6, helpers.f7, "葛", "\u{e0100}"]
+  key: Text = each("{each(control)}", "{each(others)}", paste("あa"))
+  expect after_typing("{keys}{key}") == after_typing(keys)
+}
+
+test "the form ignores Ctrl-F" {
+  keys = "{paste("東")}\x01{each("", "kan", "kouen ")}"
+  expect after_typing("{keys}{furigana}") == after_typing(keys)
+}
