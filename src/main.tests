@@ -644,3 +644,13 @@ test "Ctrl-F takes a sentence at a time, and keeps a kanji's variant" with scena
     )
   })
 }
+
+test "dates and head counts are read as whole numbers, and keep their digits" with scenarios {
+  on_first_start(process => {
+    text = "１月２０日と12日、2人と12人"
+    easy = "１月（がつ）２０日（はつか）と12日（にち）、2人（ふたり）と12人（にん）"
+    expect_exported(process, "{paste(text)}{furigana}\r", text, easy)
+    keys = "{paste("、１人と")}{furigana}\rhitori \r"
+    expect_exported(process, keys, "{text}、１人と1人", "{easy}、１人（ひとり）と1人（ひとり）")
+  })
+}

@@ -410,7 +410,6 @@
 # 短い言葉 Short words and counters
 ねん	年	2400
 がつ	月	2400
-にち	日	2400
 じ	時	2400
 ふん	分	2400
 ぷん	分	2400
@@ -418,7 +417,6 @@
 はん	班	2500
 えん	円	2400
 めい	名	2400
-にん	人	2400
 ばん	番	2400
 ごう	号	2400
 だい	第	2400
@@ -439,6 +437,7 @@
 さき	崎	2500
 さき	﨑	2600
 ひ	日	2400
+にち	日	2400
 ひ	費	2500
 ひ	火	2600
 つぎ	次	2400
@@ -448,6 +447,9 @@
 みず	水	2400
 いえ	家	2400
 ひと	人	2400
+にん	人	2400
+ひとり	1人	2000
+ふたり	2人	2000
 はる	春	2400
 なつ	夏	2400
 あき	秋	2400
