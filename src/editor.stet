@@ -228,13 +228,12 @@ fn Editor.open_stretch(edit self) {
 
 fn Editor.press_in_stretch(edit self, stroke: Keystroke) {
   edit stretch = @stretch else panic("a stretch is open")
-  match (stroke.key, stroke.mods) {
-    (:enter, :plain | :shift) => {
+  match stretch.press(stroke, @notice.pieces) else return {
+    :accepted => {
       @notice.replace(stretch.start, stretch.end, stretch.accepted(@notice.pieces))
       @stretch = none
     }
-    (:escape, :plain | :shift) => @stretch = none
-    else => {}
+    :canceled => @stretch = none
   }
 }
 

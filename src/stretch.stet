@@ -1,13 +1,16 @@
 // A stretch of the notice that's being given readings: where its words are, and how each one is
 // read. It holds none of the text, so the notice doesn't change until the stretch is accepted.
+import extra/tui { Keystroke }
 import ./dictionary { Dictionary }
 import ./kana { Kana, text_of }
-import ./lexicon { Lexicon, key_in, key_of }
+import ./lexicon { Key, Lexicon, key_in, key_of }
 import ./notice { Notice, Piece, plain_text, text_in }
 import ./proposal { Span, propose }
 
 // `start` and `end` count the notice's pieces, here and in a Stretch.
 pub data Word { start: Size, end: Size, reading: Kana? }
+
+fn Word.key(self, pieces: [Piece]) -> Key { key_in(pieces[@start..@end]) }
 
 fn word_for(span: Span) -> Word {
   Word { start: span.start, end: span.end, reading: span.entry?.reading }
@@ -19,6 +22,8 @@ pub type Stretch {
   pub readonly end: Size,
   pub readonly words: List<Word>,
   pub readonly focus: Size = 0,
+  // This has just the entries that the stretch could use.
+  lexicon: Frozen<Lexicon>,
 }
 
 fn cuts_stretch(piece: Piece) -> Bool { piece.is_line_break() or piece.reading is not none }
@@ -51,10 +56,43 @@ fn bounds_around(pieces: [Piece], kanji: Size) -> (Size, Size) {
 pub fn Stretch.open(notice: Notice, dictionary: Dictionary) -> Stretch? {
   (start, end) = bounds_around(notice.pieces, try next_red_kanji(notice))
   lexicon = Lexicon.new(dictionary, key_in(notice.pieces[start..end]))
-  Stretch { start, end, words: propose(notice.pieces, start, end, lexicon).map(word_for) }
+  words = propose(notice.pieces, start, end, lexicon).map(word_for)
+  Stretch { start, end, words, lexicon: Frozen.of(lexicon) }
 }
 
 pub fn Stretch.focused(self) -> read Word { @words[@focus] }
+
+// Returns the ways to read the focused word: the dictionary's, and then no reading.
+pub fn Stretch.alternatives(self, pieces: [Piece]) -> List<Kana?> {
+  var readings = List<Kana?>()
+  for reading in @lexicon.readings(@focused().key(pieces)) { readings.push(reading) }
+  readings.push(none)
+  readings
+}
+
+pub type Outcome = accepted | canceled
+
+pub fn Stretch.press(edit self, stroke: Keystroke, pieces: [Piece]) -> Outcome? {
+  if stroke.mods is not :plain | :shift { return none }
+
+  match (stroke.key, stroke.mods) {
+    (:enter, _) => return :accepted
+    (:escape, _) => return :canceled
+    (:left, _) => if @focus > 0 { @focus -= 1 }
+    (:right, _) => if @focus + 1 < @words.size { @focus += 1 }
+    (:up, _) => @cycle(-1, pieces)
+    (:down | :char(' '), _) => @cycle(1, pieces)
+    else => {}
+  }
+
+  none
+}
+
+fn Stretch.cycle(edit self, step: Int, pieces: [Piece]) {
+  readings = @alternatives(pieces)
+  at = readings.find(@focused().reading) else panic("a word's own reading is always on offer")
+  @words[@focus].reading = readings[(at + step).floor_mod(readings.size)]
+}
 
 // Returns what the stretch becomes when it's accepted. A word with no reading stays as characters.
 pub fn Stretch.accepted(self, pieces: [Piece]) -> List<Piece> {

@@ -1,4 +1,4 @@
-import ./helpers { after_typing, escape, furigana, home, left, paste, right }
+import ./helpers { after_typing, down, escape, furigana, home, left, paste, right, up }
 
 // Returns the text of the stretch that Ctrl-F opens after these keys.
 fn opened(keys: Str) -> Text? {
@@ -45,4 +45,23 @@ test "other keys and pastes do nothing in a stretch" {
 test "the form ignores Ctrl-F" {
   keys = "{paste("東")}\x01{each("", "kan", "kouen ")}"
   expect after_typing("{keys}{furigana}") == after_typing(keys)
+}
+
+// Returns the easy version after she opens the text, types the keys and accepts.
+fn easy(text: Str, keys: Str) -> Text {
+  after_typing("{paste(text)}{furigana}{keys}\r").notice.easy()
+}
+
+test "a word's readings go round in both directions, and the last is no reading" {
+  expect easy("東", "") == "東（ひがし）"
+  expect easy("東", each(" ", down, "{up}{up}")) == "東（あずま）"
+  expect easy("東", each("  ", up)) == "東"
+  expect easy("東", "   ") == "東（ひがし）" and easy("西", " ") == "西"
+}
+
+test "Left and Right skip the text outside the words, and stop at the ends" {
+  expect easy("の東のの西の東の", "{left} ") == "の東（あずま）のの西の東（ひがし）の"
+  expect easy("の東のの西の東の", "{right.repeat(each(2, 3))} ")
+    == "の東（ひがし）のの西の東（あずま）の"
+  expect easy("東の東", "{right}{right}{left}{up}") == "東の東（ひがし）"
 }
