@@ -17,6 +17,7 @@ pub type Label =
   | exported_with_gaps
   | not_exported
   | no_gaps
+  | no_reading
   | form_title
   | form_help
   | field(Field)
@@ -39,6 +40,7 @@ table in_japanese(label: Label) -> Text {
   :exported_with_gaps     => "書き出しました（赤い漢字には読みがありません）"
   :not_exported           => "書き出せません"
   :no_gaps                => "読みのない漢字はありません"
+  :no_reading             => "読みなし"
   :form_title             => "単語登録"
   :form_help              => "Tab 次の欄  ^T 英字  ^U 文字コード変換  Enter 登録  Esc 中止"
   :field(:reading)        => "よみ"
@@ -66,6 +68,7 @@ table in_english(label: Label) -> Text {
   :exported_with_gaps => "Exported, but the kanji in red have no readings"
   :not_exported       => "Not exported"
   :no_gaps            => "No kanji lacks a reading"
+  :no_reading         => "no reading"
   :form_title         => "Add a word"
   :form_help          => "Tab next field  ^T letters  ^U code point  Enter add  Esc close"
   :field(:reading)    => "Reading"

@@ -654,3 +654,43 @@ test "dates and head counts are read as whole numbers, and keep their digits" wi
     expect_exported(process, keys, "{text}、１人と1人", "{easy}、１人（ひとり）と1人（ひとり）")
   })
 }
+
+// Returns the text that's drawn in red.
+fn red_text(process: HostProcess) -> Text {
+  var pane = tui.Pane.new(80, 24, 0)
+  _ = pane.push(process.terminal_output().bytes)
+  runs = pane.frame(0).runs().flat_map(row => row)
+  runs.filter(run => run.style.color is :red).map(run => run.text).join("")
+}
+
+// The file of a notice that has this text, with no readings.
+fn saved_plainly(text: Str) -> Text {
+  `{"pieces":[` + text.char_list().map(char => `{"text":"` + "{char}" + `"}`).join(",") + "]}"
+}
+
+test "a stretch's readings aren't saved or exported until she accepts them" with scenarios {
+  on_first_start(process => {
+    text = "東海林さんと東さん"
+    keys = "{paste(text)}{left}{furigana}{right}"
+    expect_row(process, keys, "東海林（しょうじ）さんと東（あずま）さん", 37)
+    expect_row(process, " ", "東海林（しょうじ）さんと東（ひがし）さん", 37)
+    press(process, save, "Saved")
+    expect read_file("july.json") == saved_plainly(text)
+    expect_exported(process, "", text, text)
+
+    expect_row(process, escape, text, 17)
+    expect red_text(process) == "東海林東"
+    expect_exported(process, "{furigana}{right}  \r", text, "東海林（しょうじ）さんと東さん")
+    expect screen(process).contains("the kanji in red have no readings")
+  })
+}
+
+test "stopping in a stretch saves the notice without its readings" with scenarios {
+  on_machine(() => {
+    process = open("july")
+    process.type_text("{paste("東雲")}{furigana}\x0c{each(quit, "\x03", "\x1a")}")
+    _ = tasks.sleep(100ms)
+    expect read_file("july.json") == saved_plainly("東雲")
+    process.signal(:kill)
+  })
+}

@@ -10,6 +10,8 @@ import ./input { Input }
 import ./kana { text_of }
 import ./labels { Label, Language, Message }
 import ./layout { Layout }
+import ./notice { Piece, text_in }
+import ./stretch { Stretch }
 
 const highlighted = Style { reverse: true }
 const underlined = Style { underline: true }
@@ -36,12 +38,19 @@ pub fn show(
       style: Style { color: if piece.lacks_reading() { :red } else { :usual } },
     })
 
+    (shown, focus, caret) = if editor.stretch is some(stretch) {
+      with_readings(runs, stretch)
+    } else {
+      (runs, none, editor.notice.caret)
+    }
+
     editor.window = show_text(
-      runs,
-      editor.notice.caret,
+      shown,
+      caret,
       editor.input,
       (columns, rows),
       top: editor.window.top,
+      focus: focus,
       shows_caret: editor.form is none,
     )
   })
@@ -98,13 +107,36 @@ fn phrase_runs(input: Input) -> (List<Run>, Size) {
   (runs, 2 * phrase.focus + 1)
 }
 
+// Marks the stretch's words among the notice's runs, and puts their readings after them. Also
+// returns how many runs come before the focused word, and before the caret.
+fn with_readings(runs: [Run], stretch: Stretch) -> (List<Run>, Size?, Size) {
+  var shown = List<Run>(), done = 0, focus = 0, caret = 0
+  for at, word in stretch.words {
+    shown.extend(runs[done..word.start])
+    first = shown.size
+    style = if at == stretch.focus { highlighted } else { underlined }
+    for run in runs[word.start..word.end] {
+      color: tui.Color = if word.reading is none { run.style.color } else { :usual }
+      shown.push(Run { text: run.text, style: Style { ..style, color } })
+    }
+
+    if word.reading is some(reading) { shown.push(Run { text: "（{text_of(reading)}）", style }) }
+    if at == stretch.focus { (focus, caret) = (first, shown.size) }
+    done = word.end
+  }
+
+  (shown + runs[done..], focus, caret)
+}
+
 // Shows the text with the phrase at its caret, scrolled from `top` just enough to show the caret.
+// The runs from `focus` up to the caret are shown too, as far as there's room.
 fn show_text(
   take runs: List<Run>,
   caret: Size,
   input: Input,
   size: (Size, Size),
   top: Size = 0,
+  focus: Size? = none,
   shows_caret: Bool = true,
 ) -> Window {
   (phrase, before_caret) = phrase_runs(input)
@@ -112,7 +144,8 @@ fn show_text(
   (columns, rows) = (max(size.0 - 1, 0), size.1)
   placed = Layout.new(runs.map(run => run.text), columns)
   spot = placed.spot_of(caret + before_caret)
-  first_row = max(min(top, spot.row), spot.row - rows + 1)
+  focus_row = if focus is some(first) { placed.spot_of(first).row } else { spot.row }
+  first_row = max(min(top, focus_row), spot.row - rows + 1)
 
   for row in first_row..first_row + rows {
     has_caret = shows_caret and row == spot.row
@@ -126,9 +159,9 @@ fn show_status(editor: Editor, language: Language) {
   if editor.message is some(message) {
     grid.paragraph(language.tell(message), Style { bold: true })
   } else if editor.active_input() is :converting(phrase) {
-    ui.with_size(height: :fixed(1), (columns, _) => {
-      grid.line(alternative_runs(phrase, editor.dictionary.value, columns), columns)
-    })
+    show_forms(phrase, editor.dictionary.value)
+  } else if editor.stretch is some(stretch) {
+    show_readings(stretch, editor.notice.pieces, language)
   } else if editor.notice.before_caret() is some(piece) and piece.reading is some(reading) {
     grid.label("{piece.text}（{reading}）", Style { color: :cyan })
   } else {
@@ -136,15 +169,29 @@ fn show_status(editor: Editor, language: Language) {
   }
 }
 
-// Returns the focused word's reading, and the page of its alternatives that has the chosen one.
-fn alternative_runs(phrase: Conversion, dictionary: Dictionary, columns: Size) -> List<Run> {
+fn show_forms(phrase: Conversion, dictionary: Dictionary) {
   forms = phrase.alternatives(dictionary)
   chosen = forms.find(phrase.focused().written) else panic("a word's own form is always on offer")
-  heading = Run {
-    text: "{text_of(phrase.focused().reading)} {chosen + 1}/{forms.size} ",
-    style: Style { color: :cyan },
-  }
+  show_alternatives(text_of(phrase.focused().reading), forms, chosen)
+}
 
+fn show_readings(stretch: Stretch, pieces: [Piece], language: Language) {
+  word = stretch.focused()
+  readings = stretch.alternatives(pieces)
+  chosen = readings.find(word.reading) else panic("a word's own reading is always on offer")
+  labels = readings.map(reading => text_of(reading else return language.say(:no_reading)))
+  show_alternatives(text_in(pieces[word.start..word.end]), labels, chosen)
+}
+
+fn show_alternatives(word: Str, forms: [Text], chosen: Size) {
+  ui.with_size(height: :fixed(1), (columns, _) => {
+    grid.line(alternative_runs(word, forms, chosen, columns), columns)
+  })
+}
+
+// Returns the focused word, and the page of its alternatives that has the chosen one.
+fn alternative_runs(word: Str, forms: [Text], chosen: Size, columns: Size) -> List<Run> {
+  heading = Run { text: "{word} {chosen + 1}/{forms.size} ", style: Style { color: :cyan } }
   var page: List<Run> = [heading]
   for at, form in forms {
     run = Run { text: " {form} ", style: Style { reverse: at == chosen } }

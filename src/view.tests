@@ -1,7 +1,9 @@
 import unicode
 import extra/tui { Frame }
 import ./dictionary_file
-import ./helpers { after_typing, backspace, down, escape, home, left, paste, right, shift_left, up }
+import ./helpers {
+  after_typing, backspace, down, escape, furigana, home, left, paste, right, shift_left, up,
+}
 import ./sign_output
 import ./terminals { Emulator, Signs }
 
@@ -101,11 +103,11 @@ test "after any keys, the caret is on the screen and between characters" (
 // Her terminal, which is sent only what has changed since the last frame, as a real one is.
 type Monitor { session: ui.Session, display: tui.Display, emulator: Emulator }
 
-fn Monitor.new(signs: Signs, columns: tui.Dimension) -> Monitor {
+fn Monitor.new(signs: Signs, columns: tui.Dimension, rows: tui.Dimension = 20) -> Monitor {
   Monitor {
-    session: ui.Session.new((columns, 20)),
+    session: ui.Session.new((columns, rows)),
     display: tui.Display.new(tui.Modes {}),
-    emulator: Emulator.new(signs, columns, 20),
+    emulator: Emulator.new(signs, columns, rows),
   }
 }
 
@@ -285,4 +287,69 @@ test "every sign takes two columns on either kind of terminal, up to the end of 
 test "a sign is shown when it has a combining mark, or a kanji's variation selector" {
   sign = each("○\u{338}", "○\u{20dd}", "\u{e000}\u{e0100}", "\u{f0000}\u{e0100}", "e\u{301}")
   expect rows_after(paste("{sign}印"), each(Signs.all))[1] == "{sign} 印"
+}
+
+fn red_text(frame: Frame) -> Text {
+  frame.runs()
+    .flat_map(row => row)
+    .filter(run => run.style.color is :red)
+    .map(run => run.text)
+    .join("")
+}
+
+test "a stretch shows in place with its readings, and lists the focused word's" {
+  frame = screen_after("{paste("東。東雲の西と東。東")}{home}{right}{furigana}{right}{right} ")
+  expect frame.text().lines()[1] == "東。東雲（しののめ）の西と東（あずま）。東"
+  expect frame.text().lines()[6] == "東 2/3  ひがし  あずま  読みなし"
+  expect ui.highlighted_text(frame).lines()[1] == "東（あずま）" and frame.cursor == (38, 1)
+  expect red_text(frame) == "東西東"
+}
+
+test "a focused word with no reading is both marked and red" {
+  frame = screen_after("{paste("東の")}{furigana}{up}")
+  expect ui.highlighted_text(frame).lines()[1] == "東" and frame.cursor == (2, 1)
+  expect red_text(frame) == "東" and frame.text().lines()[6].starts_with("東 3/3 ")
+}
+
+// Returns the text in view before the caret, without the blanks after its signs.
+fn Monitor.before_caret(self) -> Text {
+  (column, row) = @emulator.caret() else panic("the caret is hidden")
+  rows = @emulator.rows()
+  var text = rows[1..row].join(""), edge = 0
+  for grapheme in unicode.graphemes(rows[row]) {
+    edge += tui.display_width(grapheme)
+    if edge <= column { text += grapheme }
+  }
+
+  text.replace(" ", "")
+}
+
+// Goes to the last word of ※東雲公園 this many times over, and back as far as she likes.
+fn expect_focus_in_view(count: Size, back: Size, signs: Signs) -> Editor {
+  var editor = Editor.new([], dictionary_file.parse(dictionary_file.starter))
+  var monitor = Monitor.new(signs, 80, 24), focus = 0
+  keys =
+    "{paste("※東雲公園".repeat(count))}{furigana}{right.repeat(2 * count - 1)}{left.repeat(back)}"
+  for event in helpers.events(keys) {
+    _ = editor.handle(event)
+    monitor.draw(edit editor, "回覧")
+    if event is :paste(_) { continue }
+    if event is :key(:right, _) { focus += 1 } else if event is :key(:left, _) { focus -= 1 }
+    expect editor.stretch?.focus == focus
+    expect monitor.before_caret()
+      .ends_with(if focus % 2 == 0 { "東雲（しののめ）" } else { "公園（こうえん）" })
+  }
+
+  editor
+}
+
+test "each of 1,000 words comes into view, with the caret just after its reading" {
+  set_time_limit(120s)
+  var editor = expect_focus_in_view(500, 0, each(Signs.all))
+  _ = editor.handle(:key(:enter, :plain))
+  expect editor.notice.easy() == "※東雲（しののめ）公園（こうえん）".repeat(500)
+}
+
+test "going back shows all of a word that's split between two rows" {
+  _ = expect_focus_in_view(70, 139, each(Signs.all))
 }
