@@ -7,7 +7,7 @@ import server/scenarios {
 }
 import ./dictionary_file
 import ./helpers {
-  backspace, escape, f7, furigana, home, left, paste, right, sample_file, shift_right,
+  backspace, escape, f7, furigana, home, left, paste, right, sample_file, shift_left, shift_right,
 }
 import ./terminals { Emulator, Signs }
 
@@ -692,5 +692,30 @@ test "stopping in a stretch saves the notice without its readings" with scenario
     _ = tasks.sleep(100ms)
     expect read_file("july.json") == saved_plainly("東雲")
     process.signal(:kill)
+  })
+}
+
+test "Shift and the arrows move the end of a stretch's word" with scenarios {
+  on_machine(() => {
+    write_file(
+      "dictionary.txt",
+      "とうきょう 東京 10\nと 都 10\nひがし 東 5\nきょうと 京都 10\nとうきょうと 東京都 30\n",
+    )
+    process = open("july")
+    expect_row(process, "{paste("東京都")}{furigana}", "東（ひがし）京都（きょうと）", 13)
+    expect_row(process, shift_left, "東（ひがし）京都（きょうと）", 13)
+    expect_row(process, shift_right, "東京（とうきょう）都（と）", 19)
+    for _ in 0..2 {
+      expect_row(process, shift_right, "東京都（とうきょうと）", 23)
+    }
+
+    expect_exported(process, "{shift_left}\r", "東京都", "東京（とうきょう）都（と）")
+    close(process)
+  })
+}
+
+test "the rest of a number that she has parted isn't read as a date" with scenarios {
+  on_first_start(process => {
+    expect_row(process, "{paste("第12日")}{furigana}{shift_right}", "第12日（にち）", 4)
   })
 }

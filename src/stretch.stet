@@ -78,6 +78,8 @@ pub fn Stretch.press(edit self, stroke: Keystroke, pieces: [Piece]) -> Outcome? 
   match (stroke.key, stroke.mods) {
     (:enter, _) => return :accepted
     (:escape, _) => return :canceled
+    (:left, :shift) => @move_end(-1, pieces)
+    (:right, :shift) => @move_end(1, pieces)
     (:left, _) => if @focus > 0 { @focus -= 1 }
     (:right, _) => if @focus + 1 < @words.size { @focus += 1 }
     (:up, _) => @cycle(-1, pieces)
@@ -92,6 +94,16 @@ fn Stretch.cycle(edit self, step: Int, pieces: [Piece]) {
   readings = @alternatives(pieces)
   at = readings.find(@focused().reading) else panic("a word's own reading is always on offer")
   @words[@focus].reading = readings[(at + step).floor_mod(readings.size)]
+}
+
+// Moves the end of the focused word if it stays in the stretch and keeps a kanji, and divides the
+// rest afresh.
+fn Stretch.move_end(edit self, step: Int, pieces: [Piece]) {
+  (start, end) = (@focused().start, @focused().end + step)
+  if end > @end or not pieces[start..end].any(piece => piece.lacks_reading()) { return }
+
+  moved = word_for(Span { start, end, entry: @lexicon.cheapest(key_in(pieces[start..end])) })
+  @words = @words[..@focus] + [moved] + propose(pieces, end, @end, @lexicon.value).map(word_for)
 }
 
 // Returns what the stretch becomes when it's accepted. A word with no reading stays as characters.

@@ -1,4 +1,8 @@
-import ./helpers { after_typing, down, escape, furigana, home, left, paste, right, up }
+import ./dictionary_file
+import ./editor { Editor }
+import ./helpers {
+  after_typing, down, escape, furigana, home, left, paste, right, shift_left, shift_right, up,
+}
 
 // Returns the text of the stretch that Ctrl-F opens after these keys.
 fn opened(keys: Str) -> Text? {
@@ -64,4 +68,23 @@ test "Left and Right skip the text outside the words, and stop at the ends" {
   expect easy("の東のの西の東の", "{right.repeat(each(2, 3))} ")
     == "の東（ひがし）のの西の東（あずま）の"
   expect easy("東の東", "{right}{right}{left}{up}") == "東の東（ひがし）"
+}
+
+test "moving a word's end keeps the words to its left, and divides the rest afresh" {
+  chosen = " {right}{right} {left}"
+  expect easy("東東雲東", chosen) == "東（あずま）東雲（しののめ）東（あずま）"
+  expect easy("東東雲東", "{chosen}{shift_left}") == "東（あずま）東（ひがし）雲東（ひがし）"
+  expect easy("東東雲東", "{chosen}{shift_right}") == "東（あずま）東雲東"
+}
+
+test "an end that would leave the stretch, or leave the word no kanji, changes nothing" {
+  keys = "{paste("の東")}{each("", "\r", "kouen ")}{furigana} "
+  expect after_typing("{keys}{each(shift_left, shift_right)}") == after_typing(keys)
+
+  var editor = Editor.new([], dictionary_file.parse("おれい お礼 1"))
+  for event in helpers.events("{paste("お礼")}{furigana}{shift_left}\r") {
+    _ = editor.handle(event)
+  }
+
+  expect editor.notice.easy() == "お礼（おれい）"
 }
