@@ -37,7 +37,7 @@ pub spec fn is_valid(entry: Entry) -> Bool {
     and entry.form.written.char_list().all(can_be_in_word)
 }
 
-fn parse_reading(field: [Char]) -> Kana {
+pub fn parse_reading(field: [Char]) -> Kana {
   claim if succeeds { result.size > 0 and result.all(can_be_in_reading) }
   claim if field.size > 0 and field.all(can_be_in_reading) { succeeds and result == field }
 

@@ -86,8 +86,9 @@ pub fn Editor.with_phrase(self) -> Notice {
   whole
 }
 
-pub fn Editor.active_input(self) -> read Input {
-  if @form is some(form) { form.input } else { @input }
+pub fn Editor.active_input(self) -> Input {
+  if @form is some(form) { return form.input }
+  if @stretch is some(stretch) { :typing(stretch.spelling) } else { @input }
 }
 
 pub fn Editor.shown_text(self, piece: Piece) -> Text {
@@ -234,6 +235,7 @@ fn Editor.press_in_stretch(edit self, stroke: Keystroke) {
       @stretch = none
     }
     :canceled => @stretch = none
+    :spelling_refused => @message = Message { label: :spelling_refused }
   }
 }
 

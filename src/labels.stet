@@ -18,6 +18,7 @@ pub type Label =
   | not_exported
   | no_gaps
   | no_reading
+  | spelling_refused
   | form_title
   | form_help
   | field(Field)
@@ -41,6 +42,7 @@ table in_japanese(label: Label) -> Text {
   :not_exported           => "書き出せません"
   :no_gaps                => "読みのない漢字はありません"
   :no_reading             => "読みなし"
+  :spelling_refused       => "よみは、かなで入力してください"
   :form_title             => "単語登録"
   :form_help              => "Tab 次の欄  ^T 英字  ^U 文字コード変換  Enter 登録  Esc 中止"
   :field(:reading)        => "よみ"
@@ -69,6 +71,7 @@ table in_english(label: Label) -> Text {
   :not_exported       => "Not exported"
   :no_gaps            => "No kanji lacks a reading"
   :no_reading         => "no reading"
+  :spelling_refused   => "Not set: the reading must be in kana"
   :form_title         => "Add a word"
   :form_help          => "Tab next field  ^T letters  ^U code point  Enter add  Esc close"
   :field(:reading)    => "Reading"

@@ -719,3 +719,17 @@ test "the rest of a number that she has parted isn't read as a date" with scenar
     expect_row(process, "{paste("第12日")}{furigana}{shift_right}", "第12日（にち）", 4)
   })
 }
+
+test "she spells a reading of her own, which changes no dictionary" with scenarios {
+  on_first_start(process => {
+    expect_row(process, "{paste("中央公園")}{furigana}", "中（なか）央公園（こうえん）", 11)
+    expect red_text(process) == "央"
+    expect_row(process, shift_right, "中央公園（こうえん）", 5)
+    expect_row(process, "k\r", "中央（k）公園（こうえん）", 8)
+    expect screen(process).contains("Not set: the reading must be in kana")
+    expect_row(process, escape, "中央公園（こうえん）", 5)
+    expect red_text(process) == "中央"
+    expect_exported(process, "chuuou\r\r", "中央公園", "中央（ちゅうおう）公園（こうえん）")
+    expect read_file("dictionary.txt") == dictionary_file.starter
+  })
+}

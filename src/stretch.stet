@@ -2,13 +2,16 @@
 // read. It holds none of the text, so the notice doesn't change until the stretch is accepted.
 import extra/tui { Keystroke }
 import ./dictionary { Dictionary }
+import ./dictionary_file
 import ./kana { Kana, text_of }
 import ./lexicon { Key, Lexicon, key_in, key_of }
 import ./notice { Notice, Piece, plain_text, text_in }
 import ./proposal { Span, propose }
+import ./romaji { Typing }
 
-// `start` and `end` count the notice's pieces, here and in a Stretch.
-pub data Word { start: Size, end: Size, reading: Kana? }
+// `start` and `end` count the notice's pieces, here and in a Stretch. `spelled` has the readings
+// that she has set for the word herself.
+pub data Word { start: Size, end: Size, reading: Kana?, spelled: List<Kana> = [] }
 
 fn Word.key(self, pieces: [Piece]) -> Key { key_in(pieces[@start..@end]) }
 
@@ -22,6 +25,8 @@ pub type Stretch {
   pub readonly end: Size,
   pub readonly words: List<Word>,
   pub readonly focus: Size = 0,
+  // The reading that she's typing for the focused word, which is usually empty.
+  pub readonly spelling: Typing = Typing {},
   // This has just the entries that the stretch could use.
   lexicon: Frozen<Lexicon>,
 }
@@ -62,20 +67,26 @@ pub fn Stretch.open(notice: Notice, dictionary: Dictionary) -> Stretch? {
 
 pub fn Stretch.focused(self) -> read Word { @words[@focus] }
 
-// Returns the ways to read the focused word: the dictionary's, and then no reading.
+// Returns the ways to read the focused word: the dictionary's, her own, and then no reading.
 pub fn Stretch.alternatives(self, pieces: [Piece]) -> List<Kana?> {
   var readings = List<Kana?>()
   for reading in @lexicon.readings(@focused().key(pieces)) { readings.push(reading) }
+  for reading in @focused().spelled { readings.push_unique(reading) }
   readings.push(none)
   readings
 }
 
-pub type Outcome = accepted | canceled
+pub type Outcome = accepted | canceled | spelling_refused
+
+// Kana comes as a key from some other input method.
+fn spells(char: Char) -> Bool { char is '!'..='~' | 'ぁ'..='ゖ' | 'ァ'..='ヶ' | 'ー' }
 
 pub fn Stretch.press(edit self, stroke: Keystroke, pieces: [Piece]) -> Outcome? {
   if stroke.mods is not :plain | :shift { return none }
 
   match (stroke.key, stroke.mods) {
+    (:char(char), _) if spells(char) => @spelling.press(char)
+    _ if not @spelling.is_empty() => return @press_in_spelling(stroke.key)
     (:enter, _) => return :accepted
     (:escape, _) => return :canceled
     (:left, :shift) => @move_end(-1, pieces)
@@ -84,6 +95,25 @@ pub fn Stretch.press(edit self, stroke: Keystroke, pieces: [Piece]) -> Outcome? 
     (:right, _) => if @focus + 1 < @words.size { @focus += 1 }
     (:up, _) => @cycle(-1, pieces)
     (:down | :char(' '), _) => @cycle(1, pieces)
+    else => {}
+  }
+
+  none
+}
+
+fn Stretch.press_in_spelling(edit self, key: tui.Key) -> Outcome? {
+  match key {
+    :backspace => @spelling.backspace()
+    :escape => @spelling = Typing {}
+    :enter => {
+      reading = dictionary_file.parse_reading(@spelling.finished()) catch _ {
+        return :spelling_refused
+      }
+
+      @words[@focus].spelled.push_unique(reading)
+      @words[@focus].reading = reading
+      @spelling = Typing {}
+    }
     else => {}
   }
 

@@ -88,3 +88,34 @@ test "an end that would leave the stretch, or leave the word no kanji, changes n
 
   expect editor.notice.easy() == "お礼（おれい）"
 }
+
+test "a reading is spelled as kana usually is, even while the notice takes letters" {
+  keys = each("nishin", "nisa{helpers.backspace}shinn", "にshiン")
+  expect easy("東の西", "{right}{keys}\r") == "東（ひがし）の西（にしん）"
+  expect after_typing("\x14{paste("西")}{furigana}nishi\r\ra").notice.easy() == "西（にし）a"
+}
+
+test "a spelling that's set comes after the dictionary's readings, and only for that word" {
+  spelled = "tou\razuma\rtonn\rtou\r"
+  expected = ["東（とう）", "東（とん）", "東", "東（ひがし）", "東（あずま）", "東（とう）"]
+  steps = each(0..expected.size)
+  expect easy("東", "{spelled}{" ".repeat(steps)}") == expected[steps]
+  expect easy("東東", "{spelled}{right}  ") == "東（とう）東"
+}
+
+test "Esc drops just the spelling, and so does Backspace in the end" {
+  keys = "{paste("東")}{furigana} "
+  expect after_typing("{keys}kak{each(escape, helpers.backspace.repeat(2))}") == after_typing(keys)
+}
+
+test "the stretch's other keys do nothing during a spelling" {
+  keys = "{paste("東東雲東")}{furigana}{right}kan"
+  key = each(left, right, up, down, " ", shift_left, shift_right, "\x01", furigana, "\t", "葛")
+  expect after_typing("{keys}{key}") == after_typing(keys)
+}
+
+test "a spelling that the dictionary would refuse stays open" {
+  keys = "{paste("東")}{furigana}{each("k", "kaA", "a@", "3-1")}"
+  editor = after_typing("{keys}\r")
+  expect editor.stretch == after_typing(keys).stretch and editor.message?.label == :spelling_refused
+}

@@ -120,8 +120,15 @@ fn with_readings(runs: [Run], stretch: Stretch) -> (List<Run>, Size?, Size) {
       shown.push(Run { text: run.text, style: Style { ..style, color } })
     }
 
-    if word.reading is some(reading) { shown.push(Run { text: "（{text_of(reading)}）", style }) }
+    is_spelling = at == stretch.focus and not stretch.spelling.is_empty()
+    if is_spelling {
+      shown.push(Run { text: "（{stretch.spelling.shown()}", style: underlined })
+    } else if word.reading is some(reading) {
+      shown.push(Run { text: "（{text_of(reading)}）", style })
+    }
+
     if at == stretch.focus { (focus, caret) = (first, shown.size) }
+    if is_spelling { shown.push(Run { text: "）", style: underlined }) }
     done = word.end
   }
 

@@ -353,3 +353,9 @@ test "each of 1,000 words comes into view, with the caret just after its reading
 test "going back shows all of a word that's split between two rows" {
   _ = expect_focus_in_view(70, 139, each(Signs.all))
 }
+
+test "a spelling takes the place of the word's reading, and has the caret" {
+  frame = screen_after("\x14{paste("東の東")}{furigana}tok")
+  expect frame.text().lines()[1] == "東（とk）の東（ひがし）" and frame.cursor == (7, 1)
+  expect frame.text().lines()[0].ends_with("[あ]")
+}
