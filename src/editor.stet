@@ -236,10 +236,14 @@ fn Editor.press_in_stretch(edit self, stroke: Keystroke) {
     }
     :canceled => @stretch = none
     :spelling_refused => @message = Message { label: :spelling_refused }
+    :wants_entry => {
+      word = stretch.focused()
+      @form = EntryForm.for_word(word.written(@notice.pieces), word.reading else [])
+    }
   }
 }
 
-// Takes in an entry that has been saved. If its reading is at the focus, the entry is used there.
+// Takes in an entry that has been saved. If it fits what's at the focus, it's used there.
 pub fn Editor.learn(edit self, entry: Entry) {
   // A new entry changes no word that's already in the notice.
   claim @notice == old @notice
@@ -272,6 +276,7 @@ pub fn Editor.learn(edit self, entry: Entry) {
 
   @dictionary.edit_value(dictionary => dictionary.add(entry))
   if edit @input is :converting(phrase) { phrase.use_entry(entry, @dictionary.value) }
+  if edit @stretch is some(stretch) { stretch.use_entry(entry, @notice.pieces, @dictionary.value) }
 
   @form = none
   @message = Message { label: :added, detail: "{entry.form.written}（{text_of(entry.reading)}）" }

@@ -32,6 +32,11 @@ pub fn EntryForm.new(input: Input) -> EntryForm {
   }
 }
 
+// Returns a form for a word that's already written. Its reading is hers to type or to check.
+pub fn EntryForm.for_word(written: Str, reading: [Char]) -> EntryForm {
+  EntryForm { values: [text_of(reading), written, usual_cost], field: :reading }
+}
+
 pub fn EntryForm.value(self, field: Field) -> Str { @values[Int(field)] }
 
 pub fn EntryForm.entry(self) -> Entry {

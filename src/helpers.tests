@@ -40,8 +40,12 @@ pub fn events(keys: Str) -> List<tui.Event> {
 
 pub fn paste(text: Str) -> Text { "\x1b[200~{text}\x1b[201~" }
 
+// Takes any entry that the keys add to have been saved.
 pub fn after_typing(keys: Str) -> Editor {
   var editor = Editor.new([], sample_words)
-  for event in events(keys) { _ = editor.handle(event) }
+  for event in events(keys) {
+    if editor.handle(event) is some(:add_entry(entry)) { editor.learn(entry) }
+  }
+
   editor
 }

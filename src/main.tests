@@ -733,3 +733,14 @@ test "she spells a reading of her own, which changes no dictionary" with scenari
     expect read_file("dictionary.txt") == dictionary_file.starter
   })
 }
+
+test "a name that she adds from a stretch is read there, and can then be typed" with scenarios {
+  on_first_start(process => {
+    keys = "{paste("上屋敷の会館")}{furigana}{shift_right}{shift_right}{add}"
+    expect_row(process, keys, " Reading", 11)
+    expect screen(process).contains("Written  上屋敷\n")
+    press(process, "kamiyashiki\r\r\r", "Added: 上屋敷（かみやしき）")
+    expect_exported(process, "\r", "上屋敷の会館", "上屋敷（かみやしき）の会館（かいかん）")
+    expect_row(process, "kamiyashiki ", "上屋敷の会館上屋敷", 19)
+  })
+}

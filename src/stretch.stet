@@ -1,7 +1,7 @@
 // A stretch of the notice that's being given readings: where its words are, and how each one is
 // read. It holds none of the text, so the notice doesn't change until the stretch is accepted.
 import extra/tui { Keystroke }
-import ./dictionary { Dictionary }
+import ./dictionary { Dictionary, Entry }
 import ./dictionary_file
 import ./kana { Kana, text_of }
 import ./lexicon { Key, Lexicon, key_in, key_of }
@@ -12,6 +12,8 @@ import ./romaji { Typing }
 // `start` and `end` count the notice's pieces, here and in a Stretch. `spelled` has the readings
 // that she has set for the word herself.
 pub data Word { start: Size, end: Size, reading: Kana?, spelled: List<Kana> = [] }
+
+pub fn Word.written(self, pieces: [Piece]) -> Text { text_in(pieces[@start..@end]) }
 
 fn Word.key(self, pieces: [Piece]) -> Key { key_in(pieces[@start..@end]) }
 
@@ -76,12 +78,16 @@ pub fn Stretch.alternatives(self, pieces: [Piece]) -> List<Kana?> {
   readings
 }
 
-pub type Outcome = accepted | canceled | spelling_refused
+pub type Outcome = accepted | canceled | spelling_refused | wants_entry
 
 // Kana comes as a key from some other input method.
 fn spells(char: Char) -> Bool { char is '!'..='~' | 'ぁ'..='ゖ' | 'ァ'..='ヶ' | 'ー' }
 
 pub fn Stretch.press(edit self, stroke: Keystroke, pieces: [Piece]) -> Outcome? {
+  if (stroke.key, stroke.mods) is (:char('a'), :ctrl) and @spelling.is_empty() {
+    return :wants_entry
+  }
+
   if stroke.mods is not :plain | :shift { return none }
 
   match (stroke.key, stroke.mods) {
@@ -136,6 +142,13 @@ fn Stretch.move_end(edit self, step: Int, pieces: [Piece]) {
   @words = @words[..@focus] + [moved] + propose(pieces, end, @end, @lexicon.value).map(word_for)
 }
 
+// Gives the focused word the entry's reading, if its written form matches. The dictionary must
+// already have the entry.
+pub fn Stretch.use_entry(edit self, entry: Entry, pieces: [Piece], dictionary: Dictionary) {
+  @lexicon = Frozen.of(Lexicon.new(dictionary, key_in(pieces[@start..@end])))
+  if key_of(entry.form.written) == @focused().key(pieces) { @words[@focus].reading = entry.reading }
+}
+
 // Returns what the stretch becomes when it's accepted. A word with no reading stays as characters.
 pub fn Stretch.accepted(self, pieces: [Piece]) -> List<Piece> {
   claim plain_text(result) == plain_text(pieces[@start..@end])
@@ -144,7 +157,7 @@ pub fn Stretch.accepted(self, pieces: [Piece]) -> List<Piece> {
   for word in @words {
     reading = word.reading else continue
     given.extend(pieces[at..word.start])
-    given.push(Piece { text: text_in(pieces[word.start..word.end]), reading: text_of(reading) })
+    given.push(Piece { text: word.written(pieces), reading: text_of(reading) })
     at = word.end
   }
 

@@ -119,3 +119,29 @@ test "a spelling that the dictionary would refuse stays open" {
   editor = after_typing("{keys}\r")
   expect editor.stretch == after_typing(keys).stretch and editor.message?.label == :spelling_refused
 }
+
+test "Ctrl-A offers the word as she wrote it, and the reading that it has now" {
+  (keys, reading) = each(("", "ひがし"), (" ", "あずま"), (up, ""), ("tou\r", "とう"))
+  form = after_typing("{paste("東\u{e0100}")}{furigana}{keys}\x01").form else panic("it's open")
+  expect (form.value(:written), form.value(:reading)) == ("東\u{e0100}", reading)
+  expect form.field == :reading
+}
+
+test "a new entry is used at the focus whatever it costs, and is offered for other words" {
+  added = "{up}\x01tou\r\r\t99\r"
+  expect easy("東の東", added) == "東（とう）の東（ひがし）"
+  expect easy("東の東", "{added}{right}  ") == "東（とう）の東（とう）"
+  expect easy("西の西", "\x01nishi\r\r\r") == "西（にし）の西"
+  expect easy("西の西", "\x01nishi\r\r\r{shift_right}{shift_left}") == "西（にし）の西（にし）"
+}
+
+test "a new entry is used only if its written form matches" {
+  keys = "{shift_right}\x01yomi\r\r{helpers.backspace}"
+  expect easy("第１", "{keys}\x141\r") == "第１（よみ）"
+  expect easy("第１", "{keys}{each("", paste("２"))}\r") == "第１"
+}
+
+test "closing the form, or a refused entry, leaves the stretch as it was" {
+  keys = "{paste("東の西")}{furigana} {right}"
+  expect after_typing("{keys}\x01{each("", "\r\r", paste("にし"))}{escape}") == after_typing(keys)
+}

@@ -10,7 +10,7 @@ import ./input { Input }
 import ./kana { text_of }
 import ./labels { Label, Language, Message }
 import ./layout { Layout }
-import ./notice { Piece, text_in }
+import ./notice { Piece }
 import ./stretch { Stretch }
 
 const highlighted = Style { reverse: true }
@@ -187,7 +187,7 @@ fn show_readings(stretch: Stretch, pieces: [Piece], language: Language) {
   readings = stretch.alternatives(pieces)
   chosen = readings.find(word.reading) else panic("a word's own reading is always on offer")
   labels = readings.map(reading => text_of(reading else return language.say(:no_reading)))
-  show_alternatives(text_in(pieces[word.start..word.end]), labels, chosen)
+  show_alternatives(word.written(pieces), labels, chosen)
 }
 
 fn show_alternatives(word: Str, forms: [Text], chosen: Size) {
