@@ -681,7 +681,7 @@ test "a stretch's readings aren't saved or exported until she accepts them" with
     expect_row(process, escape, text, 17)
     expect red_text(process) == "東海林東"
     expect_exported(process, "{furigana}{right}  \r", text, "東海林（しょうじ）さんと東さん")
-    expect screen(process).contains("the kanji in red have no readings")
+    expect screen(process).contains("the kanji in red have no readings (try Ctrl-F)")
   })
 }
 

@@ -215,6 +215,10 @@ fn alternative_runs(word: Str, forms: [Text], chosen: Size, columns: Size) -> Li
 
 fn help_for(editor: Editor) -> Label {
   input = editor.active_input()
+  if editor.stretch is not none and editor.form is none {
+    return if input.has_phrase() { :spelling_help } else { :stretch_help }
+  }
+
   if input is :converting(_) { return :converting_help }
   if input.has_phrase() { return :typing_help }
   if editor.form is none { :idle_help } else { :form_help }

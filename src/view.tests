@@ -359,3 +359,19 @@ test "a spelling takes the place of the word's reading, and has the caret" {
   expect frame.text().lines()[1] == "東（とk）の東（ひがし）" and frame.cursor == (7, 1)
   expect frame.text().lines()[0].ends_with("[あ]")
 }
+
+test "the keys of Ctrl-F are listed on one row of 80 columns, in either language" {
+  (keys, listed) = each(
+    ("", "^T ^R ^P ^F ^A ^E ^Q"),
+    (furigana, "Space Shift a-z ^A Enter Esc"),
+    ("{furigana}a", "Enter Backspace Esc"),
+    ("{furigana}\x01", "Tab ^U Enter Esc"),
+  )
+  var editor = after_typing("{paste("東")}{keys}")
+  help = render(edit editor, (80, 24), each(Language.all)).text().lines()[23]
+  for key in listed.words() { expect help.contains(key) }
+}
+
+test "the export's message about red kanji names Ctrl-F" {
+  expect each(Language.all).say(:exported_with_gaps).contains("Ctrl-F")
+}
