@@ -145,3 +145,91 @@ test "closing the form, or a refused entry, leaves the stretch as it was" {
   keys = "{paste("東の西")}{furigana} {right}"
   expect after_typing("{keys}\x01{each("", "\r\r", paste("にし"))}{escape}") == after_typing(keys)
 }
+
+const texts: List<Text> = [
+  "東",
+  "東雲",
+  "公園",
+  "西",
+  "の",
+  "。",
+  "\n",
+  "１",
+  "2",
+  "東\u{e0100}",
+  "\u{fe00}",
+  "か\u{3099}",
+  " ",
+]
+
+const keys_in_stretch: List<Text> = [
+  left,
+  right,
+  right,
+  up,
+  " ",
+  shift_left,
+  shift_right,
+  shift_right,
+  "to",
+  "k",
+  "tou\r",
+  "\r",
+  escape,
+  helpers.backspace,
+  "\x01",
+  "\x01na\r\r\r",
+  "\x12",
+  "\x14",
+  paste("南"),
+]
+
+// Every kanji of the stretch is in just one word, and every word has one and offers its reading.
+fn expect_sound(stretch: Stretch, pieces: [Piece]) {
+  for at in 0..pieces.size {
+    count = stretch.words.count(word => word.start <= at < word.end)
+    is_inside = stretch.start <= at < stretch.end
+    expect count <= if is_inside { 1 } else { 0 }
+    if is_inside and pieces[at].lacks_reading() { expect count == 1 }
+  }
+
+  expect stretch.words.all(word => pieces[word.start..word.end].any(piece => piece.lacks_reading()))
+  expect stretch.alternatives(pieces).has(stretch.focused().reading)
+}
+
+// Returns the easy version that the stretch promises, a character at a time.
+fn promised(stretch: Stretch, pieces: [Piece]) -> Text {
+  var text = ""
+  for at, piece in pieces {
+    text += piece.easy()
+    if stretch.words.first_where(word => word.end == at + 1)?.reading is some(reading) {
+      text += "（{text_of(reading)}）"
+    }
+  }
+
+  text
+}
+
+test "whatever she does in a stretch, only accepting changes the notice, and only by its readings" (
+  parts: List<u8>,
+  picks: List<u8>,
+) {
+  notice =
+    parts.map(part => if part % 8 == 7 { "kouen " } else { paste(texts[Int(part) % texts.size]) })
+  var editor = after_typing("{notice.join("")}{paste("東")}{left.repeat(picks.size % 5)}")
+  keys = picks.map(pick => keys_in_stretch[Int(pick) % keys_in_stretch.size])
+  for event in helpers.events(keys.join("")) {
+    if editor.stretch is none { _ = editor.handle(:key(:char('f'), :ctrl)) }
+    (before, stretch) = (editor.notice, editor.stretch else return)
+    expect_sound(stretch, before.pieces)
+    if editor.handle(event) is some(:add_entry(entry)) { editor.learn(entry) }
+
+    after = editor.with_phrase()
+    if editor.stretch is none and event is :key(:enter, _) {
+      expect after.plain() == before.plain() and after.easy() == promised(stretch, before.pieces)
+      expect after.pieces[after.caret..] == before.pieces[stretch.end..]
+    } else {
+      expect after == before
+    }
+  }
+}

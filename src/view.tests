@@ -82,6 +82,7 @@ test "after any keys, the caret is on the screen and between characters" (
     "\x10",
     "\x12",
     "\x14",
+    furigana,
     "\x1b[5~",
     "\x1b[3~",
     left,
@@ -139,7 +140,9 @@ fn without_selectors(text: Str) -> Text { text.replace("\u{fe0e}", "").replace("
 
 // Returns the character of the notice that the next key would go in front of, as it's drawn.
 fn after_caret(editor: Editor) -> Text {
-  piece = editor.notice.pieces.get(editor.notice.caret) else return ""
+  if editor.stretch is some(stretch) and not stretch.spelling.is_empty() { return "）" }
+  caret = if editor.stretch is some(stretch) { stretch.focused().end } else { editor.notice.caret }
+  piece = editor.notice.pieces.get(caret) else return ""
   if piece.text.char_list()[0] is '\u{e0100}' | '\u{fe00}' { return "〓" }
   unicode.first_graphemes(piece.text, 1).trim_end()
 }
@@ -182,6 +185,8 @@ const steps_with_signs: List<Text> = [
   "\x01a\t{paste("🅐棟と🅑棟と🅒🅓")}\r",
   paste("①あ②ｱ③\n"),
   paste("○".repeat(9)),
+  "{paste("※○印の①から③までと※印の①から③まで→田")}{furigana}",
+  helpers.shift_right,
   "\u{e0100}",
   "\u{fe00}",
 ]
