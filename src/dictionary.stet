@@ -30,6 +30,13 @@ pub spec fn with_form(forms: [Form], added: Form) -> [Form] {
   [added] + forms.filter(form => form.written != added.written)
 }
 
+proof fn dropping_a_form(listings: [Listing], written: Str) {
+  claim listings.filter(listing => listing.form.written != written).map(listing => listing.form)
+    == listings.map(listing => listing.form).filter(form => form.written != written)
+
+  if listings.size > 0 { dropping_a_form(listings[..listings.size - 1], written) }
+}
+
 pub fn Dictionary.new() -> Dictionary { Dictionary {} }
 
 // Adds the entry. If its reading already has that written form, the new cost replaces the old.
@@ -48,6 +55,7 @@ pub fn Dictionary.add(edit self, entry: Entry) {
 
   @longest_reading = max(@longest_reading, entry.reading.size)
   edit forms = @forms.get_or_insert(entry.reading, [])
+  proof dropping_a_form(forms, entry.form.written)
   forms.retain(listing => listing.form.written != entry.form.written)
   forms.insert(0, Listing { form: entry.form, order: @added })
   @added += 1
@@ -73,13 +81,32 @@ pub fn Dictionary.written_forms(self, reading: [Char]) -> List<Text> {
 
 // Returns the entries whose written forms are wanted, oldest first.
 pub fn Dictionary.entries_where(self, is_wanted: fn(Str) -> Bool) -> List<Entry> {
+  claim every entry in result { @has(entry) }
   claim every entry: Entry {
-    result.has(entry) == (@has(entry) and is_wanted(entry.form.written))
+    if @has(entry) and is_wanted(entry.form.written) { result.has(entry) }
   }
 
   var found = List<(Size, Entry)>()
   for reading, listings in @forms {
-    for listing in listings {
+    invariant every (_, entry) in found { @has(entry) }
+    invariant every done, listed in @forms {
+      _rest.has(done) or every listing in listed {
+        if is_wanted(listing.form.written) {
+          found.has((listing.order, Entry { reading: done, form: listing.form }))
+        }
+      }
+    }
+
+    spec before = found
+    for at, listing in listings {
+      invariant every (_, entry) in found { @has(entry) }
+      invariant every earlier in before { found.has(earlier) }
+      invariant every done in listings[..at] {
+        if is_wanted(done.form.written) {
+          found.has((done.order, Entry { reading, form: done.form }))
+        }
+      }
+
       if is_wanted(listing.form.written) {
         found.push((listing.order, Entry { reading, form: listing.form }))
       }

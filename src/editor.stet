@@ -8,7 +8,7 @@ import ./input { Input, cancels, keeps_typed }
 import ./kana { Kana, text_of }
 import ./labels { Message }
 import ./layout { Direction, Layout }
-import ./notice { Kept, Notice, Piece, characters, is_selector, words_in }
+import ./notice { Kept, Notice, Piece, characters, is_selector, plain_text, words_in }
 import ./stretch { Stretch }
 
 // What a key asks of the program around the editor.
@@ -95,10 +95,31 @@ pub fn Editor.shown_text(self, piece: Piece) -> Text {
   if @shows_readings { piece.easy() } else { piece.text }
 }
 
+// Whether the event is this key, and is meant for a stretch and not for its form or its spelling.
+spec fn Editor.closes_stretch(self, event: tui.Event, key: tui.Key) -> Bool {
+  @form is none
+    and @stretch is some(stretch)
+    and Keystroke.from_event(event) is some(stroke)
+    and stretch.is_closed_by(stroke, key)
+}
+
+// Whether `after` has the same text as `before`, and differs only inside the stretch, where there
+// was no converted word.
+spec fn only_gains_readings(before: Notice, after: Notice, stretch: Stretch) -> Bool {
+  plain_text(after.pieces) == plain_text(before.pieces)
+    and stretch.start <= stretch.end <= before.pieces.size
+    and stretch.start <= after.caret
+    and after.pieces[..stretch.start] == before.pieces[..stretch.start]
+    and after.pieces[after.caret..] == before.pieces[stretch.end..]
+    and every piece in before.pieces[stretch.start..stretch.end] { piece.reading is none }
+}
+
 pub fn Editor.handle(edit self, event: tui.Event) -> Request? {
   // Accepting, reopening, typing on, pasting and moving keep every word with its reading.
   claim if old @form is none and Keystroke.from_event(event) is some(stroke) {
-    if reworks(stroke, old @input) {
+    if old @stretch is some(stretch) {
+      @words() == (old self).words() or only_gains_readings(old @notice, @notice, stretch)
+    } else if reworks(stroke, old @input) {
       (@notice == old @notice and (@input is :converting(_) or cancels(stroke)))
         or (stroke.key is :function(7) and old @input is :typing(_))
     } else if stroke.key is :backspace | :delete {
@@ -111,12 +132,43 @@ pub fn Editor.handle(edit self, event: tui.Event) -> Request? {
   }
 
   // Space makes the first proposal from her dictionary, and Enter puts the phrase at the caret.
-  claim if old @form is none and (old @input).has_phrase() and event is :key(key, :plain) {
+  claim if old @form is none
+      and old @stretch is none
+      and (old @input).has_phrase()
+      and event is :key(key, :plain) {
     if key is :enter {
       @notice == (old self).with_phrase() and not @input.has_phrase()
     } else if key is :char(' ') and old @input is :typing(typing) {
       @input == :converting(Conversion.new(typing, @dictionary.value))
     }
+  }
+
+  // Ctrl-F accepts the phrase, and opens the best proposal if any kanji lacks a reading. No other
+  // key opens a stretch, and no phrase begins while one is open.
+  claim if old @stretch is none {
+    if old @form is none and event is :key(:char('f'), :ctrl) {
+      @notice == (old self).with_phrase()
+        and not @input.has_phrase()
+        and (@stretch is not none) == @notice.pieces.any(piece => piece.lacks_reading())
+        and if @stretch is some(stretch) { stretch.is_proposal(@notice.pieces, @dictionary.value) }
+    } else {
+      @stretch is none
+    }
+  }
+
+  // Until she accepts a stretch, the notice and its caret stay just as they were, even at Esc.
+  claim if old @stretch is some(before) {
+    @input == old @input
+      and if (old self).closes_stretch(event, :enter) {
+        @stretch is none and only_gains_readings(old @notice, @notice, before)
+      } else {
+        @notice == old @notice
+          and if (old self).closes_stretch(event, :escape) {
+            @stretch is none
+          } else {
+            @stretch is some(after) and after.start == before.start and after.end == before.end
+          }
+      }
   }
 
   claim identical(@dictionary, old @dictionary)
@@ -231,7 +283,11 @@ fn Editor.press_in_stretch(edit self, stroke: Keystroke) {
   edit stretch = @stretch else panic("a stretch is open")
   match stretch.press(stroke, @notice.pieces) else return {
     :accepted => {
+      spec pieces = @notice.pieces
       @notice.replace(stretch.start, stretch.end, stretch.accepted(@notice.pieces))
+      prove pieces
+        == pieces[..stretch.start] + pieces[stretch.start..stretch.end] + pieces[stretch.end..]
+      prove only_gains_readings(old @notice, @notice, stretch)
       @stretch = none
     }
     :canceled => @stretch = none
@@ -265,6 +321,15 @@ pub fn Editor.learn(edit self, entry: Entry) {
     } else {
       after == before
     }
+  }
+
+  // In a stretch, it changes no word but the focused one.
+  claim (@stretch is none) == (old @stretch is none)
+  claim if old @stretch is some(before) and @stretch is some(after) {
+    after.start == before.start
+      and after.end == before.end
+      and after.words.size == before.words.size
+      and every at, word in before.words { at == before.focus or after.words[at] == word }
   }
 
   // The dictionary in use changes just as the one in her file does.

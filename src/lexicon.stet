@@ -20,11 +20,25 @@ table ordinary(char: Char) -> Char {
   else => char
 }
 
-pub fn key_of(written: Str) -> Key {
+pub spec fn compared(written: Str) -> [Char] {
   written.char_list().filter(char => not is_selector(char)).map(ordinary)
 }
 
-pub fn key_in(pieces: [Piece]) -> Key { pieces.flat_map(piece => key_of(piece.text)) }
+pub spec fn compared_in(pieces: [Piece]) -> [Char] {
+  pieces.flat_map(piece => compared(piece.text))
+}
+
+pub fn key_of(written: Str) -> Key {
+  claim result == compared(written)
+
+  written.char_list().filter(char => not is_selector(char)).map(ordinary)
+}
+
+pub fn key_in(pieces: [Piece]) -> Key {
+  claim result == compared_in(pieces)
+
+  pieces.flat_map(piece => key_of(piece.text))
+}
 
 // Each key's entries are kept newest first, as the dictionary keeps a reading's forms.
 pub type Lexicon { entries: Map<Key, List<Entry>> = Map(), pub readonly longest_key: Size = 0 }
@@ -32,12 +46,37 @@ pub type Lexicon { entries: Map<Key, List<Entry>> = Map(), pub readonly longest_
 
 pub spec fn Lexicon.listed(self, key: [Char]) -> [Entry] { @entries.get(key) else [] }
 
+// Whether it lists just the dictionary's entries, for any key that's made of the text's characters.
+pub spec fn Lexicon.covers(self, dictionary: Dictionary, text: [Char]) -> Bool {
+  (every key: Key {
+    every entry in @listed(key) {
+      dictionary.has(entry) and compared(entry.form.written) == key
+    }
+  })
+    and every entry: Entry {
+      key = compared(entry.form.written)
+      if dictionary.has(entry) and (every char in key { text.has(char) }) {
+        @listed(key).has(entry)
+      }
+    }
+}
+
 // Gathers just the entries that are written with the characters of this text. To index all of a
 // large dictionary would slow every start.
 pub fn Lexicon.new(dictionary: Dictionary, text: [Char]) -> Lexicon {
+  claim result.covers(dictionary, text)
+
   chars = Set.of(text)
+  entries = dictionary.entries_where(written => key_of(written).all(char => chars.has(char)))
   var lexicon = Lexicon {}
-  for entry in dictionary.entries_where(written => key_of(written).all(char => chars.has(char))) {
+  for at, entry in entries {
+    invariant every done in entries[..at] { lexicon.listed(compared(done.form.written)).has(done) }
+    invariant every key: Key {
+      every listed in lexicon.listed(key) {
+        dictionary.has(listed) and compared(listed.form.written) == key
+      }
+    }
+
     lexicon.add(entry)
   }
 
@@ -45,6 +84,11 @@ pub fn Lexicon.new(dictionary: Dictionary, text: [Char]) -> Lexicon {
 }
 
 fn Lexicon.add(edit self, entry: Entry) {
+  claim every key: Key {
+    earlier = (old self).listed(key)
+    @listed(key) == if key == compared(entry.form.written) { [entry] + earlier } else { earlier }
+  }
+
   key = key_of(entry.form.written)
   @longest_key = max(@longest_key, key.size)
   @entries.get_or_insert(key, []).insert(0, entry)

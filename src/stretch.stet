@@ -4,9 +4,9 @@ import extra/tui { Keystroke }
 import ./dictionary { Dictionary, Entry }
 import ./dictionary_file
 import ./kana { Kana, text_of }
-import ./lexicon { Key, Lexicon, key_in, key_of }
+import ./lexicon { Key, Lexicon, compared, compared_in, key_in, key_of }
 import ./notice { Notice, Piece, plain_text, text_in }
-import ./proposal { Span, propose }
+import ./proposal { Span, is_best_division, propose }
 import ./romaji { Typing }
 
 // `start` and `end` count the notice's pieces, here and in a Stretch. `spelled` has the readings
@@ -46,6 +46,10 @@ fn next_red_kanji(notice: Notice) -> Size? {
 
 // Returns the start and the end of the stretch that has this kanji.
 fn bounds_around(pieces: [Piece], kanji: Size) -> (Size, Size) {
+  require kanji < pieces.size
+  claim result.0 <= result.1 <= pieces.size
+  claim every at in result.0..result.1 { not cuts_stretch(pieces[at]) }
+
   var start = kanji, end = kanji
   while start > 0 and not cuts_stretch(pieces[start - 1]) and not ends_sentence(pieces[start - 1]) {
     start -= 1
@@ -59,12 +63,26 @@ fn bounds_around(pieces: [Piece], kanji: Size) -> (Size, Size) {
   (start, end)
 }
 
+// Whether it's a stretch of these pieces with no converted word, and its words are the best there
+// are.
+pub spec fn Stretch.is_proposal(self, pieces: [Piece], dictionary: Dictionary) -> Bool {
+  @start <= @end <= pieces.size
+    and (every piece in pieces[@start..@end] { piece.reading is none })
+    and any spans: List<Span> {
+      is_best_division(spans, pieces, @start, @end, dictionary) and @words == spans.map(word_for)
+    }
+}
+
 // Returns the next stretch with its proposal, or none if no kanji lacks a reading.
 pub fn Stretch.open(notice: Notice, dictionary: Dictionary) -> Stretch? {
+  claim (result is not none) == notice.pieces.any(piece => piece.lacks_reading())
+  claim if result is some(stretch) { stretch.is_proposal(notice.pieces, dictionary) }
+
   (start, end) = bounds_around(notice.pieces, try next_red_kanji(notice))
   lexicon = Lexicon.new(dictionary, key_in(notice.pieces[start..end]))
-  words = propose(notice.pieces, start, end, lexicon).map(word_for)
-  Stretch { start, end, words, lexicon: Frozen.of(lexicon) }
+  spans = propose(notice.pieces, start, end, lexicon)
+  prove is_best_division(spans, notice.pieces, start, end, dictionary)
+  Stretch { start, end, words: spans.map(word_for), lexicon: Frozen.of(lexicon) }
 }
 
 pub fn Stretch.focused(self) -> read Word { @words[@focus] }
@@ -80,10 +98,19 @@ pub fn Stretch.alternatives(self, pieces: [Piece]) -> List<Kana?> {
 
 pub type Outcome = accepted | canceled | spelling_refused | wants_entry
 
+// Whether the stroke is this key, and is meant for the stretch and not for a spelling.
+pub spec fn Stretch.is_closed_by(self, stroke: Keystroke, key: tui.Key) -> Bool {
+  stroke.key == key and stroke.mods is :plain | :shift and @spelling.is_empty()
+}
+
 // Kana comes as a key from some other input method.
 fn spells(char: Char) -> Bool { char is '!'..='~' | 'ぁ'..='ゖ' | 'ァ'..='ヶ' | 'ー' }
 
 pub fn Stretch.press(edit self, stroke: Keystroke, pieces: [Piece]) -> Outcome? {
+  claim @start == old @start and @end == old @end
+  claim (result is some(:accepted)) == (old self).is_closed_by(stroke, :enter)
+  claim (result is some(:canceled)) == (old self).is_closed_by(stroke, :escape)
+
   if (stroke.key, stroke.mods) is (:char('a'), :ctrl) and @spelling.is_empty() {
     return :wants_entry
   }
@@ -145,19 +172,37 @@ fn Stretch.move_end(edit self, step: Int, pieces: [Piece]) {
 // Gives the focused word the entry's reading, if its written form matches. The dictionary must
 // already have the entry.
 pub fn Stretch.use_entry(edit self, entry: Entry, pieces: [Piece], dictionary: Dictionary) {
+  claim @start == old @start and @end == old @end and @focus == old @focus
+  claim @words.size == (old @words).size and every at, word in old @words {
+    @words[at]
+      == if at == @focus
+          and compared(entry.form.written) == compared_in(pieces[word.start..word.end]) {
+            Word { ..word, reading: entry.reading }
+          } else {
+            word
+          }
+  }
+
   @lexicon = Frozen.of(Lexicon.new(dictionary, key_in(pieces[@start..@end])))
   if key_of(entry.form.written) == @focused().key(pieces) { @words[@focus].reading = entry.reading }
 }
 
 // Returns what the stretch becomes when it's accepted. A word with no reading stays as characters.
 pub fn Stretch.accepted(self, pieces: [Piece]) -> List<Piece> {
+  require @start <= @end <= pieces.size
   claim plain_text(result) == plain_text(pieces[@start..@end])
 
   var given = List<Piece>(), at = @start
   for word in @words {
+    invariant @start <= at
+      and (at <= pieces.size)
+      and plain_text(given) == plain_text(pieces[@start..at])
+
     reading = word.reading else continue
     given.extend(pieces[at..word.start])
     given.push(Piece { text: word.written(pieces), reading: text_of(reading) })
+    prove pieces[@start..word.end]
+      == pieces[@start..at] + pieces[at..word.start] + pieces[word.start..word.end]
     at = word.end
   }
 
