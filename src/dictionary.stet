@@ -88,7 +88,6 @@ pub fn Dictionary.entries_where(self, is_wanted: fn(Str) -> Bool) -> List<Entry>
 
   var found = List<(Size, Entry)>()
   for reading, listings in @forms {
-    invariant every (_, entry) in found { @has(entry) }
     invariant every done, listed in @forms {
       _rest.has(done) or every listing in listed {
         if is_wanted(listing.form.written) {

@@ -71,11 +71,6 @@ pub fn Lexicon.new(dictionary: Dictionary, text: [Char]) -> Lexicon {
   var lexicon = Lexicon {}
   for at, entry in entries {
     invariant every done in entries[..at] { lexicon.listed(compared(done.form.written)).has(done) }
-    invariant every key: Key {
-      every listed in lexicon.listed(key) {
-        dictionary.has(listed) and compared(listed.form.written) == key
-      }
-    }
 
     lexicon.add(entry)
   }

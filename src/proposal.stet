@@ -34,7 +34,6 @@ proof fn ends_of(pieces: [Piece]) {
   if pieces.size > 0 {
     ends_of(pieces[..pieces.size - 1])
     ends_of(pieces[1..])
-    prove pieces == [pieces[0]] + pieces[1..]
   }
 }
 
@@ -313,12 +312,6 @@ proof fn listed_is_matched(
   require 0 <= from <= word.start < word.end <= to <= pieces.size
   require lexicon.covers(dictionary, compared_in(pieces[from..to]))
   claim is_listed(word, pieces, lexicon) == is_matched(word, pieces, dictionary)
-
-  prove pieces[from..to]
-    == pieces[from..word.start] + pieces[word.start..word.end] + pieces[word.end..to]
-  prove every char in compared_in(pieces[word.start..word.end]) {
-    compared_in(pieces[from..to]).has(char)
-  }
 }
 
 // Returns the words from `from` up to `to`, in order. Every kanji there is in one of them.

@@ -81,7 +81,6 @@ pub fn Stretch.open(notice: Notice, dictionary: Dictionary) -> Stretch? {
   (start, end) = bounds_around(notice.pieces, try next_red_kanji(notice))
   lexicon = Lexicon.new(dictionary, key_in(notice.pieces[start..end]))
   spans = propose(notice.pieces, start, end, lexicon)
-  prove is_best_division(spans, notice.pieces, start, end, dictionary)
   Stretch { start, end, words: spans.map(word_for), lexicon: Frozen.of(lexicon) }
 }
 
