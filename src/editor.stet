@@ -280,6 +280,9 @@ fn Editor.open_stretch(edit self) {
 }
 
 fn Editor.press_in_stretch(edit self, stroke: Keystroke) {
+  claim @notice == old @notice
+    or (old @stretch is some(open) and only_gains_readings(old @notice, @notice, open))
+
   edit stretch = @stretch else panic("a stretch is open")
   match stretch.press(stroke, @notice.pieces) else return {
     :accepted => {

@@ -1,5 +1,7 @@
 // Divides written text into words that the dictionary can read, by dynamic programming over its
 // prefixes. Positions count the notice's pieces.
+part proposal_proofs
+
 import ./dictionary { Dictionary, Entry }
 import ./lexicon { Key, Lexicon, compared, compared_in, key_of }
 import ./notice { Piece }
@@ -15,26 +17,6 @@ spec fn parts_number(pieces: [Piece], at: Int) -> Bool {
   0 <= at <= pieces.size
     and compared_in(pieces[..at]).last() is some('0'..='9')
     and compared_in(pieces[at..]).first() is some('0'..='9')
-}
-
-// Selectors that stand apart hide neither end of a text.
-proof fn ends_of(pieces: [Piece]) {
-  claim if pieces.last_where(piece => compared(piece.text) != []) is some(last) {
-    compared_in(pieces).last() == compared(last.text).last()
-  } else {
-    compared_in(pieces) == []
-  }
-
-  claim if pieces.first_where(piece => compared(piece.text) != []) is some(first) {
-    compared_in(pieces).first() == compared(first.text).first()
-  } else {
-    compared_in(pieces) == []
-  }
-
-  if pieces.size > 0 {
-    ends_of(pieces[..pieces.size - 1])
-    ends_of(pieces[1..])
-  }
 }
 
 // This looks beyond the text that's being divided, since a number may go on there.
@@ -54,7 +36,7 @@ fn may_begin_word(pieces: [Piece], at: Size) -> Bool {
   not is_lone_selector(pieces[at]) and not is_between_digits(pieces, at)
 }
 
-pub spec fn kanji_in(pieces: [Piece]) -> Int { pieces.count(piece => piece.lacks_reading()) }
+spec fn kanji_in(pieces: [Piece]) -> Int { pieces.count(piece => piece.lacks_reading()) }
 
 // Whether an entry may be proposed for this much of the text.
 spec fn may_be_word(pieces: [Piece], start: Int, end: Int) -> Bool {
@@ -65,7 +47,7 @@ spec fn may_be_word(pieces: [Piece], start: Int, end: Int) -> Bool {
     and not parts_number(pieces, end)
 }
 
-pub spec fn are_in_order(words: [Span], from: Int, to: Int) -> Bool {
+spec fn are_in_order(words: [Span], from: Int, to: Int) -> Bool {
   (every word in words { from <= word.start < word.end <= to }) and every later in 0..words.size {
     every earlier in 0..later { words[earlier].end <= words[later].start }
   }
@@ -131,79 +113,6 @@ fn Score.beats(self, other: Score) -> Bool {
 // The best division of one prefix: its score, and its last word. `left_over` is the most kanji at
 // the prefix's end that a division with that score leaves over.
 data Step { score: Score = Score {}, last: Span? = none, left_over: Size = 0 }
-
-spec fn at_least(score: Score, kanji: Int, cost: Int) -> Bool {
-  score.kanji > kanji or (score.kanji == kanji and score.cost <= cost)
-}
-
-// No way to add a word from `start` up to `end` to a division that scores `before` does better than
-// `score`.
-spec fn is_unbeaten(
-  score: Score,
-  before: Score,
-  pieces: [Piece],
-  start: Int,
-  end: Int,
-  lexicon: Lexicon,
-) -> Bool {
-  not may_be_word(pieces, start, end)
-    or every entry in lexicon.listed(compared_in(pieces[start..end])) {
-      at_least(score, before.kanji + kanji_in(pieces[start..end]), before.cost + entry.form.cost)
-    }
-}
-
-spec fn is_listed(word: Span, pieces: [Piece], lexicon: Lexicon) -> Bool {
-  entry = word.entry else return true
-  may_be_word(pieces, word.start, word.end)
-    and lexicon.listed(compared_in(pieces[word.start..word.end])).has(entry)
-}
-
-// The score of the step for the first `size` characters is what its last word adds to an earlier
-// step's.
-spec fn is_reached(
-  step: Step,
-  size: Int,
-  steps: [Step],
-  pieces: [Piece],
-  from: Int,
-  lexicon: Lexicon,
-) -> Bool {
-  word = step.last else return step.score == Score {}
-  from <= word.start < word.end <= from + size
-    and size <= steps.size
-    and is_listed(word, pieces, lexicon)
-    and step.score.kanji == steps[word.start - from].score.kanji + kanji_read_by(word, pieces)
-    and step.score.cost == steps[word.start - from].score.cost + cost_of(word)
-}
-
-// The kanji that the step may leave over add nothing to its score.
-spec fn may_leave_over(step: Step, size: Int, steps: [Step]) -> Bool {
-  step.left_over <= size <= steps.size
-    and (step.left_over == 0 or steps[size - step.left_over].score == step.score)
-}
-
-spec fn is_best(
-  step: Step,
-  size: Int,
-  steps: [Step],
-  pieces: [Piece],
-  from: Int,
-  lexicon: Lexicon,
-) -> Bool {
-  0 < size <= steps.size
-    and is_reached(step, size, steps, pieces, from, lexicon)
-    and may_leave_over(step, size, steps)
-    and at_least(step.score, steps[size - 1].score.kanji, steps[size - 1].score.cost)
-    and every start in from..from + size {
-      is_unbeaten(step.score, steps[start - from].score, pieces, start, from + size, lexicon)
-    }
-}
-
-spec fn are_best(steps: [Step], pieces: [Piece], from: Int, lexicon: Lexicon) -> Bool {
-  steps.size > 0
-    and steps[0] == Step {}
-    and every size in 1..steps.size { is_best(steps[size], size, steps, pieces, from, lexicon) }
-}
 
 // Returns the best step for the prefix up to `end` that uses no entry for its last character.
 fn step_over(previous: Step, pieces: [Piece], end: Size) -> Step {
@@ -275,43 +184,6 @@ fn best_steps(pieces: [Piece], from: Size, to: Size, lexicon: Lexicon) -> List<S
   while steps.size <= to - from { steps.push(next_step(steps, pieces, from, lexicon)) }
 
   steps
-}
-
-// No division of a prefix does better than that prefix's step.
-proof fn no_rival_wins(
-  rival: [Span],
-  end: Int,
-  steps: [Step],
-  pieces: [Piece],
-  from: Int,
-  lexicon: Lexicon,
-) {
-  require from <= end < from + steps.size, are_best(steps, pieces, from, lexicon)
-  require are_in_order(rival, from, end), every word in rival { is_listed(word, pieces, lexicon) }
-  claim at_least(steps[end - from].score, kanji_read(rival, pieces), total_cost(rival))
-  decreases end - from + rival.size
-
-  if rival.last() is some(last) and last.end == end and last.entry is not none {
-    no_rival_wins(rival[..rival.size - 1], last.start, steps, pieces, from, lexicon)
-  } else if rival.last() is some(last) and last.end == end {
-    no_rival_wins(rival[..rival.size - 1], end, steps, pieces, from, lexicon)
-  } else if from < end {
-    no_rival_wins(rival, end - 1, steps, pieces, from, lexicon)
-  }
-}
-
-// The lexicon and the dictionary read a word of the text in just the same ways.
-proof fn listed_is_matched(
-  word: Span,
-  pieces: [Piece],
-  from: Int,
-  to: Int,
-  lexicon: Lexicon,
-  dictionary: Dictionary,
-) {
-  require 0 <= from <= word.start < word.end <= to <= pieces.size
-  require lexicon.covers(dictionary, compared_in(pieces[from..to]))
-  claim is_listed(word, pieces, lexicon) == is_matched(word, pieces, dictionary)
 }
 
 // Returns the words from `from` up to `to`, in order. Every kanji there is in one of them.

@@ -193,9 +193,7 @@ pub fn Stretch.accepted(self, pieces: [Piece]) -> List<Piece> {
 
   var given = List<Piece>(), at = @start
   for word in @words {
-    invariant @start <= at
-      and (at <= pieces.size)
-      and plain_text(given) == plain_text(pieces[@start..at])
+    invariant @start <= at <= pieces.size and plain_text(given) == plain_text(pieces[@start..at])
 
     reading = word.reading else continue
     given.extend(pieces[at..word.start])
