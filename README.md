@@ -19,7 +19,8 @@ Type `natsumatsurinooshirase`, and press Space, Enter, Ctrl-E and Ctrl-Q. That l
 
 The easy version and Ctrl-P give the reading of each converted word that has a letter of any script
 but ordinary hiragana and katakana. That includes hentaigana, 〆, and a kanji in parentheses or a
-circle, such as ㈱ or ㊗. A word of only ordinary kana, digits, punctuation and signs gets none.
+circle, such as ㈱ or ㊗. A word of only ordinary kana, digits, punctuation and signs gets none,
+even if the sign is made of kanji or letters, as ㍿ and ㎏ are.
 
 If something else, such as a synced folder, changes july.json while it's open, your next save keeps
 that version as july.other1.json, and tells you. To read it, open the notice july.other1.
@@ -39,8 +40,15 @@ Without `--english` the screen is in Japanese, and without `--folder` it uses th
 | | F6, F7 | hiragana, katakana |
 | | Enter, or just type on | accept |
 | | Esc or Backspace | cancel, and get the kana back |
+| giving readings | Space or Down, Up | the next or previous reading, or none |
+| | Left, Right | go to another word |
+| | Shift-Left, Shift-Right | move the end of this word |
+| | just type | spell your own reading, which Enter sets and Esc drops |
+| | Ctrl-A | add an entry for this word |
+| | Enter, Esc | accept or cancel the whole stretch |
 | in the notice | Arrows, Home, End, Page Up, Page Down | move the caret |
 | | Ctrl-R | convert the word before the caret again |
+| | Ctrl-F | give readings to the next red kanji, and the rest of its sentence |
 | | Ctrl-T | switch between kana and Roman letters |
 | | Ctrl-P | show or hide the readings |
 | | Ctrl-A | add an entry, for the kana that's being typed or converted, if any |
@@ -49,6 +57,25 @@ Without `--english` the screen is in Japanese, and without `--folder` it uses th
 
 Spell as in other input methods: `shi` or `si`, a doubled consonant for っ, and `nn` or `n'` for ん
 before a vowel, a y or another n (`annnai` is あんない).
+
+## Readings for pasted text
+Pasted kanji are red, since they have no readings. Ctrl-F (ふりがな) finds the first one after the
+caret, or else the first in the notice, and opens its *stretch*: its sentence, cut short by a line
+break or a converted word. It divides that into words from your dictionary, and shows each reading
+in parentheses. Enter makes them converted words, and any that have no reading stay red. Until then,
+saves and exports leave those readings out, and quitting drops them.
+
+**You must check each proposed reading.** The editor goes by the dictionary's costs, and doesn't
+know what the sentence means. With the starter dictionary it reads the 東 of 東口 as あずま, and the
+中 of 中央 as なか.
+
+A dictionary that you already have isn't changed. If it's an earlier starter, it reads 12日 with ひ
+and 12人 with ひと. To get the new starter's readings, add these lines at its end:
+
+    にち 日 2400
+    にん 人 2400
+    ひとり 1人 2000
+    ふたり 2人 2000
 
 ## The dictionary
 Each line of this UTF-8 file has a reading, a written form and a cost, with spaces or tabs between
@@ -92,6 +119,16 @@ Proved, for every call that returns. Each item ends with where its proof stops.
   much becomes the focused word, in the new form. The words to its left stay, and so do those to its
   right unless its end moves. Any other entry leaves the conversion as it was. What Ctrl-A offers,
   which field opens, and how the rest is divided afresh are only tested.
+- **Ctrl-F's proposal.** It opens a stretch just if some kanji lacks a reading. Each proposed reading
+  is from an entry that matches its word, and no such word begins or ends between two digits. No
+  other such division leaves fewer kanji without a reading, or as few at a lower cost. Which stretch
+  opens, which characters are kanji or match each other, ties, and the words of left-over kanji are
+  only tested.
+- **Giving readings.** Until you accept a stretch, no key changes the notice, its caret or what's
+  saved and exported, and Esc closes it with all those as they were. Accepting changes no character
+  of the text and no word that was already converted. A new entry changes no word of the stretch but
+  the focused one. That each word then gets the reading that was shown is only tested, and so are
+  choosing and spelling readings, and moving a word's end.
 - **The layout.** Every character is placed once, whole and in order, with no gaps or overlaps. None
   passes the right edge, unless it's wider than a whole row. The caret is put at the start of the
   character that follows it, or at the end of the text, and never inside a character. Measuring
@@ -119,3 +156,4 @@ ranges for private use, where just the ends are. Indexes and arithmetic are chec
 runs. If such a check fails while a key is handled, that key is undone and the editor carries on.
 
 With 300,000 entries and a notice of 40,000 characters, it started in 0.1 s and took 4 ms for a key.
+Ctrl-F took 0.03 s for a sentence, and 0.5 s for a single stretch of that whole length.
