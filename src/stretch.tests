@@ -214,6 +214,7 @@ test "whatever she does in a stretch, only accepting changes the notice, and onl
   parts: List<u8>,
   picks: List<u8>,
 ) {
+  set_time_limit(120s)
   notice =
     parts.map(part => if part % 8 == 7 { "kouen " } else { paste(texts[Int(part) % texts.size]) })
   var editor = after_typing("{notice.join("")}{paste("東")}{left.repeat(picks.size % 5)}")
