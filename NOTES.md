@@ -1,7 +1,12 @@
 # Notes
 
 ## Open questions
-None.
+1. Where should the reading go if it fits a word's kana in more than one way? 五つ子 (いつつご) could
+   be 五（いつ）つ子（ご） or 五（い）つ子（つご）, and the dictionary doesn't say which. A guess could teach a
+   wrong sound, so for now it stays 五つ子（いつつご）.
+2. And if the word's kana isn't in its reading, as with the ヶ of 霞ヶ関 or the ゞ of いすゞ町? For now
+   the whole reading stays after the whole word, even if its other kana does fit:
+   3ヶ月ぶり（さんかげつぶり）.
 
 ## Rules that must always hold
 1. The first proposal is the division with the lowest total dictionary cost, among those that leave
@@ -12,7 +17,8 @@ None.
 4. The caret never lands in the middle of a double-width character, and is shown where my next key
    will go, whether my terminal draws signs such as ※ wide or narrow.
 5. Both exports say just what my notice says, and the easy one adds the reading of every converted
-   word that someone who reads only kana couldn't read.
+   word that someone who reads only kana couldn't read. It leaves out only sounds that the word
+   itself shows.
 6. Neither my notice nor my dictionary is lost or damaged, and I'm told if a save fails.
 7. No character of a row is pushed off the screen.
 8. Drawing adds nothing to my saved notice or my exports.
@@ -23,6 +29,8 @@ None.
     leaves my notice just as it was.
 12. No other division of a stretch leaves fewer kanji without a reading than the proposal, or as few
     at a lower cost.
+13. In the easy version, a word with no kana has its whole reading after the whole word.
+14. Ctrl-P shows each accepted word just as the easy export gives it.
 
 ## Other rules
 - A converted word is one unit: the caret steps over it, and Backspace removes all of it.
@@ -46,9 +54,15 @@ None.
 - Canceling a word that was reopened with Ctrl-R gives its kana, as in any other conversion.
 - Capitals and digits stay as they're typed, and so does `-`, `,`, `.`, `:` or `/` after a digit.
   With no phrase, Space is a full-width space.
-- The easy version gives a reading after the whole word, in full-width parentheses. Ⅲ, ℓ, 〼, ゟ and
-  ヿ count as letters that need one, and the small ㇰ counts as ordinary kana. ㍿, ㍻, 🈚, Ⓐ and ㎏ get
-  none.
+- The easy version gives a reading in full-width parentheses, straight after each run of kanji, and
+  leaves out the kana that the word shows. In a word that gets a reading, 々, digits and other letters
+  go as kanji do. Ⅲ, ℓ, 〼, ゟ and ヿ count as letters that need one, and ー and the small ㇰ count as
+  ordinary kana. ㍿, ㍻, 🈚, Ⓐ and ㎏ get none.
+- Katakana, even half-width, stands for the same sounds as hiragana. A variation selector or a
+  combining mark stays with the character before it. Each run of kanji has at least one sound.
+- In a word with kana, punctuation and signs must be in the reading, as the kana must. So 子ども・若者
+  is 子（こ）ども・若者（わかもの） if its reading has the ・, and otherwise has the whole reading after it.
+- An open stretch, the status row and the messages give the whole reading after the whole word.
 - Pasted text has no readings until Ctrl-F gives them. Only its kanji are drawn in red, and the
   export tells of only those.
 - Saves and exports include the phrase that's being typed, as if it were accepted.
