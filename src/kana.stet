@@ -6,6 +6,11 @@ pub type Kana = List<Char>
 // How far each katakana is from its hiragana in Unicode.
 const katakana_offset = 0x60
 
+// Whether it's ordinary hiragana or katakana, or ー. Hentaigana and the dot ・ aren't.
+pub fn is_kana(char: Char) -> Bool {
+  char is 'ぁ'..='ゖ' | 'ゝ' | 'ゞ' | 'ァ'..='ヺ' | 'ー'..='ヾ' | 'ㇰ'..='ㇿ' | 'ｦ'..='ﾝ'
+}
+
 pub fn text_of(chars: [Char]) -> Text {
   claim result.char_list() == chars
 

@@ -1,6 +1,7 @@
 // The text of a notice, in which each converted word carries its reading.
 import json { Json }
 import unicode
+import ./kana { is_kana }
 
 type SomeText = Text where it.size > 0
 
@@ -26,20 +27,20 @@ fn is_enclosed_kanji(char: Char) -> Bool {
 // Whether it's any letter but ordinary kana. Unicode also counts ー, ﾞ and other such marks as
 // letters, but of no one script.
 fn is_other_letter(char: Char) -> Bool {
-  is_kana = char is 'ぁ'..='ゞ' | 'ァ'..='ヾ' | 'ㇰ'..='ㇿ' | 'ｦ'..='ﾝ'
   is_mark = unicode.category(char) is :modifier_letter and unicode.script(char) is :common
-  unicode.is_letter(char) and not is_kana and not is_mark
+  unicode.is_letter(char) and not is_kana(char) and not is_mark
+}
+
+// Whether someone who reads only kana needs a reading for it.
+pub fn is_hard_to_read(char: Char) -> Bool {
+  is_kanji(char)
+    or unicode.script(char) is :latin
+    or is_other_letter(char)
+    or is_enclosed_kanji(char)
 }
 
 // Whether the easy version gives a reading for a word that's written this way.
-fn needs_reading(written: Str) -> Bool {
-  written.char_list().any(char => {
-    is_kanji(char)
-      or unicode.script(char) is :latin
-      or is_other_letter(char)
-      or is_enclosed_kanji(char)
-  })
-}
+fn needs_reading(written: Str) -> Bool { written.char_list().any(is_hard_to_read) }
 
 pub fn Piece.lacks_reading(self) -> Bool { @reading is none and @text.char_list().any(is_kanji) }
 

@@ -1,0 +1,87 @@
+fn easy(written: Str, reading: Str) -> Text {
+  parts_of(written, reading).map(part => part.easy()).join("")
+}
+
+test "kana is left out at a word's start, in its middle and at its end" {
+  expect easy("お礼", "おれい") == "お礼（れい）"
+  expect easy("雑司が谷", "ぞうしがや") == "雑司（ぞうし）が谷（や）"
+  expect easy("通行止め", "つうこうどめ") == "通行止（つうこうど）め"
+  expect easy("お誘い合わせ", "おさそいあわせ") == "お誘（さそ）い合（あ）わせ"
+}
+
+test "a kanji keeps a sound that the kana beside it has too" {
+  expect easy("言い訳", "いいわけ") == "言（い）い訳（わけ）"
+  expect easy("可愛い", "かわいい") == "可愛（かわい）い"
+  expect easy("お納め", "おおさめ") == "お納（おさ）め"
+  expect easy("行き先", "いきさき") == "行（い）き先（さき）"
+  expect easy("色々ないろ", "いろいろないろ") == "色々（いろいろ）ないろ"
+}
+
+test "kana matches its sounds however it's written" {
+  bag = each("ごみ", "ゴミ", "ｺﾞﾐ", "こ\u{3099}み", "コ\u{3099}ミ", "ごみ\u{fe00}")
+  expect easy("{bag}袋", each("ごみぶくろ", "ゴミぶくろ")) == "{bag}袋（ぶくろ）"
+  expect easy("防災ｾﾝﾀｰ", "ぼうさいせんたー") == "防災（ぼうさい）ｾﾝﾀｰ"
+}
+
+test "digits and other letters go as kanji do, and keep their marks" {
+  hard =
+    each("1", "１２", "T", "e\u{301}", "김", "〆", "㈱", "\u{e000}", "葛\u{e0100}", "辻\u{fe00}")
+  expect easy("お{hard}の会", "およみのかい") == "お{hard}（よみ）の会（かい）"
+}
+
+test "punctuation that the reading has too is left out, as kana is" {
+  expect easy("子ども・若者", "こども・わかもの") == "子（こ）ども・若者（わかもの）"
+  expect easy("お知らせ！", "おしらせ！") == "お知（し）らせ！"
+}
+
+test "a word stays whole if it has no kana, or if its kana fits in no way or in several" {
+  (written, reading) = each(
+    ("防災・防犯", "ぼうさい・ぼうはん"),
+    ("霞ヶ関", "かすみがせき"),
+    ("3ヶ月ぶり", "さんかげつぶり"),
+    ("いすゞ町", "いすずちょう"),
+    ("ボール紙", "ぼうるがみ"),
+    ("お知らせ", "おし"),
+    ("お知らせ", "おらせ"),
+    ("お知らせ", "おしらせです"),
+    ("可愛い！", "かわいい"),
+    ("五つ子", "いつつご"),
+    ("物の怪", "もののけ"),
+  )
+  expect easy(written, reading) == "{written}（{reading}）"
+}
+
+// Returns every way to give the reading by the ticket's words, for a word of 字, あ and イ.
+fn every_way(written: [Char], reading: [Char]) -> List<Text> {
+  first = written.first() else return if reading.is_empty() { [""] } else { [] }
+  if first != '字' {
+    if reading.first() != if first == 'イ' { 'い' } else { first } { return [] }
+    return every_way(written[1..], reading[1..]).map(rest => "{first}{rest}")
+  }
+
+  count = written.find_where(char => char != '字') else written.size
+  var ways = List<Text>()
+  for size in 1..=reading.size {
+    for rest in every_way(written[count..], reading[size..]) {
+      ways.push("{"字".repeat(count)}（{text_of(reading[..size])}）{rest}")
+    }
+  }
+
+  ways
+}
+
+fn every_text(letters: Str, size: Size) -> List<Text> {
+  if size == 0 { return [""] }
+  every_text(letters, size - 1).flat_map(text => letters.char_list().map(char => "{text}{char}"))
+}
+
+test "every short word is divided just if a search finds only one way" {
+  set_time_limit(120s)
+  readings = every_text("あい", each(1..=7))
+  for written in every_text("字あイ", each(1..=6)).filter(text => text.contains("字")) {
+    for reading in readings {
+      ways = every_way(written.char_list(), reading.char_list())
+      expect easy(written, reading) == if ways is [only] { only } else { "{written}（{reading}）" }
+    }
+  }
+}
