@@ -558,7 +558,7 @@ test "the easy version gives the reading of a name in any script" with scenarios
     "きむ 김 0\nいわん Иван 0\nしめ 〆 0\nかぶ ㈱ 0\nしづ \u{1b045}づ 0",
     "kimu iwann shime kabu shidu",
     "김Иван〆㈱\u{1b045}づ",
-    "김（きむ）Иван（いわん）〆（しめ）㈱（かぶ）\u{1b045}づ（しづ）",
+    "김（きむ）Иван（いわん）〆（しめ）㈱（かぶ）\u{1b045}（し）づ",
   )
 }
 
@@ -615,8 +615,7 @@ fn expect_exported(process: HostProcess, keys: Str, plain: Str, easy: Str) {
 test "Ctrl-F gives readings to pasted text, and they're kept like any others" with scenarios {
   scenarios.run(main, autostart: false, () => {
     text = "東雲公園で餅つき大会を行います。"
-    easy =
-      "東雲（しののめ）公園（こうえん）で餅つき（もちつき）大会（たいかい）を行い（おこない）ます。"
+    easy = "東雲（しののめ）公園（こうえん）で餅（もち）つき大会（たいかい）を行（おこな）います。"
     first = open("july")
     expect_exported(first, "{paste(text)}{furigana}\r", text, easy)
     expect screen(first).contains("Exported: ")
@@ -742,5 +741,81 @@ test "a name that she adds from a stretch is read there, and can then be typed" 
     press(process, "kamiyashiki\r\r\r", "Added: 上屋敷（かみやしき）")
     expect_exported(process, "\r", "上屋敷の会館", "上屋敷（かみやしき）の会館（かいかん）")
     expect_row(process, "kamiyashiki ", "上屋敷の会館上屋敷", 19)
+  })
+}
+
+test "the easy version puts each reading straight after its kanji" with scenarios {
+  on_first_start(process => {
+    easy = "夏祭（なつまつ）りのお知（し）らせ"
+    expect_exported(process, "natsumatsurinooshirase \r", "夏祭りのお知らせ", easy)
+  })
+}
+
+test "a notice that's already saved has its readings after its kanji too" with scenarios {
+  scenarios.run(main, autostart: false, () => {
+    first = open("july")
+    press(first, "moushikomi \rtsuukoudome \r", "申し込み通行止め")
+    close(first)
+    expect read_file("july.json")
+      == `{"pieces":[{"text":"申し込み","reading":"もうしこみ"},`
+        + `{"text":"通行止め","reading":"つうこうどめ"}]}`
+
+    second = open("july")
+    expect_exported(second, "", "申し込み通行止め", "申（もう）し込（こ）み通行止（つうこうど）め")
+    close(second)
+  })
+}
+
+test "katakana and ー are left out of a reading, as hiragana is" with scenarios {
+  expect_exports(
+    "ごみぶくろ ゴミ袋 0\nけしごむ 消しゴム 0\nぼうさいせんたー 防災センター 0",
+    "gomibukuro keshigomu bousaisennta-",
+    "ゴミ袋消しゴム防災センター",
+    "ゴミ袋（ぶくろ）消（け）しゴム防災（ぼうさい）センター",
+  )
+}
+
+test "digits, letters and a variation selector come before the parenthesis" with scenarios {
+  expect_exports(
+    "ひとりぐらし 1人暮らし 0\nてぃーしゃつ Tシャツ 0\nくずもち 葛\u{e0100}もち 0",
+    "hitorigurashi thi-shatsu kuzumochi",
+    "1人暮らしTシャツ葛\u{e0100}もち",
+    "1人暮（ひとりぐ）らしT（てぃー）シャツ葛\u{e0100}（くず）もち",
+  )
+}
+
+test "a word with no kana has its whole reading, and one of only kana has none" with scenarios {
+  expect_exports(
+    "ささき 佐々木 0\nはつか 20日 0\nせんたー センター 0",
+    "sasaki hatsuka sennta-",
+    "佐々木20日センター",
+    "佐々木（ささき）20日（はつか）センター",
+  )
+}
+
+test "with Ctrl-P a word is still one unit, and the status row has its whole reading"
+    with scenarios {
+  on_first_start(process => {
+    expect_row(process, "oshirase \r\x10", "お知（し）らせ", 15)
+    expect screen(process).lines()[22] == "お知らせ（おしらせ）"
+    expect_row(process, left, "お知（し）らせ", 1)
+    expect_row(process, "{right}{backspace}", "", 1)
+  })
+}
+
+test "a stretch shows whole readings until it's accepted, even with Ctrl-P" with scenarios {
+  on_first_start(process => {
+    text = "餅つき大会を行います。"
+    proposed = "餅つき（もちつき）大会（たいかい）を行い（おこない）ます。"
+    easy = "餅（もち）つき大会（たいかい）を行（おこな）います。"
+    expect_row(process, "{paste(text)}\x10{furigana}", proposed, 19)
+    expect_row(process, "\r", easy, 53)
+    expect_exported(process, "", text, easy)
+  })
+}
+
+test "the message about a new entry gives its whole reading" with scenarios {
+  on_first_start(process => {
+    press(process, "okashi{add}{paste("お菓子")}\r", "Added: お菓子（おかし）")
   })
 }

@@ -2,6 +2,7 @@
 import json { Json }
 import unicode
 import ./kana { is_kana }
+import ./placement { parts_of }
 
 type SomeText = Text where it.size > 0
 
@@ -44,28 +45,10 @@ fn needs_reading(written: Str) -> Bool { written.char_list().any(is_hard_to_read
 
 pub fn Piece.lacks_reading(self) -> Bool { @reading is none and @text.char_list().any(is_kanji) }
 
-// What the easy version adds after the piece.
-pub spec fn Piece.gloss(self) -> [u8] {
-  reading = @reading else return []
-  if needs_reading(@text) { "（".bytes + reading + "）" } else { [] }
-}
-
 pub fn Piece.easy(self) -> Text {
-  claim result == @text + @gloss()
-
-  // A word with kanji is never left without the reading that she gave it.
-  claim if @reading is some(reading) and any char in @text.chars { unicode.script(char) is :han } {
-    result == "{@text}（{reading}）"
-  }
-
-  // Nor is a word with a letter of any other script but kana.
-  claim if @reading is some(reading) and any char in @text.chars {
-    unicode.is_letter(char) and unicode.script(char) is not :hiragana | :katakana | :common
-  } {
-    result == "{@text}（{reading}）"
-  }
-
-  if @reading is some(reading) and needs_reading(@text) { "{@text}（{reading}）" } else { @text }
+  reading = @reading else return @text
+  if not needs_reading(@text) { return @text }
+  parts_of(@text, reading).map(part => part.easy()).join("")
 }
 
 // A converted word, and the reading that's kept with it.
@@ -214,9 +197,7 @@ pub fn Notice.delete(edit self) {
 
 pub spec fn plain_text(pieces: [Piece]) -> [u8] { pieces.flat_map(piece => piece.text.bytes) }
 
-pub spec fn easy_text(pieces: [Piece]) -> [u8] {
-  pieces.flat_map(piece => piece.text.bytes + piece.gloss())
-}
+pub spec fn easy_text(pieces: [Piece]) -> [u8] { pieces.flat_map(piece => piece.easy().bytes) }
 
 pub fn text_in(pieces: [Piece]) -> Text {
   claim result == plain_text(pieces)

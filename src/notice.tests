@@ -39,6 +39,8 @@ test "any character gets a reading just if it's beyond kana, and only kanji are 
     written = "お{char}ー"
     expect word(written, "よみ").easy()
       == if is_beyond_kana(char) { "{written}（よみ）" } else { written }
+    expect word(written, "およみー").easy()
+      == if is_beyond_kana(char) { "お{char}（よみ）ー" } else { written }
 
     is_kanji = unicode.script(char) is :han or unicode.category(char) is :private_use
     expect Piece { text: "{char}" }.lacks_reading() == is_kanji

@@ -24,8 +24,8 @@ fn is_mark(char: Char) -> Bool {
 fn runs_in(written: [Char]) -> List<Run> {
   var runs = List<Run>()
   for char in written {
-    is_kanji = goes_as_kanji(char)
-    if edit runs.last() is some(run) and (run.is_kanji == is_kanji or is_mark(char)) {
+    is_kanji = goes_as_kanji(char) or (runs.last()?.is_kanji == true and is_mark(char))
+    if edit runs.last() is some(run) and run.is_kanji == is_kanji {
       run.chars.push(char)
     } else {
       runs.push(Run { chars: [char], is_kanji })

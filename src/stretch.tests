@@ -86,7 +86,7 @@ test "an end that would leave the stretch, or leave the word no kanji, changes n
     _ = editor.handle(event)
   }
 
-  expect editor.notice.easy() == "お礼（おれい）"
+  expect editor.notice.easy() == "お礼（れい）"
 }
 
 test "a reading is spelled as kana usually is, even while the notice takes letters" {
