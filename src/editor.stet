@@ -8,7 +8,7 @@ import ./input { Input, cancels, keeps_typed }
 import ./kana { Kana, text_of }
 import ./labels { Message }
 import ./layout { Direction, Layout }
-import ./notice { Kept, Notice, Piece, characters, is_selector, plain_text, words_in }
+import ./notice { Kept, Notice, Piece, characters, easy_text, is_selector, plain_text, words_in }
 import ./stretch { Stretch }
 
 // What a key asks of the program around the editor.
@@ -92,6 +92,9 @@ pub fn Editor.active_input(self) -> Input {
 }
 
 pub fn Editor.shown_text(self, piece: Piece) -> Text {
+  // Ctrl-P shows a word just as the easy export gives it.
+  claim result == if @shows_readings { easy_text([piece]) } else { plain_text([piece]) }
+
   if @shows_readings { piece.easy() } else { piece.text }
 }
 

@@ -2,7 +2,7 @@
 import json { Json }
 import unicode
 import ./kana { is_kana }
-import ./placement { parts_of }
+import ./placement { easy_form, easy_in, parts_of }
 
 type SomeText = Text where it.size > 0
 
@@ -46,9 +46,31 @@ fn needs_reading(written: Str) -> Bool { written.char_list().any(is_hard_to_read
 pub fn Piece.lacks_reading(self) -> Bool { @reading is none and @text.char_list().any(is_kanji) }
 
 pub fn Piece.easy(self) -> Text {
+  claim if @reading is some(reading) and needs_reading(@text) {
+    result == easy_in(parts_of(@text, reading))
+  } else {
+    result == @text
+  }
+
+  // A word with kanji, or with a letter of any other script but kana, is never left without the
+  // reading that she gave it.
+  claim if @reading is some(reading) and any char in @text.chars {
+    unicode.script(char) is :han
+      or (unicode.is_letter(char) and unicode.script(char) is not :hiragana | :katakana | :common)
+  } {
+    result == easy_in(parts_of(@text, reading))
+  }
+
+  // A word with no kana has its whole reading after it.
+  claim if @reading is some(reading) and needs_reading(@text) and every char in @text.chars {
+    unicode.script(char) is not :hiragana | :katakana and char is not 'ー' | 'ｰ'
+  } {
+    result == "{@text}（{reading}）"
+  }
+
   reading = @reading else return @text
   if not needs_reading(@text) { return @text }
-  parts_of(@text, reading).map(part => part.easy()).join("")
+  easy_form(parts_of(@text, reading))
 }
 
 // A converted word, and the reading that's kept with it.

@@ -7,8 +7,38 @@ import ./notice { is_hard_to_read, is_selector }
 // Some of a word, and its share of the reading. Kana shows its own sounds, and kanji don't.
 pub data Part { written: Text, reading: Text, shows_sounds: Bool }
 
-pub fn Part.easy(self) -> Text {
-  if @shows_sounds { @written } else { "{@written}（{@reading}）" }
+pub spec fn written_in(parts: [Part]) -> [Char] { parts.flat_map(part => part.written.char_list()) }
+
+pub spec fn reading_in(parts: [Part]) -> [Char] { parts.flat_map(part => part.reading.char_list()) }
+
+// Whether it has a reading to give, or else has no kanji and spells out its own share.
+spec fn is_sound(part: Part) -> Bool {
+  if part.shows_sounds {
+    (every char in part.written.char_list() { not goes_as_kanji(char) })
+      and sounds_in(part.written.char_list()) == to_hiragana(part.reading.char_list())
+  } else {
+    part.reading.size > 0
+  }
+}
+
+pub spec fn easy_in(parts: [Part]) -> [u8] {
+  parts.flat_map(part => {
+    part.written.bytes + if part.shows_sounds { [] } else { "（".bytes + part.reading + "）" }
+  })
+}
+
+pub fn easy_form(parts: [Part]) -> Text {
+  claim result == easy_in(parts)
+
+  var text = ""
+  for at, part in parts {
+    invariant text == easy_in(parts[..at])
+
+    text.add(part.written)
+    if not part.shows_sounds { text.add("（{part.reading}）") }
+  }
+
+  text
 }
 
 // Neighboring characters that all go as kanji do, or that all go as kana does.
@@ -22,8 +52,15 @@ fn is_mark(char: Char) -> Bool {
 }
 
 fn runs_in(written: [Char]) -> List<Run> {
+  claim result.flat_map(run => run.chars) == written
+  claim every run in result {
+    run.is_kanji or every char in run.chars { not goes_as_kanji(char) }
+  }
+
   var runs = List<Run>()
-  for char in written {
+  for at, char in written {
+    invariant runs.flat_map(run => run.chars) == written[..at]
+
     is_kanji = goes_as_kanji(char) or (runs.last()?.is_kanji == true and is_mark(char))
     if edit runs.last() is some(run) and run.is_kanji == is_kanji {
       run.chars.push(char)
@@ -49,11 +86,27 @@ fn sounds_in(chars: [Char]) -> Kana {
   to_hiragana(unicode.nfc(text).char_list())
 }
 
+// Whether the sizes use up the sounds, with at least one for each run of kanji, and just its own
+// for each run of kana.
+spec fn fits(sizes: [Size], shown: [Kana?], sounds: [Char]) -> Bool {
+  sizes.size == shown.size and sizes.sum() == sounds.size and every at, run in shown {
+    if run is some(kana) {
+      sizes[at] == kana.size and sounds[sizes[..at].sum()..].starts_with(kana)
+    } else {
+      sizes[at] > 0
+    }
+  }
+}
+
 // Returns how many of the sounds each run takes, if each run of kanji takes as few as it can, but
 // at least one. `shown` has the sounds that each run shows, which is none for kanji.
 fn earliest_fit(shown: [Kana?], sounds: [Char]) -> List<Size>? {
+  claim if result is some(sizes) { fits(sizes, shown, sounds) }
+
   var sizes = List<Size>(), start = 0
   for at, run in shown {
+    invariant start <= sounds.size and fits(sizes, shown[..at], sounds[..start])
+
     rest = sounds[start..]
     if run is some(kana) and not rest.starts_with(kana) { return none }
 
@@ -67,6 +120,8 @@ fn earliest_fit(shown: [Kana?], sounds: [Char]) -> List<Size>? {
 
 // Returns the fewest sounds that a run of kanji can take, if these runs come after it.
 fn kanji_size(later: [Kana?], sounds: [Char]) -> Size? {
+  claim if result is some(size) { 1 <= size <= sounds.size }
+
   next: [Char] = if later.first() is some(some(kana)) { kana } else { [] }
   for size in 1..=sounds.size - next.size {
     ends_early = later.size <= 1 and size + next.size < sounds.size
@@ -88,6 +143,17 @@ fn only_fit(shown: [Kana?], sounds: [Char]) -> List<Size>? {
 // Returns the word's runs of kanji and of kana. It's left whole if it has no kana, or if its kana
 // doesn't settle which sounds belong to which kanji.
 pub fn parts_of(written: Str, reading: Str) -> List<Part> {
+  require reading.size > 0
+
+  // Nothing of the word or of its reading is lost, added or moved.
+  claim written_in(result) == written.char_list()
+  claim reading_in(result) == reading.char_list()
+  claim every part in result { is_sound(part) }
+
+  claim if not written.chars.any(is_kana) {
+    easy_in(result) == written.bytes + "（" + reading + "）"
+  }
+
   whole = Part { written, reading, shows_sounds: false }
   if not written.chars.any(is_kana) { return [whole] }
 
@@ -98,6 +164,11 @@ pub fn parts_of(written: Str, reading: Str) -> List<Part> {
 
   var parts = List<Part>(), start = 0
   for at, run in runs {
+    invariant start == sizes[..at].sum() and start <= sounds.size
+    invariant written_in(parts) == runs[..at].flat_map(done => done.chars)
+    invariant reading_in(parts) == sounds[..start]
+    invariant every part in parts { is_sound(part) }
+
     share = text_of(sounds[start..start + sizes[at]])
     parts.push(Part { written: text_of(run.chars), reading: share, shows_sounds: not run.is_kanji })
     start += sizes[at]

@@ -1,6 +1,4 @@
-fn easy(written: Str, reading: Str) -> Text {
-  parts_of(written, reading).map(part => part.easy()).join("")
-}
+fn easy(written: Str, reading: Str) -> Text { easy_form(parts_of(written, reading)) }
 
 test "kana is left out at a word's start, in its middle and at its end" {
   expect easy("お礼", "おれい") == "お礼（れい）"
