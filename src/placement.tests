@@ -1,3 +1,5 @@
+import ./dictionary_file
+
 fn easy(written: Str, reading: Str) -> Text { easy_form(parts_of(written, reading)) }
 
 test "kana is left out at a word's start, in its middle and at its end" {
@@ -47,6 +49,17 @@ test "a word stays whole if it has no kana, or if its kana fits in no way or in 
     ("物の怪", "もののけ"),
   )
   expect easy(written, reading) == "{written}（{reading}）"
+}
+
+test "no word of the starter dictionary has its kana read twice" {
+  for line in dictionary_file.starter.lines() {
+    [reading, written, _] = line.split('\t').list() else continue
+    if not written.chars.any(is_hard_to_read) { continue }
+    given = easy(written, reading)
+    for at, char in given.char_list() {
+      if char == '（' { expect not is_kana(given.char_list()[at - 1]) }
+    }
+  }
 }
 
 // Returns every way to give the reading by the ticket's words, for a word of 字, あ and イ.

@@ -89,6 +89,11 @@ test "an end that would leave the stretch, or leave the word no kanji, changes n
   expect editor.notice.easy() == "お礼（れい）"
 }
 
+test "a reading that she spells goes after the kanji if it has the word's kana" {
+  expect easy("東の", "{shift_right}touno\r") == "東（とう）の"
+  expect easy("東の", "{shift_right}tou\r") == "東の（とう）"
+}
+
 test "a reading is spelled as kana usually is, even while the notice takes letters" {
   keys = each("nishin", "nisa{helpers.backspace}shinn", "にshiン")
   expect easy("東の西", "{right}{keys}\r") == "東（ひがし）の西（にしん）"
@@ -174,6 +179,7 @@ const keys_in_stretch: List<Text> = [
   "to",
   "k",
   "tou\r",
+  "touno\r",
   "\r",
   escape,
   helpers.backspace,
@@ -197,13 +203,18 @@ fn expect_sound(stretch: Stretch, pieces: [Piece]) {
   expect stretch.alternatives(pieces).has(stretch.focused().reading)
 }
 
-// Returns the easy version that the stretch promises, a character at a time.
+// Returns the easy version that the stretch promises: each word is given as if she had typed it.
 fn promised(stretch: Stretch, pieces: [Piece]) -> Text {
-  var text = ""
+  var text = "", written = ""
   for at, piece in pieces {
-    text += piece.easy()
-    if stretch.words.first_where(word => word.end == at + 1)?.reading is some(reading) {
-      text += "（{text_of(reading)}）"
+    if stretch.words.first_where(word => word.start <= at < word.end) is some(word)
+        and word.reading is some(reading) {
+      written += piece.text
+      if at + 1 < word.end { continue }
+      text += Piece { text: written, reading: text_of(reading) }.easy()
+      written = ""
+    } else {
+      text += piece.easy()
     }
   }
 

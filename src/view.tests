@@ -39,6 +39,25 @@ test "Ctrl-P shows the readings in the text" {
   expect screen_after("kouen \r\x10").text().lines()[1] == "公園（こうえん）"
 }
 
+const words_with_kana: List<Piece> = [
+  Piece { text: "申し込み", reading: "もうしこみ" },
+  Piece { text: "ゴミ袋", reading: "ごみぶくろ" },
+  Piece { text: "葛\u{e0100}もち", reading: "くずもち" },
+  Piece { text: "Tシャツ", reading: "てぃーしゃつ" },
+  Piece { text: "五つ子", reading: "いつつご" },
+  Piece { text: "霞ヶ関", reading: "かすみがせき" },
+  Piece { text: "センター", reading: "せんたー" },
+  Piece { text: "餅" },
+]
+
+test "Ctrl-P shows just what the easy export gives, however it wraps" (picks: [u8; 6], width: u8) {
+  pieces = picks.map(pick => words_with_kana[Int(pick) % words_with_kana.size])
+  var editor = Editor.new(pieces, helpers.sample_words)
+  _ = editor.handle(:key(:char('p'), :ctrl))
+  rows = render(edit editor, (20 + Int(width) % 61, 24)).text().lines()
+  expect rows[1..12].join("") == editor.notice.easy()
+}
+
 test "a long notice scrolls to the caret" {
   frame = screen_after(paste("1\n2\n3\n4\n5\n6\n7"))
   expect frame.text().lines()[1] == "3" and frame.cursor == (1, 5)
