@@ -13,7 +13,7 @@ Type `natsumatsurinooshirase`, and press Space, Enter, Ctrl-E and Ctrl-Q. That l
 | In the folder | |
 |-|-|
 | july.plain.txt | 夏祭りのお知らせ |
-| july.easy.txt | 夏祭り（なつまつり）のお知らせ（おしらせ） |
+| july.easy.txt | 夏祭（なつまつ）りのお知（し）らせ |
 | july.json | The notice with its readings. Changes are saved every second, and at the end. |
 | dictionary.txt | Your dictionary. If there's none, you get a starter of about 700 entries. |
 
@@ -21,6 +21,10 @@ The easy version and Ctrl-P give the reading of each converted word that has a l
 but ordinary hiragana and katakana. That includes hentaigana, 〆, and a kanji in parentheses or a
 circle, such as ㈱ or ㊗. A word of only ordinary kana, digits, punctuation and signs gets none,
 even if the sign is made of kanji or letters, as ㍿ and ㎏ are.
+
+Each reading goes straight after its kanji, without the kana that the word shows: 申（もう）し込（こ）み,
+ゴミ袋（ぶくろ）. If the word's kana doesn't fit its reading, or fits in more than one way, the editor
+doesn't guess, and the whole reading follows the whole word: 霞ヶ関（かすみがせき）, 五つ子（いつつご）.
 
 If something else, such as a synced folder, changes july.json while it's open, your next save keeps
 that version as july.other1.json, and tells you. To read it, open the notice july.other1.
@@ -138,6 +142,12 @@ Proved, for every call that returns. Each item ends with where its proof stops.
   parentheses, and has one for every converted word with kanji, or with a letter that Unicode gives
   to any one script but kana, such as Hangul or Cyrillic. Hentaigana, 〆, ㈱ and their like, and which
   words get no reading, are only tested, on every character in Unicode.
+- **Where a reading goes.** A word's characters all stay, in order. What's in its parentheses and the
+  sounds of its other parts add up to its whole reading, and no parentheses are empty. A word with no
+  kana has its whole reading after it. Ctrl-P hands the screen the same text for a word as the export
+  has. Which words are divided and where, which sounds a kana stands for, and that a variation
+  selector stays with its kanji are only tested. Short words are also compared with a search of
+  every way to divide them.
 - **The dictionary.** Adding an entry keeps the file's earlier text. If that could be read, so can
   the new text, and it gives the same entries and the new one, which replaces only one with the same
   reading and written form. The editor's own dictionary changes in the same way, and only once the
@@ -157,3 +167,4 @@ runs. If such a check fails while a key is handled, that key is undone and the e
 
 With 300,000 entries and a notice of 40,000 characters, it started in 0.1 s and took 4 ms for a key.
 Ctrl-F took 0.03 s for a sentence, and 0.5 s for a single stretch of that whole length.
+With Ctrl-P on and 10,000 words that mix kanji and kana, a key took 0.04 s.
