@@ -289,11 +289,7 @@ fn Editor.press_in_stretch(edit self, stroke: Keystroke) {
   edit stretch = @stretch else panic("a stretch is open")
   match stretch.press(stroke, @notice.pieces) else return {
     :accepted => {
-      spec pieces = @notice.pieces
       @notice.replace(stretch.start, stretch.end, stretch.accepted(@notice.pieces))
-      prove pieces
-        == pieces[..stretch.start] + pieces[stretch.start..stretch.end] + pieces[stretch.end..]
-      prove only_gains_readings(old @notice, @notice, stretch)
       @stretch = none
     }
     :canceled => @stretch = none

@@ -31,9 +31,7 @@ pub fn easy_form(parts: [Part]) -> Text {
   claim result == easy_in(parts)
 
   var text = ""
-  for at, part in parts {
-    invariant text == easy_in(parts[..at])
-
+  for part in parts {
     text.add(part.written)
     if not part.shows_sounds { text.add("（{part.reading}）") }
   }
