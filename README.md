@@ -167,4 +167,4 @@ runs. If such a check fails while a key is handled, that key is undone and the e
 
 With 300,000 entries and a notice of 40,000 characters, it started in 0.1 s and took 4 ms for a key.
 Ctrl-F took 0.03 s for a sentence, and 0.5 s for a single stretch of that whole length.
-With Ctrl-P on and 10,000 words that mix kanji and kana, a key took 0.04 s.
+With Ctrl-P on and 10,000 words that mix kanji and kana, a key took 0.06 s.
