@@ -142,12 +142,12 @@ Proved, for every call that returns. Each item ends with where its proof stops.
   parentheses, and has one for every converted word with kanji, or with a letter that Unicode gives
   to any one script but kana, such as Hangul or Cyrillic. Hentaigana, 〆, ㈱ and their like, and which
   words get no reading, are only tested, on every character in Unicode.
-- **Where a reading goes.** A word's characters all stay, in order. What's in its parentheses and the
-  sounds of its other parts add up to its whole reading, and no parentheses are empty. A word with no
-  kana has its whole reading after it. Ctrl-P hands the screen the same text for a word as the export
-  has. Which words are divided and where, which sounds a kana stands for, and that a variation
-  selector stays with its kanji are only tested. Short words are also compared with a search of
-  every way to divide them.
+- **Where a reading goes.** In a word that gets a reading, the characters all stay, in order. What's
+  in its parentheses and the sounds of its other parts add up to its whole reading, and no
+  parentheses are empty. If it has no kana, its whole reading comes after it. Ctrl-P hands the
+  screen the same text for a word as the export has. Which words are divided and where, which sounds
+  a kana stands for, and that a variation selector stays with its kanji are only tested. Short words
+  are also compared with a search of every way to divide them.
 - **The dictionary.** Adding an entry keeps the file's earlier text. If that could be read, so can
   the new text, and it gives the same entries and the new one, which replaces only one with the same
   reading and written form. The editor's own dictionary changes in the same way, and only once the
