@@ -107,58 +107,65 @@ onward begins with its reading, that much becomes one word in the new form.
   the lock file.
 
 ## What's proved, and what's tested
-Proved, for every call that returns. Each item ends with where its proof stops.
+Each rule below is proved, apart from what it calls only tested. They all share these gaps:
+- Reading keys from the terminal and drawing the screen are only tested. So is handing the notice
+  and the dictionary to the editor at the start.
+- The proofs say what's true once a step has finished, and not that it always finishes.
+
+The rules:
 - **The first proposal.** Space divides the whole phrase, and no other division leaves less kana
   outside the dictionary, or leaves as little and costs less. Turning Roman letters into that phrase
-  is only tested, and so is Space in the form.
+  is only tested, and so is Space in Ctrl-A's form.
 - **Canceling.** Esc or Backspace in a conversion gives back exactly what was typed, whatever was
   moved or chosen, and changes neither the notice nor the form's fields. That holds in the form too.
-  Reading keys from the terminal is only tested.
 - **Readings.** The readings of a conversion's words always add up to the phrase, and each converted
   word goes into the notice with its own. Accepting, reopening, typing on, pasting and moving keep
   every converted word and its reading, in order. Converting or adding an entry changes no word in
   the notice, and Backspace or Delete there takes at most one, whole. Which one that is, where the
-  caret moves, which alternative a key picks and what a variation selector joins are only tested.
+  caret moves and which alternative a key picks are only tested. So is what typing, pasting, moving
+  and deleting do to text that isn't converted, such as plain kana and red kanji.
 - **A new name.** If the kana from the focused word onward begins with a new entry's reading, that
-  much becomes the focused word, in the new form. The words to its left stay, and so do those to its
-  right unless its end moves. Any other entry leaves the conversion as it was. What Ctrl-A offers,
-  which field opens, and how the rest is divided afresh are only tested.
-- **Ctrl-F's proposal.** It opens a stretch just if some kanji lacks a reading. Each proposed reading
-  is from an entry that matches its word, and no such word begins or ends between two digits. No
-  other such division leaves fewer kanji without a reading, or as few at a lower cost. Which stretch
-  opens, which characters are kanji or match each other, ties, and the words of left-over kanji are
-  only tested.
+  much becomes the focused word, written as the entry has it. The words to its left stay, and so do
+  those to its right unless its end moves. Any other entry leaves the conversion as it was. What
+  Ctrl-A offers, which field opens, and how the rest is divided afresh are only tested.
+- **Ctrl-F's proposal.** It opens a stretch if some kanji lacks a reading, and only then. Each
+  proposed reading is from an entry that matches its word, and that word never begins or ends
+  between two digits. No other division that keeps those rules leaves fewer kanji without a reading,
+  or as few at a lower cost. Which stretch opens, which characters are kanji or match each other,
+  which division wins a tie, and how kanji with no reading are grouped are only tested.
 - **Giving readings.** Until you accept a stretch, no key changes the notice, its caret or what's
   saved and exported, and Esc closes it with all those as they were. Accepting changes no character
   of the text and no word that was already converted. A new entry changes no word of the stretch but
-  the focused one. That each word then gets the reading that was shown is only tested, and so are
-  choosing and spelling readings, and moving a word's end.
+  the focused one. That each accepted word gets the reading that was shown is only tested, and so
+  are choosing and spelling readings, and moving a word's end.
 - **The layout.** Every character is placed once, whole and in order, with no gaps or overlaps. None
   passes the right edge, unless it's wider than a whole row. The caret is put at the start of the
   character that follows it, or at the end of the text, and never inside a character. Measuring
-  widths, handing the text and the caret to the layout, scrolling and drawing are only tested.
-- **Exports.** If Ctrl-E reports success, the plain file was saved with just the notice's text and
-  the phrase being typed, and a last line feed if it needs one. The easy file adds only readings in
-  parentheses, and has one for every converted word with kanji, or with a letter that Unicode gives
-  to any one script but kana, such as Hangul or Cyrillic. Hentaigana, 〆, ㈱ and their like, and which
-  words get no reading, are only tested, on every character in Unicode.
-- **Where a reading goes.** In a word that gets a reading, the characters all stay, in order. What's
-  in its parentheses and the sounds of its other parts add up to its whole reading, and no
-  parentheses are empty. If it has no kana, its whole reading comes after it. Ctrl-P hands the
-  screen the same text for a word as the export has. Which words are divided and where, which sounds
-  a kana stands for, and that a variation selector stays with its kanji are only tested. Short words
-  are also compared with a search of every way to divide them.
+  widths, handing the text and the caret to the layout, and scrolling are only tested.
+- **Exports.** If an export succeeds, the plain file has just the notice's text and the phrase being
+  typed, and a last line feed if it needs one. The easy file adds only readings in parentheses. It
+  has one for every converted word with kanji, or with a letter of another script, such as Hangul or
+  Cyrillic. Hentaigana, 〆, ㈱ and their like, and which words get no reading, are only tested, on
+  every character in Unicode.
+- **A word in the easy version.** Its characters all stay, in order. If it gets a reading, what's in
+  its parentheses and the sounds of its own kana add up to the whole reading, and no parentheses are
+  empty. If it has no kana, the whole reading comes after it. **It isn't proved that each kanji gets
+  its own sounds.** Which words are divided and where, which sounds a kana stands for, and that a
+  variation selector stays with its kanji are only tested. For short words, the tests try every way
+  to divide them.
+- **Ctrl-P.** The text that's worked out for showing a word with its reading is the same as in the
+  easy export. That the key puts this text on the screen is only tested.
 - **The dictionary.** Adding an entry keeps the file's earlier text. If that could be read, so can
-  the new text, and it gives the same entries and the new one, which replaces only one with the same
-  reading and written form. The editor's own dictionary changes in the same way, and only once the
-  file has been saved. Getting that text to and from the disk is only tested, and so are comments,
-  katakana readings, full-width costs, and refusing a bad line or an entry for an unreadable file.
+  the new text. It gives the new entry and all the earlier ones, except one with the same reading
+  and written form. The editor's own dictionary changes in the same way, and only once the file has
+  been saved. Getting that text to and from the disk is only tested, and so are comments, katakana
+  readings, full-width costs, and refusing a bad line or an entry for an unreadable file.
 - **Saving.** A save either writes the whole notice or records an error. Ctrl-S says Saved only if
-  it wrote the file, and Ctrl-Q and Ctrl-Z first try to save any change. The JSON reads back with
-  the same words and readings, and a file that can't be read is never taken for an empty notice.
-  Drawing changes nothing that's saved or exported, and files are only written whole. The rest is
-  only tested: saving every second, showing errors, a file that's changed or removed while it's
-  open, and saving through kills, power cuts and disk failures.
+  it wrote the file, and Ctrl-Q and Ctrl-Z (suspend) first try to save any change. The JSON reads
+  back with the same words and readings, and a file that can't be read is never loaded as an empty
+  notice. Drawing changes nothing that's saved or exported, and files are only written whole. The
+  rest is only tested: saving every second, showing errors, a file that's changed or removed while
+  it's open, and saving through kills, power cuts and disk failures.
 
 The screen and the caret are tested on emulated terminals of both kinds. The wide one draws every
 character wide that Unicode 14 lists as of ambiguous width. Each is tried on both, apart from the
