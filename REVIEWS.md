@@ -54,3 +54,51 @@ I saw each of these. They follow README.md or NOTES.md, but could hurt.
    still read twice: `買い物代行（かいものだいこう）`, `3か月間（さんかげつかん）`, `3ヵ月（さんかげつ）`.
 7. **Ctrl-F's wrong readings look like its right ones.** With the starter, Ctrl-F and Enter give
    `東（あずま）口（ぐち）`, `1日（ついたち）間`, and `（月（がつ））` for Monday in a date.
+
+## 2027-01-08, a second review, at db0ddea
+The code hasn't changed, so all of the above is still open. I looked elsewhere, and tried:
+- an emulator of my own that draws signs such as ※ wide or narrow: 36 runs of 250 keys, pastes and
+  resizes that compared the two, and 36 runs of 150 edits that checked every character's column and
+  the caret. They differed only at the … that ends a message or help text on a very small screen;
+- 8,580 proposals of Space and Ctrl-F, on 300 dictionaries full of ties and repeated entries, which
+  all agreed with a search of every division;
+- Ctrl-U, rarer spellings, other terminals' keys, slow pastes, and pasting an easy export back in;
+- odd names of notices, odd or linked folders, and odd dictionary lines;
+- writes that fail and then work, a folder that's moved while open, two notices that add entries to
+  one dictionary at once, and Ctrl-Z with `bg`, `fg` and `kill` in a shell.
+
+I had no real terminal that draws signs wide.
+
+### Bugs
+**1. After a digit or a letter from A to F, Ctrl-U removes it and gives the wrong character.**
+- Input: add 第2棟, whose 棟 (68DF) is in no entry of the starter. Type `dainitou`, and press Ctrl-A.
+  Type `dai`, Space and Enter, then `2` and Enter, and then `68DF`. Press Ctrl-U and Enter, and then
+  Space, Enter and Ctrl-E.
+- Right: `第2棟（だいにとう）`. README.md says to type the kanji's code point and press Ctrl-U, and the
+  2 had already been accepted as part of the name.
+- It did: `第𦣟（だいにとう）`, with no 2, and U+268DF for 棟. That's now in her dictionary too. The form
+  shows the wrong character, but gives no warning.
+- In the same way, A棟 becomes just U+A68DF, which is unassigned and is exported with no reading. For
+  12棟, Ctrl-U does nothing. Typing `U+68DF` works, but neither README.md nor the screen says so.
+
+### For the owner to decide
+I saw each of these. An owner could accept them, but they could hurt.
+1. **Delete in a conversion removes a word that isn't at the caret,** and there's no undo. Enter 会館,
+   press Home, type `shinonomekouennno`, and press Space. The row is `東雲|公園|の会館`, with the caret
+   after 東雲. Delete leaves `東雲公園の`. NOTES.md says only that such a key accepts the phrase.
+2. **Alt with any letter acts as Esc.** In a stretch, Alt-B drops every reading that she has chosen
+   or spelled. While she types kana, Alt-Backspace discards the phrase and also deletes the word
+   before it.
+3. **Ctrl-F misses an entry if pasted text looks the same but is encoded differently,** as text from
+   a PDF or a Mac's file names can be. 雑司が谷, with its が as か and U+3099, gives `雑司が谷（たに）`.
+   小日向, with the radical U+2F47 for 日, gives `小（お）⽇向`. Both names are in the starter.
+4. **Ctrl-F repeats readings that pasted text already has.** `東雲（しののめ）`, as from last month's
+   easy export, becomes `東雲（しののめ）（しののめ）`.
+5. **A link that leads out of the current folder is refused, even if she names it.** After
+   `ln -s ../usb notices`, `--folder notices` exits with 1, and tells her to edit package.stet. The
+   same link works if she starts in an unrelated folder. `--dictionary` refuses such a link too.
+   README.md's limits give neither.
+6. **`xke` and `xka` give the hiragana ゖ and ゕ,** and not the ヶ and ヵ of 霞ヶ関 and 3ヵ月. `lke`,
+   `kwa` and `gwa` give `lけ`, `kわ` and `gわ`. README.md says to spell as in other input methods.
+7. **If the terminal doesn't mark pastes, they're taken as typing.** `info@example.jp` becomes
+   `いんふぉ@えぁんpぇ。jp`, and the two lines `500` and `1000` become `5001000`.
