@@ -188,6 +188,61 @@ test "a notice that she has only read doesn't replace a newer one" with scenario
   })
 }
 
+// The ways to leave the editor, for good or for now.
+type Leaving = quit | suspend | close_terminal
+
+fn leave(process: HostProcess, leaving: Leaving) {
+  match leaving {
+    :quit => close(process)
+    :suspend => process.type_text("\x1a")
+    :close_terminal => process.signal(:hup)
+  }
+
+  _ = tasks.sleep(100ms)
+}
+
+const saved_hall = `{"pieces":[{"text":"会館","reading":"かいかん"}]}`
+
+const saved_hall_and_park =
+  `{"pieces":[{"text":"会館","reading":"かいかん"},{"text":"公園","reading":"こうえん"}]}`
+
+// Saves 会館 and then 会館公園, and leaves the editor open.
+fn save_twice() -> HostProcess {
+  process = open("n")
+  press(process, "kaikann \r{save}", "Saved")
+  expect read_file("n.json") == saved_hall
+  process.type_text("kouenn \r{save}")
+  expect becomes_true(3s, () => read_file("n.json") == saved_hall_and_park)
+  process
+}
+
+test "what she saved isn't lost if an older version is put back before she leaves" with scenarios {
+  scenarios.run(main, autostart: false, () => {
+    process = save_twice()
+    write_file("n.json", saved_hall)
+    leaving = each(Leaving.all)
+    leave(process, leaving)
+    expect read_file("n.json") == saved_hall_and_park and read_file("n.other1.json") == saved_hall
+
+    if leaving is :quit { expect screen(process).contains("is now in: n.other1.json") }
+    if leaving is :suspend {
+      process.signal(:cont)
+      press(process, "", "is now in: n.other1.json")
+      close(process)
+    }
+  })
+}
+
+test "an older version stays if the notice has only been read since it was opened" with scenarios {
+  scenarios.run(main, autostart: false, () => {
+    close(save_twice())
+    process = open("n")
+    write_file("n.json", saved_hall)
+    close(process)
+    expect read_file("n.json") == saved_hall and read_file("n.other1.json") is none
+  })
+}
+
 // What may happen to the notice's file while it's open.
 type Meddling = nothing | replaced | cut_short
 type Meddlings = List<Meddling> where it.size <= 4
