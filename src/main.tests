@@ -282,6 +282,54 @@ test "saving loses neither her notice nor anything else that was in its file" (m
   })
 }
 
+// What she or another program may do before she leaves.
+type Happening = typed | erased | saved | replaced | cut_short | emptied | removed
+
+test "once it has saved, leaving puts her last version in the file, and tells of any other"
+    with scenarios {
+  set_time_limit(120s)
+  on_machine(() => {
+    var count = each(0, 1), has_saved = false
+    write_file("july.json", saved_kana(count))
+    process = open("july")
+    for turn in 0..2 {
+      (before, happening) = (count, each(Happening.all))
+      match happening {
+        :typed => {
+          process.type_text("no\r")
+          count += 1
+        }
+        :erased => {
+          process.type_text(backspace)
+          count = max(count - 1, 0)
+        }
+        :saved => process.type_text(save)
+        :replaced => _ = meddle(:replaced, turn)
+        :cut_short => _ = meddle(:cut_short, turn)
+        :emptied => write_file("july.json", saved_kana(0))
+        :removed => remove_file("july.json")
+      }
+
+      _ = tasks.sleep(1100ms)
+      if count != before or happening is :saved { has_saved = true }
+    }
+
+    (found, leaving) = (read_file("july.json"), each(Leaving.all))
+    leave(process, leaving)
+    if has_saved {
+      expect read_file("july.json") == saved_kana(count)
+      if found is some(version) and version != saved_kana(count) {
+        expect read_file("july.other1.json") == version
+        if leaving is :quit { expect screen(process).contains("july.other1.json") }
+      }
+    } else if found is some(version) and version.ends_with("]}") {
+      expect read_file("july.json") == version and read_file("july.other1.json") is none
+    }
+
+    process.signal(:kill)
+  })
+}
+
 test "a full disk is reported, and the save goes through once there's room" with scenarios {
   on_machine(() => {
     process = open("july")
