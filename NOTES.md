@@ -19,7 +19,9 @@
 5. Both exports say just what my notice says, and the easy one adds the reading of every converted
    word that someone who reads only kana couldn't read. It leaves out only sounds that the word
    itself shows.
-6. Neither my notice nor my dictionary is lost or damaged, and I'm told if a save fails.
+6. Neither my notice nor my dictionary is lost or damaged, and I'm told if a save fails. If the
+   editor has saved my notice, then once I've left it, my last version is in the notice's file, or
+   I've been told that it isn't.
 7. No character of a row is pushed off the screen.
 8. Drawing adds nothing to my saved notice or my exports.
 9. Adding an entry changes no word in my notice, and none to the left of the focused word.
@@ -81,8 +83,9 @@
 - If something else changes the notice's file while it's open, my next save first copies that
   version to `NAME.other1.json`, or the next free number. A red line says so until I quit, and is
   then printed. If the copy can't be made, the save fails.
-- Ctrl-S always writes the file. Quitting and Ctrl-Z save any change, but write an unchanged notice
-  only if its file has been removed or damaged.
+- Ctrl-S always writes the file. Leaving and Ctrl-Z save any change, and write an unchanged notice
+  only if its file no longer has it. If nothing has been saved since it was opened, even by Ctrl-S,
+  they write it only if it isn't empty and its file has been removed or damaged.
 - If the notice can't be saved, quitting takes a second Ctrl-Q, prints the easy version and exits
   with 1.
 

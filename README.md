@@ -27,7 +27,9 @@ Each reading goes straight after its kanji, without the kana that the word shows
 doesn't guess, and the whole reading follows the whole word: 霞ヶ関（かすみがせき）, 五つ子（いつつご）.
 
 If something else, such as a synced folder, changes july.json while it's open, your next save keeps
-that version as july.other1.json, and tells you. To read it, open the notice july.other1.
+that version as july.other1.json, and tells you. To read it, open the notice july.other1. Quitting
+and suspending do the same, if the editor has saved the notice since you opened it. If you've only
+read it, they leave the other version in place.
 
 Without `--english` the screen is in Japanese, and without `--folder` it uses the current folder.
 `--dictionary PATH` names another dictionary file.

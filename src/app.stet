@@ -15,6 +15,8 @@ pub data App {
   editor: Editor,
   // What was last read from the file or saved in it.
   saved: Frozen<List<Piece>>,
+  // Whether a save has succeeded since the notice was opened.
+  has_saved: Bool = false,
   // This stays on the screen until a save succeeds.
   save_error: Text? = none,
   // The names of the copies of what something else put in the file.
@@ -36,6 +38,7 @@ fn App.save(edit self, files: Files) {
   // With no error to show her, all of the notice has been saved.
   claim (@save_error is none) == (Files.save_notice returned _)
   claim if @save_error is none { @saved.value == @editor.with_phrase().pieces }
+  claim @has_saved == (old @has_saved or Files.save_notice returned _)
 
   claim before Files.save_notice(_, written) { written == (old @editor).with_phrase().pieces }
   claim before Files.save_notice(_, _) { Files.keep_other_version returned _ }
@@ -54,6 +57,7 @@ fn App.save(edit self, files: Files) {
   }
 
   @saved = Frozen.of(pieces)
+  @has_saved = true
   @save_error = none
 }
 
@@ -71,12 +75,25 @@ fn App.save_changes(edit self, files: Files) {
   if @editor.with_phrase().pieces != @saved.value or @save_error is not none { @save(files) }
 }
 
-// If the file has been removed or damaged, the editor has the only copy. But a notice that she
-// hasn't changed doesn't replace a sound one, which may be newer.
+// If the file has been removed or damaged, or has lost what was saved in it, the editor has the
+// only copy. But a notice that she has only read doesn't replace a sound one, which may be newer.
 pub fn App.save_before_leaving(edit self, files: Files) {
   claim if @save_error is none { @saved.value == @editor.with_phrase().pieces }
 
-  if @saved.is_empty() or files.has_notice() { @save_changes(files) } else { @save(files) }
+  // Once it has saved, and with no error to show her, her last version has just been written to the
+  // file or found there.
+  claim if old @has_saved and @save_error is none {
+    Files.save_notice returned _
+      or any Files.find_notice(_) returned found { found == @editor.with_phrase().pieces }
+  }
+
+  is_intact = if @has_saved {
+    files.find_notice() == @saved.value
+  } else {
+    @saved.is_empty() or files.find_notice() is not none
+  }
+
+  if is_intact { @save_changes(files) } else { @save(files) }
 }
 
 // She may be typing when a copy is made, so this outlasts her next key.

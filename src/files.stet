@@ -46,10 +46,18 @@ pub fn Files.load_notice(self) -> List<Piece> {
   saved.pieces
 }
 
-// Whether the notice's file is there, and can be read as a notice.
-pub fn Files.has_notice(self) -> Bool {
-  _ = json.decode_saved<SavedNotice>(io.read(@notice())) catch _ { return false }
-  true
+// Returns what the notice's file has now, or none if it isn't there or can't be read as a notice.
+pub fn Files.find_notice(self) -> List<Piece>? {
+  claim if result is some(pieces) {
+    any io.read(path, _) returned file {
+      path == @notice()
+        and json.decode_saved<SavedNotice>(file) returns found
+        and found.pieces == pieces
+    }
+  }
+
+  saved = json.decode_saved<SavedNotice>(io.read(@notice())) catch _ { return none }
+  saved.pieces
 }
 
 // Copies the notice's file if it has neither `last` nor `next`, and so was changed by something

@@ -343,6 +343,23 @@ test "a full disk is reported, and the save goes through once there's room" with
   })
 }
 
+test "with a full disk, she's told at quitting just if the file has lost what she saved"
+    with scenarios {
+  on_machine(() => {
+    process = open("july")
+    press(process, "kouen \r{save}", "Saved")
+    is_replaced = each(false, true)
+    if is_replaced { write_file("july.json", saved_hall) }
+    main_host().edit_disk(disk => disk.free_bytes = 0)
+    if not is_replaced { return close(process) }
+
+    press(process, quit, "^Q again")
+    process.type_text(quit)
+    expect process.wait_for_exit(5s) == 1 and read_file("july.json") == saved_hall
+    expect screen(process).contains("公園（こうえん）\nkairan: can't save")
+  })
+}
+
 test "a notice that can't be saved is printed at the end" with scenarios {
   on_machine(() => {
     process = open("july")
