@@ -895,6 +895,16 @@ test "katakana and ー are left out of a reading, as hiragana is" with scenarios
   )
 }
 
+test "a word with a lone ケ has its whole reading, and ケ among katakana is left out"
+    with scenarios {
+  expect_exports(
+    "いけがや 池ケ谷 0\nさんかげつけんしん 3ケ月健診 0\nかいごけあ 介護ケア 0\nからおけたいかい カラオケ大会 0",
+    "ikegaya sannkagetsukennshinn kaigokea karaoketaikai",
+    "池ケ谷3ケ月健診介護ケアカラオケ大会",
+    "池ケ谷（いけがや）3ケ月健診（さんかげつけんしん）介護（かいご）ケアカラオケ大会（たいかい）",
+  )
+}
+
 test "digits, letters and a variation selector come before the parenthesis" with scenarios {
   expect_exports(
     "ひとりぐらし 1人暮らし 0\nてぃーしゃつ Tシャツ 0\nくずもち 葛\u{e0100}もち 0",
