@@ -96,3 +96,64 @@ test "every short word is divided just if a search finds only one way" {
     }
   }
 }
+
+// Each word is built from parts whose sounds are known, so this doesn't depend on any way to
+// divide.
+test "no kanji is given a wrong sound, however a ケ between two of them is read" {
+  (ke, sound) = (each("ケ", "ｹ", "ケ\u{fe00}"), each("が", "か", "こ", "け"))
+  (start, end) = (each("", "お", "ゴミ"), each("", "の", "センター"))
+  shares = every_text("いけ", 1) + every_text("いけ", 2)
+  for first in shares {
+    for second in shares {
+      written = "{start}池{ke}谷{end}"
+      reading = text_of(to_hiragana("{start}{first}{sound}{second}{end}".char_list()))
+      expect easy(written, reading) == "{written}（{reading}）"
+    }
+  }
+}
+
+// A character that may stand next to a ケ, its sounds, and whether it's katakana or ー.
+const neighbors: List<(Text, Text, Bool)> = [
+  ("", "", false),
+  ("の", "の", false),
+  ("か\u{3099}", "が", false),
+  ("・", "・", false),
+  ("・ア・", "・あ・", false),
+  ("ア", "あ", true),
+  ("ｱ", "あ", true),
+  ("ァ", "ぁ", true),
+  ("ー", "ー", true),
+  ("ｰ", "ー", true),
+  ("ｶﾞ", "が", true),
+  ("カ\u{3099}", "が", true),
+  ("ア\u{fe00}", "あ", true),
+]
+
+test "a word is divided around a ケ just if other katakana or ー is next to it" {
+  ke = each("ケ", "ｹ", "ケ\u{fe00}")
+  for (before, sounds_before, joins_before) in neighbors {
+    for (after, sounds_after, joins_after) in neighbors {
+      kana = "{before}{ke}{after}"
+      reading = "いち{sounds_before}け{sounds_after}や"
+      is_divided = joins_before or joins_after
+      expect easy("市{kana}谷", reading)
+        == if is_divided { "市（いち）{kana}谷（や）" } else { "市{kana}谷（{reading}）" }
+    }
+  }
+}
+
+test "one lone ケ keeps a word whole, wherever it is and whatever other ケ it has" {
+  (written, reading) = each(
+    ("ケ谷", "けや"),
+    ("池ケ", "いちけ"),
+    ("千駄ケ谷ケア", "せんだけやけあ"),
+    ("ケア市ケ谷", "けあいちけや"),
+  )
+  expect easy(written, reading) == "{written}（{reading}）"
+}
+
+test "け, ゲ and ケケ aren't a lone ケ" {
+  (kana, sounds) =
+    each(("け", "け"), ("ゲ", "げ"), ("ｹﾞ", "げ"), ("ケ\u{3099}", "げ"), ("ケケ", "けけ"))
+  expect easy("市{kana}谷", "いち{sounds}や") == "市（いち）{kana}谷（や）"
+}
