@@ -1,13 +1,5 @@
 # Notes
 
-## Open questions
-1. Where should the reading go if it fits a word's kana in more than one way? 五つ子 (いつつご) could
-   be 五（いつ）つ子（ご） or 五（い）つ子（つご）, and the dictionary doesn't say which. A guess could teach a
-   wrong sound, so for now it stays 五つ子（いつつご）.
-2. And if the word's kana isn't in its reading, as with the ヶ of 霞ヶ関 or the ゞ of いすゞ町? For now
-   the whole reading stays after the whole word, even if its other kana does fit:
-   3ヶ月ぶり（さんかげつぶり）.
-
 ## Rules that must always hold
 1. The first proposal is the division with the lowest total dictionary cost, among those that leave
    the fewest kana outside the dictionary.
@@ -62,6 +54,9 @@
   ordinary kana. ㍿, ㍻, 🈚, Ⓐ and ㎏ get none.
 - Katakana, even half-width, stands for the same sounds as hiragana. A variation selector or a
   combining mark stays with the character before it. Each run of kanji has at least one sound.
+- If any of a word's kana isn't in its reading, the whole reading stays after the whole word, even if
+  its other kana does fit: 3ヶ月ぶり（さんかげつぶり）.
+- A ケ with a voicing mark is ゲ, and so is never a lone ケ. The dot ・ isn't katakana.
 - In a word with kana, punctuation and signs must be in the reading, as the kana must. So 子ども・若者
   is 子（こ）ども・若者（わかもの） if its reading has the ・, and otherwise has the whole reading after it.
 - An open stretch, the status row and the messages give the whole reading after the whole word.

@@ -25,6 +25,8 @@ even if the sign is made of kanji or letters, as ㍿ and ㎏ are.
 Each reading goes straight after its kanji, without the kana that the word shows: 申（もう）し込（こ）み,
 ゴミ袋（ぶくろ）. If the word's kana doesn't fit its reading, or fits in more than one way, the editor
 doesn't guess, and the whole reading follows the whole word: 霞ヶ関（かすみがせき）, 五つ子（いつつご）.
+So it does if the word has a ケ, even half-width, with no other katakana or ー next to it, since the
+dictionary can't say how that's read: 池ケ谷（いけがや）, but 介護（かいご）ケア.
 
 If something else, such as a synced folder, changes july.json while it's open, your next save keeps
 that version as july.other1.json, and tells you. To read it, open the notice july.other1. Quitting
@@ -102,6 +104,8 @@ onward begins with its reading, that much becomes one word in the new form.
 
 ## Limits
 - There's no undo.
+- Apart from a lone ケ, the easy version takes kana to be read as it's written. Any other kana that
+  isn't can still misplace a reading, so check such words with Ctrl-P.
 - An export replaces the last one, even if you've edited that by hand, so edit a copy.
 - A notice whose file is a link can't be saved, and a dictionary outside the folder must be named by
   `--dictionary`.

@@ -70,8 +70,8 @@ fn runs_in(written: [Char]) -> List<Run> {
   runs
 }
 
-// Returns kana as a reading would spell it. Punctuation and signs stand for themselves.
-fn sounds_in(chars: [Char]) -> Kana {
+// Returns kana at full width, with its voicing marks joined to it and without variation selectors.
+fn normalized(chars: [Char]) -> Kana {
   var text = ""
   for char in chars {
     if char is 'ｦ'..='ﾟ' {
@@ -81,7 +81,20 @@ fn sounds_in(chars: [Char]) -> Kana {
     }
   }
 
-  to_hiragana(unicode.nfc(text).char_list())
+  unicode.nfc(text).char_list()
+}
+
+// Returns kana as a reading would spell it. Punctuation and signs stand for themselves.
+fn sounds_in(chars: [Char]) -> Kana { to_hiragana(normalized(chars)) }
+
+// Whether it has a ケ with no other katakana or ー next to it. That may be read が, か or こ, as in
+// 池ケ谷, and the dictionary can't say which.
+fn has_lone_ke(written: Str) -> Bool {
+  if not written.chars.any(char => char is 'ケ' | 'ｹ') { return false }
+
+  normalized(written.char_list())
+    .split_where(char => unicode.script(char) is not :katakana and char != 'ー')
+    .any(katakana => katakana is ['ケ'])
 }
 
 // Whether the sizes use up the sounds, with at least one for each run of kanji, and just its own
@@ -153,7 +166,7 @@ pub fn parts_of(written: Str, reading: Str) -> List<Part> {
   }
 
   whole = Part { written, reading, shows_sounds: false }
-  if not written.chars.any(is_kana) { return [whole] }
+  if not written.chars.any(is_kana) or has_lone_ke(written) { return [whole] }
 
   runs = runs_in(written.char_list())
   sounds = reading.char_list()
