@@ -15,6 +15,7 @@ pub const f6 = "\x1b[17~"
 pub const f7 = "\x1b[18~"
 pub const escape = "\x1b"
 pub const backspace = "\x7f"
+pub const delete = "\x1b[3~"
 pub const furigana = "\x06"
 
 pub const sample_file = """

@@ -7,7 +7,8 @@ import server/scenarios {
 }
 import ./dictionary_file
 import ./helpers {
-  backspace, escape, f7, furigana, home, left, paste, right, sample_file, shift_left, shift_right,
+  backspace, delete, escape, f7, furigana, home, left, paste, right, sample_file, shift_left,
+  shift_right,
 }
 import ./terminals { Emulator, Signs }
 
@@ -947,5 +948,15 @@ test "a stretch shows whole readings until it's accepted, even with Ctrl-P" with
 test "the message about a new entry gives its whole reading" with scenarios {
   on_first_start(process => {
     press(process, "okashi{add}{paste("お菓子")}\r", "Added: お菓子（おかし）")
+  })
+}
+
+test "Delete leaves a conversion open, and removes a word only once that's accepted"
+    with scenarios {
+  on_first_start(process => {
+    expect_row(process, "kaikann \r{home}shinonomekouennno {delete}", "東雲|公園|の会館", 5)
+    easy = "東雲（しののめ）公園（こうえん）の"
+    expect_exported(process, "\r", "東雲公園の会館", "{easy}会館（かいかん）")
+    expect_exported(process, delete, "東雲公園の", easy)
   })
 }
