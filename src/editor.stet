@@ -118,14 +118,15 @@ spec fn only_gains_readings(before: Notice, after: Notice, stretch: Stretch) -> 
 }
 
 pub fn Editor.handle(edit self, event: tui.Event) -> Request? {
-  // Accepting, reopening, typing on, pasting and moving keep every word with its reading.
+  // Accepting, reopening, typing on, pasting and moving keep every word with its reading. In a
+  // conversion the caret is inside the phrase, so no key removes a word there.
   claim if old @form is none and Keystroke.from_event(event) is some(stroke) {
     if old @stretch is some(stretch) {
       @words() == (old self).words() or only_gains_readings(old @notice, @notice, stretch)
     } else if reworks(stroke, old @input) {
       (@notice == old @notice and (@input is :converting(_) or cancels(stroke)))
         or (stroke.key is :function(7) and old @input is :typing(_))
-    } else if stroke.key is :backspace | :delete {
+    } else if stroke.key is :backspace | :delete and old @input is not :converting(_) {
       loses_at_most_one((old self).words(), @words())
     } else {
       @words() == (old self).words()
@@ -208,6 +209,11 @@ pub fn Editor.handle(edit self, event: tui.Event) -> Request? {
       and @notice == old @notice
       and @form?.values == (old @form)?.values
       and result is none
+  }
+
+  // Delete leaves any conversion as it is, in the notice or in the form.
+  claim if event is :key(:delete, _) and (old self).active_input() is :converting(_) {
+    @notice == old @notice and @input == old @input and @form == old @form and result is none
   }
 
   if event is :paste(text) { @paste(text) }
