@@ -29,6 +29,8 @@
 ## Other rules
 - A converted word is one unit: the caret steps over it, and Backspace removes all of it.
 - Ctrl-H is Backspace. Any other key that has no use in a phrase, such as Tab, accepts the phrase.
+  But in a conversion, even in the form, Delete does nothing, and nor does Backspace with Ctrl or Alt
+  on a terminal that sends that as a key of its own.
 - Canceling also restores an unfinished syllable: かn converts as かん, and goes back to かn.
 - Of two divisions that tie, the one with the longer last word wins. Of two forms at one cost, the
   later line comes first. Choosing an alternative never changes a cost.

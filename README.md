@@ -48,6 +48,7 @@ Without `--english` the screen is in Japanese, and without `--folder` it uses th
 | | F6, F7 | hiragana, katakana |
 | | Enter, or just type on | accept |
 | | Esc or Backspace | cancel, and get the kana back |
+| | Delete | nothing, so the conversion stays open |
 | giving readings | Space or Down, Up | the next or previous reading, or none |
 | | Left, Right | go to another word |
 | | Shift-Left, Shift-Right | move the end of this word |
@@ -127,9 +128,10 @@ The rules:
 - **Readings.** The readings of a conversion's words always add up to the phrase, and each converted
   word goes into the notice with its own. Accepting, reopening, typing on, pasting and moving keep
   every converted word and its reading, in order. Converting or adding an entry changes no word in
-  the notice, and Backspace or Delete there takes at most one, whole. Which one that is, where the
-  caret moves and which alternative a key picks are only tested. So is what typing, pasting, moving
-  and deleting do to text that isn't converted, such as plain kana and red kanji.
+  the notice, and Backspace or Delete there takes at most one, whole. In a conversion neither takes
+  any from the notice, and Delete leaves the conversion as it is. Which word goes, where the caret
+  moves and which alternative a key picks are only tested. So is what typing, pasting, moving and
+  deleting do to text that isn't converted, such as plain kana and red kanji.
 - **A new name.** If the kana from the focused word onward begins with a new entry's reading, that
   much becomes the focused word, written as the entry has it. The words to its left stay, and so do
   those to its right unless its end moves. Any other entry leaves the conversion as it was. What

@@ -66,7 +66,7 @@ table Step  | keys: Str {
   go_home   | helpers.home
   go_to_end | "\x1b[F"
   erase     | backspace
-  delete    | "\x1b[3~"
+  delete    | helpers.delete
 }
 
 test "the notice agrees with two plain lists, of what's before the caret and after it" (
@@ -206,4 +206,17 @@ test "a selector stays apart at the start of a line, after a word, and where a p
 test "a selector joins its kanji in the form, and not the one in the notice" {
   editor = after_typing("葛\x01\t辻\u{e0100}葛\u{e0100}{backspace}")
   expect editor.form?.value(:written) == "辻\u{e0100}" and editor.notice.plain() == "葛"
+}
+
+test "Delete does nothing in any conversion, and nor does Backspace with Ctrl or Alt" {
+  converting = each("shinonomekouen ", "shinonomekouen {right} ", "{right}\x12", "\x01kouen ")
+  keys = "azuma \rkouen \r{helpers.home}{converting}"
+  key = each(helpers.delete, "\x1b[3;2~", "\x1b[3;5~", "\x1b[127;5u", "\x1b[127;3u")
+  (before, after) = (after_typing(keys), after_typing("{keys}{key}"))
+  expect before.active_input() is :converting(_)
+  expect (after.notice, after.input, after.form) == (before.notice, before.input, before.form)
+}
+
+test "Delete accepts kana that's being typed, and removes the word at the caret" {
+  expect easy("azuma \rkouen \r{helpers.home}no{helpers.delete}") == "の公園（こうえん）"
 }

@@ -89,7 +89,12 @@ pub fn Input.press(edit self, stroke: Keystroke, dictionary: Dictionary) -> List
       and word.reading == typing.finished()
   }
 
-  if stroke.mods is not :plain | :shift { return none }
+  // Passed on, these would accept the conversion and remove a word at its end, away from the caret.
+  is_plain = stroke.mods is :plain | :shift
+  removes = stroke.key is :delete or (stroke.key is :backspace and not is_plain)
+  if self is :converting(_) and removes { return [] }
+
+  if not is_plain { return none }
   if stroke.key is :char(char) and (char != ' ' or not @has_phrase()) { return @type_char(char) }
   if not @has_phrase() { return none }
   if stroke.key is :enter { return @accept() }
