@@ -960,3 +960,17 @@ test "Delete leaves a conversion open, and removes a word only once that's accep
     expect_exported(process, delete, "東雲公園の", easy)
   })
 }
+
+test "Ctrl-U leaves the digits and letters that she has accepted in the name" with scenarios {
+  on_first_start(process => {
+    (keys, name) = each(
+      ("2\r68DF", "第2棟"),
+      ("12\r68DF", "第12棟"),
+      ("A\r68DF", "第A棟"),
+      ("2U+68DF", "第2棟"),
+      ("20BB7", "第𠮷"),
+    )
+    press(process, "dainitou{add}dai \r{keys}\x15\r", "Added")
+    expect_exported(process, " \r", name, "{name}（だいにとう）")
+  })
+}
