@@ -53,6 +53,11 @@ pub fn EntryForm.press(edit self, stroke: Keystroke, dictionary: Dictionary) -> 
     self == EntryForm { ..old self, input: :typing(phrase.typed) } and result is none
   }
 
+  // While there's a phrase, what she has already accepted stays, unless she erases it.
+  claim if (old @input).has_phrase() and stroke.key is not :backspace {
+    every field: Field { @value(field).starts_with((old self).value(field)) }
+  }
+
   if @input.press(stroke, dictionary) is some(entered) {
     @enter(entered)
     return none

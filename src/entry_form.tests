@@ -23,6 +23,23 @@ test "Ctrl-U turns a code point into its character" {
   expect filled("\t{typed}\x15").0.value(:written) == typed
 }
 
+test "Ctrl-U does the same to a phrase, whatever has been accepted before it" {
+  earlier = each("2", "12", "A", "BEEF", "U", "U+", "U+6")
+  phrase =
+    each("68DF", "68df", "U+68DF", "+68DF", "2U+68DF", "20BB7", "68DF ", "no68DF", "no", "D800")
+  alone = filled("\t{phrase}\x15").0.value(:written)
+  expect filled("\t{earlier}\r{phrase}\x15").0.value(:written) == "{earlier}{alone}"
+}
+
+test "with no phrase, Ctrl-U takes all the digits at the field's end" {
+  expect filled("\tno{each("68\rDF\r", "68\x14DF", "U+\r68DF\r")}\x15").0.value(:written) == "の棟"
+
+  var form = filled("\t68").0
+  form.paste("DF")
+  _ = form.press(Keystroke { key: :char('u'), mods: :ctrl }, sample_words)
+  expect form.value(:written) == "棟"
+}
+
 test "the cost can be changed, and each field is checked" {
   expect filled("a\ti\t{backspace}5").0.entry().form.cost == 5
   expect filled("{backspace}\ti").0.entry() fails :bad_reading
