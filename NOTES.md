@@ -44,6 +44,7 @@
   where it was. That's forgotten once the word is divided afresh, or an entry moves its end.
 - A field of the form has one row. A longer text shows only its last row while it has the caret, so
   on 80 columns the start of a reading of more than 34 kana is out of sight until she trims it.
+- For Ctrl-U, a conversion is a phrase too, and a `U+` that was accepted before the phrase stays.
 - A new entry is used at the focus whatever it costs. If that moves the word's end, the words to its
   right are divided afresh, and otherwise they stay. Any other reading, a refused entry or closing
   the form leaves the conversion as it was.

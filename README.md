@@ -95,7 +95,9 @@ comment.
 
 To add a name, type its reading and press Ctrl-A. Spell out the written form a kanji at a time, or
 convert another word and delete what you don't need, or paste it. For a kanji that's in no entry,
-type its code point in capitals and press Ctrl-U: `9AD9` becomes 髙.
+type its code point in capitals and press Ctrl-U: `9AD9` becomes 髙. While you're typing a phrase,
+the code comes from that phrase alone. With no phrase, as after a paste or Ctrl-T, it's all the
+digits and letters from A to F at the field's end.
 
 **The editor can't know where a name ends, so you must check the reading.** In a conversion, Ctrl-A
 offers the kana from the start of the focused word to the end of the phrase, or just that word's if
@@ -107,6 +109,8 @@ onward begins with its reading, that much becomes one word in the new form.
 - There's no undo.
 - Apart from a lone ケ, the easy version takes kana to be read as it's written. Any other kana that
   isn't can still misplace a reading, so check such words with Ctrl-P.
+- Ctrl-U can't know where a code begins in `268DF`, and takes all five digits. `U+` marks the start,
+  so `2U+68DF` becomes 2棟.
 - An export replaces the last one, even if you've edited that by hand, so edit a copy.
 - A notice whose file is a link can't be saved, and a dictionary outside the folder must be named by
   `--dictionary`.
@@ -136,6 +140,8 @@ The rules:
   much becomes the focused word, written as the entry has it. The words to its left stay, and so do
   those to its right unless its end moves. Any other entry leaves the conversion as it was. What
   Ctrl-A offers, which field opens, and how the rest is divided afresh are only tested.
+- **The form.** While a phrase is being typed or converted there, no key but Backspace changes what's
+  already in a field. Which character Ctrl-U gives is only tested.
 - **Ctrl-F's proposal.** It opens a stretch if some kanji lacks a reading, and only then. Each
   proposed reading is from an entry that matches its word, and that word never begins or ends
   between two digits. No other division that keeps those rules leaves fewer kanji without a reading,

@@ -63,6 +63,7 @@ pub fn EntryForm.press(edit self, stroke: Keystroke, dictionary: Dictionary) -> 
     return none
   }
 
+  code_start = if @input.has_phrase() { @value(@field).size } else { 0 }
   @enter(@input.accept())
   match (stroke.key, stroke.mods) {
     (:escape, _) => return :canceled
@@ -74,7 +75,7 @@ pub fn EntryForm.press(edit self, stroke: Keystroke, dictionary: Dictionary) -> 
       value.truncate(unicode.grapheme_start(value, value.size - 1))
     }
     (:char('t'), :ctrl) => @enter(@input.switch_script())
-    (:char('u'), :ctrl) => @replace_code_point()
+    (:char('u'), :ctrl) => @replace_code_point(code_start)
     else => {}
   }
 
@@ -91,12 +92,13 @@ fn EntryForm.move_by(edit self, step: Int) {
 }
 
 // Turns the hexadecimal digits at the field's end into that character, for a kanji that's in no
-// entry.
-fn EntryForm.replace_code_point(edit self) {
+// entry. What comes before `start` is no part of the code.
+fn EntryForm.replace_code_point(edit self, start: Size) {
   value = @values[Int(@field)]
-  (before, digits) = unicode.split_suffix_where(value, char => char.to_digit(16) is not none)
+  (before, digits) =
+    unicode.split_suffix_where(value[start..], char => char.to_digit(16) is not none)
   code = u32.of(digits.parse_digits(16) else return) else return
   char = Char.of(code) else return
-  @values[Int(@field)] = before.trim_suffix("U+")
+  @values[Int(@field)] = value[..start] + before.trim_suffix("U+")
   @enter(characters("{char}"))
 }
