@@ -974,3 +974,16 @@ test "Ctrl-U leaves the digits and letters that she has accepted in the name" wi
     expect_exported(process, " \r", name, "{name}（だいにとう）")
   })
 }
+
+test "the whole notice is back in view once its readings are hidden" with scenarios {
+  on_first_start(process => {
+    process.type_text("{"moushikomi \r".repeat(8)}\r".repeat(15))
+    press(process, "\x10", "申（もう）")
+    expect_row(process, "\x10", "", 1)
+    expect screen(process).lines()[1..16].all(row => row == "申し込み".repeat(8))
+
+    var emulator = Emulator.new(:narrow, 80, 24)
+    emulator.receive(process.terminal_output())
+    expect emulator.caret() == (0, 16)
+  })
+}
