@@ -201,6 +201,23 @@ pub proof fn caret_is_in_its_row(pieces: [Text], columns: Size, caret: Size) {
   }
 }
 
+// Returns the first row to show in a window of this many rows, which until now began at `top`. The
+// pieces from `focus` up to the caret are shown too, as far as there's room.
+pub fn Layout.first_row_in_view(self, top: Size, focus: Size, caret: Size, rows: Size) -> Size {
+  claim if rows > 0 { result <= @spot_of(caret).row < result + rows }
+
+  // If all the text and its caret fit, all of it is shown.
+  claim if @spot_of(caret).row < rows and every glyph in @glyphs { glyph.spot.row < rows } {
+    result == 0
+  }
+
+  // No row is hidden above while there's an unused one below.
+  claim result == 0 or result + rows <= @end.row + 1
+
+  caret_row = @spot_of(caret).row
+  max(min(top, min(@spot_of(focus).row, caret_row)), caret_row - rows + 1)
+}
+
 pub table Direction | step: Int {
   up                | -1
   down              | 1

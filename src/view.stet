@@ -135,8 +135,8 @@ fn with_readings(runs: [Run], stretch: Stretch) -> (List<Run>, Size?, Size) {
   (shown + runs[done..], focus, caret)
 }
 
-// Shows the text with the phrase at its caret, scrolled from `top` just enough to show the caret.
-// The runs from `focus` up to the caret are shown too, as far as there's room.
+// Shows the text with the phrase at its caret, scrolled from `top` to show the caret, and the runs
+// from `focus` up to it.
 fn show_text(
   take runs: List<Run>,
   caret: Size,
@@ -150,9 +150,9 @@ fn show_text(
   for at, run in take phrase { runs.insert(caret + at, run) }
   (columns, rows) = (max(size.0 - 1, 0), size.1)
   placed = Layout.new(runs.map(run => run.text), columns)
-  spot = placed.spot_of(caret + before_caret)
-  focus_row = if focus is some(first) { placed.spot_of(first).row } else { spot.row }
-  first_row = max(min(top, focus_row), spot.row - rows + 1)
+  at_caret = caret + before_caret
+  spot = placed.spot_of(at_caret)
+  first_row = placed.first_row_in_view(top, focus else at_caret, at_caret, rows)
 
   for row in first_row..first_row + rows {
     has_caret = shows_caret and row == spot.row

@@ -63,6 +63,67 @@ test "a long notice scrolls to the caret" {
   expect frame.text().lines()[1] == "3" and frame.cursor == (1, 5)
 }
 
+// Each of these makes the text longer or shorter, changes its room or moves through it.
+const steps_in_scrolling: List<Text> = [
+  paste("あ\nい\nう\nえ\n"),
+  "kouenn \r".repeat(12),
+  backspace.repeat(5),
+  helpers.delete.repeat(5),
+  "\x10",
+  "shinonome".repeat(12),
+  " ",
+  escape,
+  "\x01",
+  "{paste("東雲".repeat(9))}{furigana}{right.repeat(8)}",
+  up,
+  "\x1b[5~",
+  "\x1b[6~",
+]
+
+test "rows are hidden above only if the rest fill the window, and none if all fit" (
+  picks: [(u8, u8); 12],
+) {
+  set_time_limit(120s)
+  var editor = after_typing("")
+  for (pick, height) in picks {
+    for event in helpers.events(steps_in_scrolling[Int(pick) % steps_in_scrolling.size]) {
+      _ = editor.handle(event)
+    }
+
+    // The form has the caret, so the notice's isn't on the screen to go by.
+    shown = render(edit editor, (40, 8 + Int(height) % 6)).text().lines().map(row => "{row}")
+    if editor.form is not none { continue }
+
+    var unscrolled = Editor { ..editor, window: Window {} }
+    tall = render(edit unscrolled, (40, 80))
+    all_rows = tall.text().lines()[1..=unscrolled.window.rows].map(row => "{row}")
+    (_, caret_row) = tall.cursor else panic("the caret is hidden")
+    (top, rows) = (editor.window.top, editor.window.rows)
+    expect shown[1..=rows] == all_rows[top..top + rows]
+
+    // The line after a last line break is the notice's too, but only the caret needs it.
+    filled = (all_rows.find_last_where(row => not row.is_empty()) else 0) + 1
+    text = editor.with_phrase().plain()
+    last_breaks = unicode.split_suffix_where(text, char => char == '\n').1.size
+    if max(filled + max(last_breaks - 1, 0), caret_row) <= rows { expect top == 0 }
+    expect top == 0 or top + rows <= filled + last_breaks
+  }
+}
+
+test "the empty line at the end scrolls nothing out of sight unless the caret is there" {
+  var editor = after_typing(paste("1\n2\n3\n4\n5\n"))
+  expect render(edit editor, (80, 8)).text().lines()[1] == "2"
+  _ = editor.handle(:key(:up, :plain))
+  expect render(edit editor, (80, 8)).text().lines()[1] == "1"
+}
+
+test "a long notice stays still as the caret moves up from its empty last line" {
+  var editor = after_typing(paste("1\n2\n3\n4\n5\n6\n"))
+  expect render(edit editor, (80, 8)).text().lines()[1] == "3"
+  _ = editor.handle(:key(:up, :plain))
+  expect render(edit editor, (80, 8)).text().lines()[1] == "3"
+}
+
 test "the keys are listed in either language" {
   var editor = after_typing("")
   expect render(edit editor, (80, 8)).text().contains("^Q 終了")
