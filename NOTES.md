@@ -25,6 +25,7 @@
     at a lower cost.
 13. In the easy version, a word with no kana has its whole reading after the whole word.
 14. Ctrl-P shows each accepted word just as the easy export gives it.
+15. If my whole notice and its caret fit on the screen, all of it is shown.
 
 ## Other rules
 - A converted word is one unit: the caret steps over it, and Backspace removes all of it.
@@ -66,6 +67,8 @@
 - Pasted text has no readings until Ctrl-F gives them. Only its kanji are drawn in red, and the
   export tells of only those.
 - Saves and exports include the phrase that's being typed, as if it were accepted.
+- No row stays hidden above while there are unused rows below. The empty line after a last line break
+  counts as used, unless the notice would fit without it and the caret is elsewhere.
 - An export is UTF-8, and ends with a line feed unless it's empty.
 - Signs whose width depends on the terminal, such as ※ and ①, get two columns everywhere on the
   screen. So does the … that ends a title or a status row that's too long.

@@ -154,8 +154,10 @@ The rules:
   are choosing and spelling readings, and moving a word's end.
 - **The layout.** Every character is placed once, whole and in order, with no gaps or overlaps. None
   passes the right edge, unless it's wider than a whole row. The caret is put at the start of the
-  character that follows it, or at the end of the text, and never inside a character. Measuring
-  widths, handing the text and the caret to the layout, and scrolling are only tested.
+  character that follows it, or at the end of the text, and never inside a character. The rows
+  that are chosen for the window include the caret's, and are all of them if the text and the caret
+  fit. None is hidden above while the window reaches past the end. Measuring widths, and handing the
+  text, the caret and the window's size to the layout, are only tested.
 - **Exports.** If an export succeeds, the plain file has just the notice's text and the phrase being
   typed, and a last line feed if it needs one. The easy file adds only readings in parentheses. It
   has one for every converted word with kanji, or with a letter of another script, such as Hangul or

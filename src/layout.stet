@@ -215,7 +215,10 @@ pub fn Layout.first_row_in_view(self, top: Size, focus: Size, caret: Size, rows:
   claim result == 0 or result + rows <= @end.row + 1
 
   caret_row = @spot_of(caret).row
-  max(min(top, min(@spot_of(focus).row, caret_row)), caret_row - rows + 1)
+  if caret_row < rows and (@glyphs.last()?.spot.row else 0) < rows { return 0 }
+
+  wanted = min(top, min(@spot_of(focus).row, caret_row))
+  max(min(wanted, @end.row + 1 - rows), max(caret_row + 1 - rows, 0))
 }
 
 pub table Direction | step: Int {
