@@ -915,6 +915,23 @@ test "digits, letters and a variation selector come before the parenthesis" with
   )
 }
 
+test "letters and digits aren't given as their own reading, which the notice keeps" with scenarios {
+  on_machine(() => {
+    write_file(
+      "dictionary.txt",
+      "1つめ 1つ目 0\n2つめ ２つ目 0\n2ちょうめ 2丁目 0\nてぃーしゃつ Tシャツ 0",
+    )
+    process = open("july")
+    keys = "QRko-do{f7}1tsume \r2tsume \r2choume \rthi-shatsu \r"
+    easy = "QRコード1つ目（め）２つ目（め）2丁目（2ちょうめ）T（てぃー）シャツ"
+    expect_exported(process, keys, "QRコード1つ目２つ目2丁目Tシャツ", easy)
+    expect_row(process, "\x10", easy, 67)
+    close(process)
+    expect read_file("july.json") is some(file)
+      and file.starts_with(`{"pieces":[{"text":"QRコード","reading":"QRこーど"},`)
+  })
+}
+
 test "a word with no kana has its whole reading, and one of only kana has none" with scenarios {
   expect_exports(
     "ささき 佐々木 0\nはつか 20日 0\nせんたー センター 0",
