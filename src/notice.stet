@@ -15,7 +15,7 @@ pub Piece is Json
 pub fn Piece.is_line_break(self) -> Bool { @text == "\n" }
 
 // Rare name kanji often have private code points.
-fn is_kanji(char: Char) -> Bool {
+pub fn is_kanji(char: Char) -> Bool {
   unicode.script(char) is :han or unicode.category(char) is :private_use
 }
 

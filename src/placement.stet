@@ -2,6 +2,7 @@
 // reading straight after its kanji.
 import unicode
 import ./kana { Kana, is_kana, text_of, to_hiragana }
+import ./lexicon
 import ./notice { is_hard_to_read, is_selector }
 
 // Some of a word, and its share of the reading. Kana shows its own sounds, and kanji don't.
@@ -10,6 +11,12 @@ pub data Part { written: Text, reading: Text, shows_sounds: Bool }
 pub spec fn written_in(parts: [Part]) -> [Char] { parts.flat_map(part => part.written.char_list()) }
 
 pub spec fn reading_in(parts: [Part]) -> [Char] { parts.flat_map(part => part.reading.char_list()) }
+
+// Whether it has no kanji, and its share is just what's written, apart from the width of digits.
+spec fn repeats_itself(part: Part) -> Bool {
+  lexicon.compared(part.written) == lexicon.compared(part.reading)
+    and every char in part.written.char_list() { not notice.is_kanji(char) }
+}
 
 // Whether it has a reading to give, or else has no kanji and spells out its own share.
 spec fn is_sound(part: Part) -> Bool {
@@ -160,6 +167,9 @@ pub fn parts_of(written: Str, reading: Str) -> List<Part> {
   claim written_in(result) == written.char_list()
   claim reading_in(result) == reading.char_list()
   claim every part in result { is_sound(part) }
+
+  // Unless the word is left whole, no parentheses only repeat what's before them.
+  claim result.size == 1 or every part in result { part.shows_sounds or not repeats_itself(part) }
 
   claim if not written.chars.any(is_kana) {
     easy_in(result) == written.bytes + "（" + reading + "）"

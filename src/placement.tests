@@ -29,6 +29,37 @@ test "digits and other letters go as kanji do, and keep their marks" {
   expect easy("お{hard}の会", "およみのかい") == "お{hard}（よみ）の会（かい）"
 }
 
+// A run of letters, digits or kanji, its reading, and whether that says more than the run does.
+const runs_with_readings: List<(Text, Text, Bool)> = [
+  ("QR", "QR", false),
+  ("B4", "B4", false),
+  ("k", "k", false),
+  ("10", "10", false),
+  ("１０", "10", false),
+  ("1０", "10", false),
+  ("0\u{fe00}", "0", false),
+  ("1", "いち", true),
+  ("1", "2", true),
+  ("1", "11", true),
+  ("11", "1", true),
+  ("T", "t", true),
+  ("Ｔ", "T", true),
+  ("Ⅲ", "3", true),
+  ("2丁目", "2ちょうめ", true),
+  ("第2", "だい2", true),
+]
+
+test "a run gets parentheses just if they'd say more than it does, wherever it is in the word" {
+  for (first, first_reading, is_first_given) in runs_with_readings {
+    for (last, last_reading, is_last_given) in runs_with_readings {
+      start: Text = if is_first_given { "{first}（{first_reading}）" } else { first }
+      end: Text = if is_last_given { "{last}（{last_reading}）" } else { last }
+      expect easy("{first}の会と{last}", "{first_reading}のかいと{last_reading}")
+        == "{start}の会（かい）と{end}"
+    }
+  }
+}
+
 test "punctuation that the reading has too is left out, as kana is" {
   expect easy("子ども・若者", "こども・わかもの") == "子（こ）ども・若者（わかもの）"
   expect easy("お知らせ！", "おしらせ！") == "お知（し）らせ！"
