@@ -61,6 +61,9 @@
 - If any of a word's kana isn't in its reading, the whole reading stays after the whole word, even if
   its other kana does fit: 3ヶ月ぶり（さんかげつぶり）.
 - A ケ with a voicing mark is ゲ, and so is never a lone ケ. The dot ・ isn't katakana.
+- For leaving out parentheses that only repeat, variation selectors are ignored, but a full-width
+  letter isn't its ordinary one, and nor is a capital its small letter. Rule 13 comes first, but
+  only a file that's edited by hand can have a word with no kana that's its own reading.
 - In a word with kana, punctuation and signs must be in the reading, as the kana must. So 子ども・若者
   is 子（こ）ども・若者（わかもの） if its reading has the ・, and otherwise has the whole reading after it.
 - An open stretch, the status row and the messages give the whole reading after the whole word.

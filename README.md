@@ -28,6 +28,9 @@ doesn't guess, and the whole reading follows the whole word: 霞ヶ関（かす�
 So it does if the word has a ケ, even half-width, with no other katakana or ー next to it, since the
 dictionary can't say how that's read: 池ケ谷（いけがや）, but 介護（かいご）ケア.
 
+Parentheses are left out if they'd only repeat the whole run of letters and digits before them:
+QRコード and 1つ目（め）, but 2丁目（2ちょうめ）. A full-width digit counts as its ordinary one.
+
 If something else, such as a synced folder, changes july.json while it's open, your next save keeps
 that version as july.other1.json, and tells you. To read it, open the notice july.other1. Quitting
 and suspending do the same, if the editor has saved the notice since you opened it. If you've only
@@ -161,14 +164,15 @@ The rules:
 - **Exports.** If an export succeeds, the plain file has just the notice's text and the phrase being
   typed, and a last line feed if it needs one. The easy file adds only readings in parentheses. It
   has one for every converted word with kanji, or with a letter of another script, such as Hangul or
-  Cyrillic. Hentaigana, 〆, ㈱ and their like, and which words get no reading, are only tested, on
-  every character in Unicode.
+  Cyrillic, unless that would only repeat its letters. Hentaigana, 〆, ㈱ and their like, and which
+  words get no reading, are only tested, on every character in Unicode.
 - **A word in the easy version.** Its characters all stay, in order. If it gets a reading, what's in
-  its parentheses and the sounds of its own kana add up to the whole reading, and no parentheses are
-  empty. If it has no kana, the whole reading comes after it. **It isn't proved that each kanji gets
-  its own sounds.** Which words are divided and where, which sounds a kana stands for, and that a
-  variation selector stays with its kanji are only tested. For short words, the tests try every way
-  to divide them.
+  its parentheses, the sounds of its own kana and any letters and digits that are their own reading
+  add up to the whole reading. No parentheses are empty, and in a word that's divided, none only
+  repeat the letters and digits before them. If it has no kana, the whole reading comes after it.
+  **It isn't proved that each kanji gets its own sounds.** Which words are divided and where, the
+  rule about ケ, which sounds a kana stands for, and that a variation selector stays with its kanji
+  are only tested. For short words, the tests try every way to divide them.
 - **Ctrl-P.** The text that's worked out for showing a word with its reading is the same as in the
   easy export. That the key puts this text on the screen is only tested.
 - **The dictionary.** Adding an entry keeps the file's earlier text. If that could be read, so can

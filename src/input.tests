@@ -31,6 +31,7 @@ test "the arrows choose alternatives and move boundaries" {
 test "F6 and F7 give hiragana and katakana" {
   expect after("shinonomekouen {f6}{right}{f7}\r").1 == "しののめコウエン"
   expect after("no-to{f7}").1 == "ノート"
+  expect after("PTA{each(f7, " \r")}").1 == "PTA"
 }
 
 test "with no phrase, Space is a full-width space, and other scripts go straight in" {

@@ -52,8 +52,8 @@ pub fn Piece.easy(self) -> Text {
     result == @text
   }
 
-  // A word with kanji, or with a letter of any other script but kana, is never left without the
-  // reading that she gave it.
+  // A word with kanji, or with a letter of any other script but kana, always gets all of the
+  // reading that it doesn't show itself.
   claim if @reading is some(reading) and any char in @text.chars {
     unicode.script(char) is :han
       or (unicode.is_letter(char) and unicode.script(char) is not :hiragana | :katakana | :common)

@@ -13,6 +13,10 @@ test "readings are given for kanji and other letters, and not for ordinary kana 
   expect word(simple, "よみ").easy() == simple
 }
 
+test "a word with no kana has its whole reading, even if an edited file makes that a repeat" {
+  expect word("PTA", "PTA").easy() == "PTA（PTA）"
+}
+
 // Every character that Unicode 14 calls a parenthesized, circled or bracketed ideograph.
 const enclosed_kanji: Text = """
   ㈠㈡㈢㈣㈤㈥㈦㈧㈨㈩㈪㈫㈬㈭㈮㈯㈰㈱㈲㈳㈴㈵㈶㈷㈸㈹㈺㈻㈼㈽㈾㈿㉀㉁㉂㉃㉄㉅㉆㉇

@@ -6,6 +6,7 @@ import ./lexicon
 import ./notice { is_hard_to_read, is_selector }
 
 // Some of a word, and its share of the reading. Kana shows its own sounds, and kanji don't.
+// Letters and digits do if their share only repeats them.
 pub data Part { written: Text, reading: Text, shows_sounds: Bool }
 
 pub spec fn written_in(parts: [Part]) -> [Char] { parts.flat_map(part => part.written.char_list()) }
@@ -21,8 +22,9 @@ spec fn repeats_itself(part: Part) -> Bool {
 // Whether it has a reading to give, or else has no kanji and spells out its own share.
 spec fn is_sound(part: Part) -> Bool {
   if part.shows_sounds {
-    (every char in part.written.char_list() { not goes_as_kanji(char) })
-      and sounds_in(part.written.char_list()) == to_hiragana(part.reading.char_list())
+    repeats_itself(part)
+      or ((every char in part.written.char_list() { not goes_as_kanji(char) })
+        and sounds_in(part.written.char_list()) == to_hiragana(part.reading.char_list()))
   } else {
     part.reading.size > 0
   }
@@ -158,8 +160,14 @@ fn only_fit(shown: [Kana?], sounds: [Char]) -> List<Size>? {
   if earliest == latest { earliest } else { none }
 }
 
+// Whether it's letters and digits, which the reading only repeats.
+fn is_own_reading(written: Str, reading: Str) -> Bool {
+  not written.char_list().any(notice.is_kanji)
+    and lexicon.key_of(written) == lexicon.key_of(reading)
+}
+
 // Returns the word's runs of kanji and of kana. It's left whole if it has no kana, or if its kana
-// doesn't settle which sounds belong to which kanji.
+// doesn't settle which sounds belong to which kanji, or if it has a lone ケ.
 pub fn parts_of(written: Str, reading: Str) -> List<Part> {
   require reading.size > 0
 
@@ -189,9 +197,11 @@ pub fn parts_of(written: Str, reading: Str) -> List<Part> {
     invariant written_in(parts) == runs[..at].flat_map(done => done.chars)
     invariant reading_in(parts) == sounds[..start]
     invariant every part in parts { is_sound(part) }
+    invariant every part in parts { part.shows_sounds or not repeats_itself(part) }
 
-    share = text_of(sounds[start..start + sizes[at]])
-    parts.push(Part { written: text_of(run.chars), reading: share, shows_sounds: not run.is_kanji })
+    (text, share) = (text_of(run.chars), text_of(sounds[start..start + sizes[at]]))
+    shows_sounds = not run.is_kanji or is_own_reading(text, share)
+    parts.push(Part { written: text, reading: share, shows_sounds })
     start += sizes[at]
   }
 
