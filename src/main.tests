@@ -1004,3 +1004,24 @@ test "the whole notice is back in view once its readings are hidden" with scenar
     expect emulator.caret() == (0, 16)
   })
 }
+
+test "a message that's cut ends in an ellipsis on either kind of terminal" with scenarios {
+  scenarios.run(main, autostart: false, () => {
+    process = start_command("①班", has_terminal: true)
+    press(process, "", "^Q 終了")
+    start = process.terminal_output().size
+    process.resize(21, 12)
+    _ = tasks.sleep(100ms)
+    process.type_text("{paste("餅")}{add}{export}")
+    _ = tasks.sleep(100ms)
+    last_rows = Signs.all.map(signs => {
+      var emulator = Emulator.new(signs, 21, 12)
+      emulator.receive(process.terminal_output()[start..])
+      emulator.rows()[8]
+    })
+
+    expect last_rows[0] == last_rows[1]
+    expect last_rows[0].starts_with("られます）: ① 班.") and last_rows[0].ends_with("…")
+    close(process)
+  })
+}
