@@ -343,6 +343,65 @@ test "a row may fill the screen, and a longer one ends in an ellipsis" {
   expect rows_after("maru   \r", signs).has("○ 印の① から③ ま…")
 }
 
+// Expects the rows that begin in this style to have all of the text, or else its start and an
+// ellipsis. With no room at all, there are none.
+fn expect_whole_or_marked(frame: Frame, style: Style, text: Str) {
+  rows = frame.runs().filter(row => row.first()?.style == style)
+  shown = rows.flat_map(row => row).map(run => run.text).join("").replace(" ", "")
+  whole = text.replace(" ", "")
+  expect shown.is_empty()
+    or shown == whole
+    or (shown.strip_suffix("…") is some(start) and whole.starts_with(start) and start != whole)
+}
+
+test "on any small screen, both kinds of terminal show each message whole or marked as cut" {
+  set_time_limit(120s)
+  (name, language) = (each("①班", "july"), each(Language.all))
+  (keys, has_trouble) = each(("", false), ("\x01", false), ("", true))
+  var editor = after_typing(keys), session = ui.Session.new((80, 24))
+  message = Message { label: :exported_with_gaps, detail: "{name}.plain.txt, {name}.easy.txt" }
+  warning = Message { label: :other_version_kept, detail: "{name}.other1.json" }
+  editor.message = message
+  for columns in 12..=23 {
+    for rows in 6..=12 {
+      session.resize((columns, rows))
+      frame = session.render((edit provider) => with ui.View = edit provider {
+        if not has_trouble { return show(edit editor, name, language) }
+        show(edit editor, name, language, "{name}.json", warning)
+      })
+
+      var display = tui.Display.new(tui.Modes {})
+      output = sign_output.mended(display.draw(frame))
+      for signs in Signs.all {
+        var emulator = Emulator.new(signs, columns, rows)
+        emulator.receive(output)
+        expect emulator.rows().join("\n") == frame.text().lines().join("\n")
+      }
+
+      error = "{language.say(:not_saved)}: {name}.json"
+      expect_whole_or_marked(frame, Style { color: :red, bold: true }, error)
+      expect_whole_or_marked(frame, Style { color: :red }, language.tell(warning))
+      expect_whole_or_marked(frame, Style { bold: true }, language.tell(message))
+      expect_whole_or_marked(frame, muted, language.say(help_for(editor)))
+    }
+  }
+}
+
+test "a message that comes and goes doesn't move the text" {
+  var editor = after_typing(paste(List.filled_by(30, at => "{at}").join("\n")))
+  var session = ui.Session.new((80, 12))
+  detail = each("①班", "july")
+  for step in 0..4 {
+    if step == 1 { _ = editor.handle(:key(:up, :plain)) }
+    editor.message = if step == 2 { Message { label: :exported, detail } } else { none }
+    frame = session.render((edit provider) => with ui.View = edit provider {
+      show(edit editor, "回覧", :english)
+    })
+
+    expect frame.text().lines()[1] == "21"
+  }
+}
+
 test "a sign is shown when it's pasted with a variation selector" {
   pasted = "○{each("\u{fe0e}", "\u{fe00}")}印"
   expect without_selectors(rows_after(paste(pasted), each(Signs.all))[1]) == "○ 印"
