@@ -74,7 +74,9 @@
   counts as used, unless the notice would fit without it and the caret is elsewhere.
 - An export is UTF-8, and ends with a line feed unless it's empty.
 - Signs whose width depends on the terminal, such as ※ and ①, get two columns everywhere on the
-  screen. So does the … that ends a title or a status row that's too long.
+  screen. So does the … that ends a title, a status row, a message or the help if it's cut.
+- If the messages and the help don't all fit, messages with such a sign are cut first, if that's
+  enough. Each keeps one row as far as there's room, from the top down, and the rest aren't shown.
 - A message with such a sign in it wraps at any character, and other messages wrap between words.
 - A variation selector that comes as a key accepts any phrase, and joins the character before the
   caret, as within a paste. At the start of a line, or after a converted word, it stays apart.

@@ -42,12 +42,20 @@ fn stretch(glyphs: [Glyph], runs: [Run], start: Size, end: Size, caret: Size?) {
 // Shows the runs on one row, which ends in an ellipsis if they don't fit.
 pub fn line(runs: [Run], columns: Size) {
   glyphs = Layout.new(runs.map(run => run.text), columns).glyphs
-  if glyphs.all(glyph => fits(glyph, columns)) { return row(glyphs, runs) }
+  if glyphs.all(glyph => fits(glyph, columns)) {
+    row(glyphs, runs)
+  } else {
+    cut_row(glyphs, runs, columns)
+  }
+}
 
+// Shows as much of the first row as leaves room for an ellipsis, and then that.
+fn cut_row(glyphs: [Glyph], runs: [Run], columns: Size) {
   // The ellipsis is a sign too, so it needs two columns and one to spill into.
   var kept = glyphs.filter(glyph => glyph.spot.row == 0 and glyph.end() + 3 <= columns)
   spot = Spot { column: kept.last()?.end() else 0, row: 0 }
-  kept.push(Glyph { text: "…", width: 2, spot, piece: glyphs[kept.size].piece })
+  piece = glyphs.get(kept.size)?.piece else runs.size - 1
+  kept.push(Glyph { text: "…", width: 2, spot, piece })
   row(kept, runs)
 }
 
@@ -62,14 +70,52 @@ pub fn label(text: Str, style: Style = Style {}) {
   ui.with_size(height: :fixed(1), (columns, _) => line([Run { text, style }], columns))
 }
 
-// Takes the place of `ui.text`, which can only be left to wrap a text that has no signs.
-pub fn paragraph(text: Str, style: Style) {
-  if not unicode.graphemes(text).any(has_uncertain_width) { return ui.text(text, style) }
+// Takes the place of `ui.text`. That can't wrap signs, and if it's cut, its ellipsis is in the last
+// column, where a wide terminal has no room for it.
+pub type Paragraph { lines: List<Text>, style: Style, columns: Size, has_signs: Bool }
 
-  ui.with_size(height: :fit, (columns, _) => {
-    placed = Layout.new([text], columns - 1)
-    for glyphs in placed.glyphs.chunks_by(glyph => glyph.spot.row) {
-      row(glyphs, [Run { text, style }])
+pub fn Paragraph.new(text: Str, style: Style, columns: Size) -> Paragraph {
+  has_signs = unicode.graphemes(text).any(has_uncertain_width)
+  lines = if has_signs { wrap_anywhere(text, columns - 1) } else { wrap_words(text, columns) }
+  Paragraph { lines, style, columns, has_signs }
+}
+
+fn wrap_anywhere(text: Str, columns: Int) -> List<Text> {
+  Layout.new([text], columns).glyphs
+    .chunks_by(glyph => glyph.spot.row)
+    .map(glyphs => glyphs.map(glyph => glyph.text[..]).join(""))
+}
+
+// Spaces, even full-width ones, may pass the edge, and so are dropped from the end of a row.
+fn wrap_words(text: Str, columns: Size) -> List<Text> {
+  rows = tui.wrap([Run { text }], columns).map(runs => runs.map(run => run.text[..]).join(""))
+  rows.map(whole => "{unicode.split_suffix_where(whole, char => char.is_space()).0}")
+}
+
+// Shows this many of its rows, and ends in an ellipsis if it has more.
+pub fn Paragraph.show(self, rows: Size) {
+  for at, text in @lines.first_items(rows) {
+    runs = [Run { text, style: @style }]
+    if at + 1 == rows and rows < @lines.size {
+      cut_row(Layout.new([text], @columns).glyphs, runs, @columns)
+    } else if @has_signs {
+      row(Layout.new([text], @columns).glyphs, runs)
+    } else {
+      ui.label(text, @style)
     }
+  }
+}
+
+// Returns how many of the rows each paragraph gets. If they don't all fit, those with signs are
+// shortened, or all of them if that isn't enough. Each keeps one row, as far as the rows go.
+pub fn share_rows(paragraphs: [Paragraph], rows: Size) -> List<Size> {
+  shortens_all =
+    paragraphs.sum(paragraph => if paragraph.has_signs { 1 } else { paragraph.lines.size }) > rows
+  constraints = paragraphs.map(paragraph => tui.Constraint {
+    basis: paragraph.lines.size,
+    min_size: 1,
+    shrink: if paragraph.has_signs or shortens_all { 1 } else { 0 },
   })
+
+  tui.split(constraints, rows).map(segment => segment.size)
 }

@@ -5,7 +5,7 @@ import ./conversion { Conversion }
 import ./dictionary { Dictionary }
 import ./editor { Editor, Window }
 import ./entry_form { EntryForm, Field }
-import ./grid
+import ./grid { Paragraph }
 import ./input { Input }
 import ./kana { text_of }
 import ./labels { Label, Language, Message }
@@ -15,6 +15,7 @@ import ./stretch { Stretch }
 
 const highlighted = Style { reverse: true }
 const underlined = Style { underline: true }
+const alarming = Style { color: :red, bold: true }
 const muted = Style { dim: true }
 
 pub fn show(
@@ -27,54 +28,73 @@ pub fn show(
   // Drawing changes nothing that's saved or exported.
   claim identical(editor, Editor { ..old editor, window: editor.window })
 
+  // The rows are shared out here, since the library marks what overflows with an ellipsis of its
+  // own.
+  ui.with_size((columns, rows) => {
+    var footer = List<Paragraph>()
+    if save_error is some(reason) {
+      footer.push(Paragraph("{language.say(:not_saved)}: {reason}", alarming, columns))
+    }
+
+    if warning is some(message) {
+      footer.push(Paragraph(language.tell(message), Style { color: :red }, columns))
+    }
+
+    // With no message, a blank keeps the status row's place.
+    status_at = footer.size
+    status: Text = if editor.message is some(message) { language.tell(message) } else { " " }
+    footer.push(Paragraph(status, Style { bold: true }, columns))
+    footer.push(Paragraph(language.say(help_for(editor)), muted, columns))
+
+    form_rows = if editor.form is none { 0 } else { 1 + Field.all.size }
+    room = max(rows - 1 - form_rows, 0)
+    heights = grid.share_rows(footer, room)
+
+    show_title(editor, title)
+    editor.window = show_notice(editor, (columns, room - heights.sum()))
+    if editor.form is some(form) { show_form(form, language) }
+    for at, paragraph in footer {
+      if at == status_at and editor.message is none and heights[at] > 0 {
+        show_status(editor, language)
+      } else {
+        paragraph.show(heights[at])
+      }
+    }
+  })
+}
+
+fn show_title(editor: Editor, title: Str) {
   ui.row(padding: (1, 0), style: highlighted, () => {
     grid.label(title)
     ui.label(if editor.active_input() is :letters { "[A]" } else { "[あ]" })
   })
+}
 
-  ui.with_size((columns, rows) => {
-    runs = editor.notice.pieces.map(piece => Run {
-      text: editor.shown_text(piece),
-      style: Style { color: if piece.lacks_reading() { :red } else { :usual } },
-    })
-
-    (shown, focus, caret) = if editor.stretch is some(stretch) {
-      with_readings(runs, stretch)
-    } else {
-      (runs, none, editor.notice.caret)
-    }
-
-    editor.window = show_text(
-      shown,
-      caret,
-      editor.input,
-      (columns, rows),
-      top: editor.window.top,
-      focus: focus,
-      shows_caret: editor.form is none,
-    )
+fn show_notice(editor: Editor, size: (Size, Size)) -> Window {
+  runs = editor.notice.pieces.map(piece => Run {
+    text: editor.shown_text(piece),
+    style: Style { color: if piece.lacks_reading() { :red } else { :usual } },
   })
 
-  if editor.form is some(form) { show_form(form, language) }
-
-  if save_error is some(reason) {
-    grid.paragraph("{language.say(:not_saved)}: {reason}", Style { color: :red, bold: true })
+  (shown, focus, caret) = if editor.stretch is some(stretch) {
+    with_readings(runs, stretch)
+  } else {
+    (runs, none, editor.notice.caret)
   }
 
-  if warning is some(message) {
-    grid.paragraph(language.tell(message), Style { color: :red })
-  }
-
-  show_status(editor, language)
-  ui.text(language.say(help_for(editor)), style: muted)
+  show_text(
+    shown,
+    caret,
+    editor.input,
+    size,
+    top: editor.window.top,
+    focus: focus,
+    shows_caret: editor.form is none,
+  )
 }
 
 fn show_form(form: EntryForm, language: Language) {
-  ui.row(
-    padding: (1, 0),
-    style: highlighted,
-    () => ui.label(language.say(:form_title), width: :fill),
-  )
+  ui.row(padding: (1, 0), style: highlighted, () => grid.label(language.say(:form_title)))
   for field in Field.all {
     ui.row(padding: (1, 0), () => {
       has_caret = field == form.field
@@ -163,9 +183,7 @@ fn show_text(
 }
 
 fn show_status(editor: Editor, language: Language) {
-  if editor.message is some(message) {
-    grid.paragraph(language.tell(message), Style { bold: true })
-  } else if editor.active_input() is :converting(phrase) {
+  if editor.active_input() is :converting(phrase) {
     show_forms(phrase, editor.dictionary.value)
   } else if editor.stretch is some(stretch) {
     show_readings(stretch, editor.notice.pieces, language)

@@ -387,6 +387,12 @@ test "on any small screen, both kinds of terminal show each message whole or mar
   }
 }
 
+test "a message that fits has no ellipsis, even if a full-width space passes the edge" {
+  var editor = after_typing("")
+  editor.message = Message { label: :exported, detail: "7月\u{3000}\u{3000}回覧.plain.txt" }
+  expect not render(edit editor, (each(16..24), 24)).text().contains("…")
+}
+
 test "a message that comes and goes doesn't move the text" {
   var editor = after_typing(paste(List.filled_by(30, at => "{at}").join("\n")))
   var session = ui.Session.new((80, 12))
