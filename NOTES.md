@@ -90,8 +90,9 @@
   version to `NAME.other1.json`, or the next free number. A red line says so until I quit, and is
   then printed. If the copy can't be made, the save fails.
 - Ctrl-S always writes the file. Leaving and Ctrl-Z save any change, and write an unchanged notice
-  only if its file no longer has it. If nothing has been saved since it was opened, even by Ctrl-S,
-  they write it only if it isn't empty and its file has been removed or damaged.
+  only if its file no longer has it. If nothing has been saved since it was opened, they write it
+  only if it isn't empty and its file has been removed or damaged. Any Ctrl-S counts as a save.
+- If Ctrl-Z makes a copy of another version, I'm told when I come back.
 - If the notice can't be saved, quitting takes a second Ctrl-Q, prints the easy version and exits
   with 1.
 

@@ -143,8 +143,8 @@ The rules:
   much becomes the focused word, written as the entry has it. The words to its left stay, and so do
   those to its right unless its end moves. Any other entry leaves the conversion as it was. What
   Ctrl-A offers, which field opens, and how the rest is divided afresh are only tested.
-- **The form.** While a phrase is being typed or converted there, no key but Backspace changes what's
-  already in a field. Which character Ctrl-U gives is only tested.
+- **The form.** While a phrase is being typed or converted there, any key but Backspace keeps the
+  text that's already in each field. Which character Ctrl-U gives is only tested.
 - **Ctrl-F's proposal.** It opens a stretch if some kanji lacks a reading, and only then. Each
   proposed reading is from an entry that matches its word, and that word never begins or ends
   between two digits. No other division that keeps those rules leaves fewer kanji without a reading,
@@ -181,16 +181,19 @@ The rules:
   been saved. Getting that text to and from the disk is only tested, and so are comments, katakana
   readings, full-width costs, and refusing a bad line or an entry for an unreadable file.
 - **Saving.** A save either writes the whole notice or records an error. Ctrl-S says Saved only if
-  it wrote the file, and Ctrl-Q and Ctrl-Z (suspend) first try to save any change. The JSON reads
-  back with the same words and readings, and a file that can't be read is never loaded as an empty
-  notice. Drawing changes nothing that's saved or exported, and files are only written whole. The
-  rest is only tested: saving every second, showing errors, a file that's changed or removed while
-  it's open, and saving through kills, power cuts and disk failures.
+  it wrote the file, and Ctrl-Q and Ctrl-Z (suspend) first try to save any change. Once the editor
+  has saved, its check at leaving finds your last version in the file, writes it there or records an
+  error. The JSON reads back with the same words and readings, and a file that can't be read is
+  never loaded as an empty notice. Drawing changes nothing that's saved or exported, and files are
+  only written whole. The rest is only tested: that each way of leaving makes that check, saving
+  every second, showing errors, keeping a copy of a file that's changed while it's open, and saving
+  through kills, power cuts and disk failures.
 
 The screen and the caret are tested on emulated terminals of both kinds. The wide one draws every
 character wide that Unicode 14 lists as of ambiguous width. Each is tried on both, apart from the
-ranges for private use, where just the ends are. Indexes and arithmetic are checked as the program
-runs. If such a check fails while a key is handled, that key is undone and the editor carries on.
+ranges for private use, where just the ends are. Cut messages are tried on screens as small as 12
+columns and 6 rows. Indexes and arithmetic are checked as the program runs. If such a check fails
+while a key is handled, that key is undone and the editor carries on.
 
 With 300,000 entries and a notice of 40,000 characters, it started in 0.1 s and took 4 ms for a key.
 Ctrl-F took 0.03 s for a sentence, and 0.5 s for a single stretch of that whole length.
