@@ -1,5 +1,8 @@
-import ./helpers {
-  after_typing, backspace, down, escape, left, paste, right, shift_left, shift_right, up,
+import ./helpers { after_typing }
+import ./keyboard {
+  alt_backspace, backspace, ctrl_a, ctrl_backspace, ctrl_delete, ctrl_p, ctrl_r, ctrl_t, delete,
+  down, end_key, escape, events, f7, home, left, page_down, page_up, paste, right, shift_delete,
+  shift_left, shift_right, up,
 }
 import ./romaji { Typing }
 
@@ -13,35 +16,37 @@ test "the caret steps over a converted word, and Backspace removes all of it" {
 test "a key that moves the caret accepts the kana first" { expect easy("kan{left}a\r") == "かあん" }
 
 test "Home and End go to the ends of the line" {
-  expect easy("a\r\riu\r\re\r{up}\x1b[H[\x1b[F]\r") == "あ\n「いう」\nえ"
+  expect easy("a\r\riu\r\re\r{up}{home}[{end_key}]\r") == "あ\n「いう」\nえ"
 }
 
 test "moving through a short line keeps the column" {
   expect easy("{paste("あいう\n\nあいう")}{left}{up}{up}{down}{down}1\r") == "あいう\n\nあい1う"
 }
 
-test "Ctrl-T switches to letters and back" { expect easy("a\x14a@b.jp \x14a\r") == "あa@b.jp あ" }
+test "Ctrl-T switches to letters and back" {
+  expect easy("a{ctrl_t}a@b.jp {ctrl_t}a\r") == "あa@b.jp あ"
+}
 
 test "a paste goes after the phrase that was being typed" {
   expect easy("kouen {paste("前")}") == "公園（こうえん）前"
 }
 
 test "Ctrl-R reopens a word with its own reading" {
-  expect easy("kouen \r\x12 \r") == "講演（こうえん）"
-  expect easy("azuma \r\x12{escape}\r") == "あずま"
-  expect easy("\x12a\r\x12") == "あ"
+  expect easy("kouen \r{ctrl_r} \r") == "講演（こうえん）"
+  expect easy("azuma \r{ctrl_r}{escape}\r") == "あずま"
+  expect easy("{ctrl_r}a\r{ctrl_r}") == "あ"
 }
 
 test "a word can be reopened after its entry has left the dictionary" {
   var editor = Editor.new([Piece { text: "東雲", reading: "しののめ" }], Dictionary.new())
-  for event in helpers.events("\x12   \r") { _ = editor.handle(event) }
+  for event in events("{ctrl_r}   \r") { _ = editor.handle(event) }
   expect editor.notice.easy() == "東雲（しののめ）"
 }
 
 test "no moving, choosing or reconverting changes how the notice reads" (picks: List<u8>) {
   var editor = after_typing("shinonomenokouen \rnoazuma \r")
-  moves = [left, right, up, down, shift_left, shift_right, "\x12", "\x14", "\x10", helpers.f7]
-  for event in helpers.events(picks.map(pick => moves[Int(pick) % moves.size]).join("")) {
+  moves = [left, right, up, down, shift_left, shift_right, ctrl_r, ctrl_t, ctrl_p, f7]
+  for event in events(picks.map(pick => moves[Int(pick) % moves.size]).join("")) {
     _ = editor.handle(event)
     readings = editor.with_phrase().pieces.map(piece => piece.reading else piece.text)
     expect readings.join("") == "しののめのこうえんのあずま"
@@ -50,23 +55,23 @@ test "no moving, choosing or reconverting changes how the notice reads" (picks: 
 
 test "Page Up and Page Down move by the window's rows" {
   lines = paste("あ\n".repeat(50))
-  expect after_typing("{lines}\x1b[5~\x1b[5~").notice.caret == 2 * 10
-  expect after_typing("{lines}\x1b[5~\x1b[5~\x1b[6~").notice.caret == 2 * 30
+  expect after_typing("{lines}{page_up}{page_up}").notice.caret == 2 * 10
+  expect after_typing("{lines}{page_up}{page_up}{page_down}").notice.caret == 2 * 30
 }
 
 table Step  | keys: Str {
   higashi   | "higashi \r"
   azuma     | "azuma \r"
   kana      | "no\r"
-  canceled  | "kouen  \x1b[1;2D\x7f\r"
+  canceled  | "kouen  {shift_left}{backspace}\r"
   new_line  | "\r"
-  reopen    | "\x12\x14\x14"
+  reopen    | "{ctrl_r}{ctrl_t}{ctrl_t}"
   go_left   | left
   go_right  | right
-  go_home   | helpers.home
-  go_to_end | "\x1b[F"
+  go_home   | home
+  go_to_end | end_key
   erase     | backspace
-  delete    | helpers.delete
+  delete    | delete
 }
 
 test "the notice agrees with two plain lists, of what's before the caret and after it" (
@@ -74,7 +79,7 @@ test "the notice agrees with two plain lists, of what's before the caret and aft
 ) {
   var editor = after_typing(""), before = List<Text>(), after = List<Text>()
   for step in steps {
-    for event in helpers.events(step.keys) { _ = editor.handle(event) }
+    for event in events(step.keys) { _ = editor.handle(event) }
     match step {
       :higashi => before.push("東（ひがし）")
       :azuma => before.push("東（あずま）")
@@ -98,7 +103,7 @@ test "the notice agrees with two plain lists, of what's before the caret and aft
 
 // Types the keys, and takes any entry to have been saved.
 fn Editor.press(edit self, keys: Str) {
-  for event in helpers.events(keys) {
+  for event in events(keys) {
     if @handle(event) is some(:add_entry(entry)) { @learn(entry) }
   }
 }
@@ -114,7 +119,7 @@ fn Editor.add_name(edit self, name: Str, trim: Int, has_moved_end: Bool) {
   (at, own) = (before.focus, before.focused().reading)
   rest = before.words[at..].flat_map(word => word.reading)
   offer = if has_moved_end { own } else { rest }
-  @press("\x01")
+  @press(ctrl_a)
   form = @form else panic("the form is open")
   expect form.value(:reading) == text_of(offer)
   expect form.field == if offer == own { :written } else { :reading }
@@ -140,7 +145,7 @@ type Reworks = List<Rework> where it.size <= 30
 
 test "a name gets the reading that she sees, wherever it is in the phrase" (steps: Reworks) {
   typed = "shinonomenokouennazuman"
-  keys = [left, right, right, shift_left, shift_right, " ", helpers.f7]
+  keys = [left, right, right, shift_left, shift_right, " ", f7]
 
   // `moved` has the positions of the words whose ends she has moved.
   var editor = after_typing("azuma \r{typed} "), moved = List<Int>()
@@ -150,11 +155,11 @@ test "a name gets the reading that she sees, wherever it is in the phrase" (step
       :key(pick) => editor.press(keys[Int(pick) % keys.size])
       :add_name(trim) => editor.add_name("名{turn}", trim, moved.has(before.focus))
       :add_other_word => {
-        editor.press("\x01")
+        editor.press(ctrl_a)
         if editor.form?.field == :written { editor.press(up) }
         editor.press("ta\t田\r")
       }
-      :close_form => editor.press("\x01{escape}")
+      :close_form => editor.press("{ctrl_a}{escape}")
     }
 
     if step is :add_other_word | :close_form { expect editor.phrase() == before }
@@ -181,7 +186,7 @@ table Base       | keys: Str     | text: Str {
   accepted_kana  | "no\r"        | "の"
   kana_in_typing | "kan"         | "かん"
   left_as_kana   | "no "         | "の"
-  letter         | "\x14a"       | "a"
+  letter         | "{ctrl_t}a"   | "a"
 }
 
 test "a character and its selector make the same notice as keys as they do in a paste" (
@@ -196,7 +201,7 @@ test "a character and its selector make the same notice as keys as they do in a 
 }
 
 test "a selector stays apart at the start of a line, after a word, and where a paste parts it" {
-  keys = each("", "葛\r", "葛{helpers.home}", "kouen ", "kouen \r", "no{helpers.f7}", "\u{200b}")
+  keys = each("", "葛\r", "葛{home}", "kouen ", "kouen \r", "no{f7}", "\u{200b}")
   selector = "{each(selectors.char_list())}"
   var expected = after_typing(keys).with_phrase()
   expected.insert([Piece { text: selector }])
@@ -204,19 +209,20 @@ test "a selector stays apart at the start of a line, after a word, and where a p
 }
 
 test "a selector joins its kanji in the form, and not the one in the notice" {
-  editor = after_typing("葛\x01\t辻\u{e0100}葛\u{e0100}{backspace}")
+  editor = after_typing("葛{ctrl_a}\t辻\u{e0100}葛\u{e0100}{backspace}")
   expect editor.form?.value(:written) == "辻\u{e0100}" and editor.notice.plain() == "葛"
 }
 
 test "Delete does nothing in any conversion, and nor does Backspace with Ctrl or Alt" {
-  converting = each("shinonomekouen ", "shinonomekouen {right} ", "{right}\x12", "\x01kouen ")
-  keys = "azuma \rkouen \r{helpers.home}{converting}"
-  key = each(helpers.delete, "\x1b[3;2~", "\x1b[3;5~", "\x1b[127;5u", "\x1b[127;3u")
+  converting =
+    each("shinonomekouen ", "shinonomekouen {right} ", "{right}{ctrl_r}", "{ctrl_a}kouen ")
+  keys = "azuma \rkouen \r{home}{converting}"
+  key = each(delete, shift_delete, ctrl_delete, ctrl_backspace, alt_backspace)
   (before, after) = (after_typing(keys), after_typing("{keys}{key}"))
   expect before.active_input() is :converting(_)
   expect (after.notice, after.input, after.form) == (before.notice, before.input, before.form)
 }
 
 test "Delete accepts kana that's being typed, and removes the word at the caret" {
-  expect easy("azuma \rkouen \r{helpers.home}no{helpers.delete}") == "の公園（こうえん）"
+  expect easy("azuma \rkouen \r{home}no{delete}") == "の公園（こうえん）"
 }

@@ -1,5 +1,6 @@
 import ./dictionary { Form }
-import ./helpers { backspace, escape, events, sample_words, up }
+import ./helpers { sample_words }
+import ./keyboard { backspace, ctrl_t, ctrl_u, escape, events, up }
 
 fn filled(keys: Str) -> (EntryForm, Outcome?) {
   var form = EntryForm.new(Input.new()), outcome: Outcome? = none
@@ -18,21 +19,22 @@ test "a name is spelled out from parts of other words" {
 }
 
 test "Ctrl-U turns a code point into its character" {
-  expect filled("\t{each("9AD9", "U+9AD9", "\x149ad9")}\x15").0.value(:written) == "髙"
+  expect filled("\t{each("9AD9", "U+9AD9", "{ctrl_t}9ad9")}{ctrl_u}").0.value(:written) == "髙"
   typed = each("", "D800", "FFFFFFFFFFFFFFFFFF")
-  expect filled("\t{typed}\x15").0.value(:written) == typed
+  expect filled("\t{typed}{ctrl_u}").0.value(:written) == typed
 }
 
 test "Ctrl-U does the same to a phrase, whatever has been accepted before it" {
   earlier = each("2", "12", "A", "BEEF", "U", "U+", "U+6")
   phrase =
     each("68DF", "68df", "U+68DF", "+68DF", "2U+68DF", "20BB7", "68DF ", "no68DF", "no", "D800")
-  alone = filled("\t{phrase}\x15").0.value(:written)
-  expect filled("\t{earlier}\r{phrase}\x15").0.value(:written) == "{earlier}{alone}"
+  alone = filled("\t{phrase}{ctrl_u}").0.value(:written)
+  expect filled("\t{earlier}\r{phrase}{ctrl_u}").0.value(:written) == "{earlier}{alone}"
 }
 
 test "with no phrase, Ctrl-U takes all the digits at the field's end" {
-  expect filled("\tno{each("68\rDF\r", "68\x14DF", "U+\r68DF\r")}\x15").0.value(:written) == "の棟"
+  expect filled("\tno{each("68\rDF\r", "68{ctrl_t}DF", "U+\r68DF\r")}{ctrl_u}").0.value(:written)
+    == "の棟"
 
   var form = filled("\t68").0
   form.paste("DF")

@@ -1,5 +1,6 @@
-import ./helpers {
-  backspace, down, escape, events, f6, f7, left, right, sample_words, shift_left, shift_right, up,
+import ./helpers { sample_words }
+import ./keyboard {
+  backspace, down, escape, events, f6, f7, left, right, shift_left, shift_right, up,
 }
 
 // Returns the input after these keys, and what they entered, with its readings.

@@ -6,16 +6,13 @@ import server/scenarios {
   write_file,
 }
 import ./dictionary_file
-import ./helpers {
-  backspace, delete, escape, f7, furigana, home, left, paste, right, sample_file, shift_left,
-  shift_right,
+import ./helpers { sample_file }
+import ./keyboard {
+  backspace, ctrl_a, ctrl_c, ctrl_e, ctrl_f, ctrl_h, ctrl_l, ctrl_p, ctrl_q, ctrl_r, ctrl_s, ctrl_t,
+  ctrl_u, ctrl_z, delete, escape, f7, home, left, paste, right, shift_left, shift_right, up,
 }
 import ./terminals { Emulator, Signs }
 
-const quit = "\x11"
-const add = "\x01"
-const export = "\x05"
-const save = "\x13"
 const saved_park = `{"pieces":[{"text":"公園","reading":"こうえん"}]}`
 
 fn on_machine(scene: fn()) {
@@ -41,7 +38,7 @@ fn open(arguments: Str) -> HostProcess {
 }
 
 fn close(process: HostProcess) {
-  process.type_text(quit)
+  process.type_text(ctrl_q)
   expect process.wait_for_exit(5s) == 0
 }
 
@@ -82,7 +79,7 @@ test "a kill loses nothing that's more than a second old" with scenarios {
 test "a kill while it's suspended loses nothing" with scenarios {
   on_machine(() => {
     process = open("july")
-    process.type_text("kouen \x1a")
+    process.type_text("kouen {ctrl_z}")
     _ = tasks.sleep(100ms)
     process.signal(:kill)
     expect read_file("july.json") == saved_park
@@ -127,7 +124,7 @@ test "a version that's put in the notice's place while it's open isn't lost" wit
   on_machine(() => {
     process = open("july")
     write_file("july.json", saved_park)
-    press(process, "no\r{save}", "Saved")
+    press(process, "no\r{ctrl_s}", "Saved")
     press(process, "no", "is now in: july.other1.json\n\nSpace convert")
     close(process)
     expect screen(process).contains("july.other1.json")
@@ -161,7 +158,7 @@ test "Saved means that the file has her notice, even if it was removed or replac
     press(process, "kouen \r", "公園")
     _ = tasks.sleep(1100ms)
     if each(true, false) { remove_file("july.json") } else { write_file("july.json", "") }
-    press(process, save, "Saved")
+    press(process, ctrl_s, "Saved")
     expect read_file("july.json") == saved_park
     close(process)
   })
@@ -172,7 +169,7 @@ test "a notice whose file is removed or damaged isn't lost when she quits" with 
     write_file("july.json", saved_park)
     process = open("july")
     if each(true, false) { remove_file("july.json") } else { write_file("july.json", "") }
-    if each(true, false) { process.type_text(quit) } else { process.signal(:hup) }
+    if each(true, false) { process.type_text(ctrl_q) } else { process.signal(:hup) }
     _ = process.wait_for_exit(10s)
     expect read_file("july.json") == saved_park
   })
@@ -195,7 +192,7 @@ type Leaving = quit | suspend | close_terminal
 fn leave(process: HostProcess, leaving: Leaving) {
   match leaving {
     :quit => close(process)
-    :suspend => process.type_text("\x1a")
+    :suspend => process.type_text(ctrl_z)
     :close_terminal => process.signal(:hup)
   }
 
@@ -210,9 +207,9 @@ const saved_hall_and_park =
 // Saves 会館 and then 会館公園, and leaves the editor open.
 fn save_twice() -> HostProcess {
   process = open("n")
-  press(process, "kaikann \r{save}", "Saved")
+  press(process, "kaikann \r{ctrl_s}", "Saved")
   expect read_file("n.json") == saved_hall
-  process.type_text("kouenn \r{save}")
+  process.type_text("kouenn \r{ctrl_s}")
   expect becomes_true(3s, () => read_file("n.json") == saved_hall_and_park)
   process
 }
@@ -304,7 +301,7 @@ test "once it has saved, leaving puts her last version in the file, and tells of
           process.type_text(backspace)
           count = max(count - 1, 0)
         }
-        :saved => process.type_text(save)
+        :saved => process.type_text(ctrl_s)
         :replaced => _ = meddle(:replaced, turn)
         :cut_short => _ = meddle(:cut_short, turn)
         :emptied => write_file("july.json", saved_kana(0))
@@ -336,9 +333,9 @@ test "a full disk is reported, and the save goes through once there's room" with
     process = open("july")
     main_host().edit_disk(disk => disk.free_bytes = 0)
     press(process, "kouen \r", "Not saved")
-    press(process, quit, "^Q again")
+    press(process, ctrl_q, "^Q again")
     main_host().edit_disk(disk => disk.free_bytes = 1 << 20)
-    press(process, save, "Saved")
+    press(process, ctrl_s, "Saved")
     expect read_file("july.json") == saved_park and not screen(process).contains("Not saved")
     close(process)
   })
@@ -348,14 +345,14 @@ test "with a full disk, she's told at quitting just if the file has lost what sh
     with scenarios {
   on_machine(() => {
     process = open("july")
-    press(process, "kouen \r{save}", "Saved")
+    press(process, "kouen \r{ctrl_s}", "Saved")
     is_replaced = each(false, true)
     if is_replaced { write_file("july.json", saved_hall) }
     main_host().edit_disk(disk => disk.free_bytes = 0)
     if not is_replaced { return close(process) }
 
-    press(process, quit, "^Q again")
-    process.type_text(quit)
+    press(process, ctrl_q, "^Q again")
+    process.type_text(ctrl_q)
     expect process.wait_for_exit(5s) == 1 and read_file("july.json") == saved_hall
     expect screen(process).contains("公園（こうえん）\nkairan: can't save")
   })
@@ -365,7 +362,7 @@ test "a notice that can't be saved is printed at the end" with scenarios {
   on_machine(() => {
     process = open("july")
     main_host().edit_disk(disk => disk.free_bytes = 0)
-    process.type_text("kouen {quit}{quit}")
+    process.type_text("kouen {ctrl_q}{ctrl_q}")
     expect process.wait_for_exit(5s) == 1
     expect screen(process).contains("公園（こうえん）\nkairan: can't save")
   })
@@ -382,10 +379,10 @@ test "it refuses a path for a name, and says so if there's no terminal" with sce
 test "Ctrl-E exports the plain and the easy version of what's on the screen" with scenarios {
   on_machine(() => {
     process = open("july")
-    press(process, "higashinoazuma \r\rkouen {export}", "Exported: july.plain.txt, july.easy.txt")
+    press(process, "higashinoazuma \r\rkouen {ctrl_e}", "Exported: july.plain.txt, july.easy.txt")
     expect read_file("july.plain.txt") == "東の東\n公園\n"
     expect read_file("july.easy.txt") == "東（ひがし）の東（あずま）\n公園（こうえん）\n"
-    press(process, "{paste("前")}{export}", "the kanji in red have no readings")
+    press(process, "{paste("前")}{ctrl_e}", "the kanji in red have no readings")
     close(process)
   })
 }
@@ -394,7 +391,7 @@ test "an export gets no line feed if it's empty or already ends in one" with sce
   on_machine(() => {
     (keys, expected) = each(("", ""), ("no\r\r", "の\n"))
     process = open("july")
-    press(process, "{keys}{export}", "Exported")
+    press(process, "{keys}{ctrl_e}", "Exported")
     expect read_file("july.plain.txt") == expected and read_file("july.easy.txt") == expected
     close(process)
   })
@@ -403,9 +400,9 @@ test "an export gets no line feed if it's empty or already ends in one" with sce
 test "an export that fails says so, and leaves the last one whole" with scenarios {
   on_machine(() => {
     process = open("july")
-    press(process, "kouen {export}", "Exported")
+    press(process, "kouen {ctrl_e}", "Exported")
     main_host().edit_disk(disk => disk.free_bytes = 0)
-    press(process, "no{export}", "Not exported")
+    press(process, "no{ctrl_e}", "Not exported")
     expect read_file("july.plain.txt") == "公園\n"
     process.signal(:kill)
   })
@@ -415,7 +412,7 @@ test "an export never replaces the dictionary" with scenarios {
   on_machine(() => {
     write_file("july.easy.txt", sample_file)
     process = open("july --dictionary july.easy.txt")
-    press(process, "kouen {export}", "is the dictionary")
+    press(process, "kouen {ctrl_e}", "is the dictionary")
     close(process)
     expect read_file("july.easy.txt") == sample_file
   })
@@ -424,7 +421,7 @@ test "an export never replaces the dictionary" with scenarios {
 test "a name that she adds is used at once, and remembered for the next notice" with scenarios {
   on_machine(() => {
     july = open("july")
-    press(july, "shino {add}", "Reading  しの")
+    press(july, "shino {ctrl_a}", "Reading  しの")
     press(july, "{paste("志埜\n")}\r", "Added: 志埜（しの）")
     close(july)
     expect read_file("july.json") == `{"pieces":[{"text":"志埜","reading":"しの"}]}`
@@ -439,8 +436,8 @@ test "a name that she adds is used at once, and remembered for the next notice" 
 test "two editors that add words at the same time keep both" with scenarios {
   on_machine(() => {
     (july, august) = (open("july"), open("august"))
-    july.type_text("a{add}亜\r")
-    august.type_text("i{add}伊\r")
+    july.type_text("a{ctrl_a}亜\r")
+    august.type_text("i{ctrl_a}伊\r")
     for process in [july, august] {
       press(process, "", "Added")
       close(process)
@@ -455,7 +452,7 @@ test "two editors that add words at the same time keep both" with scenarios {
 test "an entry that's wrong or can't be saved stays in the form" with scenarios {
   on_machine(() => {
     process = open("july")
-    press(process, "a{add}\r", "Not added: the written form")
+    press(process, "a{ctrl_a}\r", "Not added: the written form")
     main_host().edit_disk(disk => disk.free_bytes = 0)
     press(process, "亜\r", "Not added: \"")
     expect screen(process).contains("Written  亜") and read_file("dictionary.txt") == sample_file
@@ -468,7 +465,7 @@ test "an entry isn't added to a dictionary that has been saved in Shift JIS" wit
     process = open("july")
     shift_jis: List<u8> = [0x82, 0xcc, ' ', 0x82, 0xcc, ' ', '1', '\n']
     write_file("dictionary.txt", shift_jis)
-    process.type_text("a{add}亜\r")
+    process.type_text("a{ctrl_a}亜\r")
     _ = tasks.sleep(100ms)
     expect scenarios.read_file_bytes("dictionary.txt") == shift_jis
     expect screen(process).contains("Not added")
@@ -483,7 +480,7 @@ test "an entry is added just when the next start can use it, and else nothing ch
     line = "\u{feff}の 野 1\n"
     edited = line.bytes[..each(0..=line.size)]
     write_file("dictionary.txt", edited)
-    press(process, "a{add}亜\r", "dded: ")
+    press(process, "a{ctrl_a}亜\r", "dded: ")
     was_added = screen(process).contains("Added: ")
     close(process)
 
@@ -510,7 +507,7 @@ test "whatever fails, each file is the old one or the new one" with scenarios {
         1m,
         () => screen(process).contains("公園") or process.exit_code() is not none,
       )
-      process.type_text("no\r{add}a\t亜\r{quit}{quit}")
+      process.type_text("no\r{ctrl_a}a\t亜\r{ctrl_q}{ctrl_q}")
       exit_code = process.wait_for_exit(1m)
       if exit_code is none { process.signal(:kill) }
     })
@@ -526,7 +523,7 @@ test "whatever fails, each file is the old one or the new one" with scenarios {
 test "Backspace cancels a conversion on a terminal that sends it as Ctrl-H" with scenarios {
   on_machine(() => {
     process = open("july")
-    process.type_text("kouen \x08")
+    process.type_text("kouen {ctrl_h}")
     close(process)
     expect read_file("july.json")
       == `{"pieces":[{"text":"こ"},{"text":"う"},{"text":"え"},{"text":"ん"}]}`
@@ -535,17 +532,17 @@ test "Backspace cancels a conversion on a terminal that sends it as Ctrl-H" with
 
 // The first is what the other tests send.
 const spellings_of_keys: List<List<Text>> = [
-  [backspace, "\x08"],
+  [backspace, ctrl_h],
   ["\r", "\x1bOM"],
   [left, "\x1bOD"],
-  [helpers.up, "\x1bOA"],
+  [up, "\x1bOA"],
   [home, "\x1bOH", "\x1b[1~", "\x1b[7~"],
-  [helpers.shift_left, "\x1b[d"],
+  [shift_left, "\x1b[d"],
 ]
 
 test "a key does the same in every state, however the terminal sends it" with scenarios {
   on_machine(() => {
-    state = each("kouen \r", "kouen", "kouen ", "\x14ab", "kouen{add}", "{add}kouen ")
+    state = each("kouen \r", "kouen", "kouen ", "{ctrl_t}ab", "kouen{ctrl_a}", "{ctrl_a}kouen ")
     screens = each(spellings_of_keys).map(key => {
       remove_file("july.json")
       process = open("july")
@@ -587,7 +584,7 @@ test "a sign takes two columns on either kind of terminal, and adds nothing to f
   on_first_start(process => {
     expect_row(process, "komejirushi \rutennchuushi \r", "※ 雨天中止", 11)
     expect_row(process, left, "※ 雨天中止", 7)
-    press(process, "{export}{save}", "Saved")
+    press(process, "{ctrl_e}{ctrl_s}", "Saved")
     expect read_file("july.plain.txt") == "※雨天中止\n"
     expect read_file("july.easy.txt") == "※雨天（うてん）中止（ちゅうし）\n"
     expect read_file("july.json")
@@ -612,7 +609,7 @@ test "signs don't push the end of a full row off the screen" with scenarios {
 }
 
 test "a sign takes two columns in the form" with scenarios {
-  on_first_start(process => expect_row(process, "{add}\t{paste("○印")}", " Written  ○ 印", 15))
+  on_first_start(process => expect_row(process, "{ctrl_a}\t{paste("○印")}", " Written  ○ 印", 15))
 }
 
 test "a row is redrawn in place as a sign is converted, entered and deleted" with scenarios {
@@ -627,9 +624,9 @@ test "a row is redrawn in place as a sign is converted, entered and deleted" wit
 test "a name that was divided wrongly is added under its whole reading" with scenarios {
   on_first_start(process => {
     expect_row(process, "kamiyashiki ", "上|や|し|き", 3)
-    expect_row(process, add, " Reading  かみやしき", 21)
+    expect_row(process, ctrl_a, " Reading  かみやしき", 21)
     expect_row(process, "\r{paste("上屋敷")}\r", "上屋敷", 7)
-    press(process, "\r{export}", "Exported")
+    press(process, "\r{ctrl_e}", "Exported")
     expect read_file("july.easy.txt") == "上屋敷（かみやしき）\n"
     expect_row(process, "kami ", "上屋敷上", 9)
   })
@@ -637,7 +634,7 @@ test "a name that was divided wrongly is added under its whole reading" with sce
 
 test "a reading that she trims becomes one word, and canceling gives all her kana" with scenarios {
   on_first_start(process => {
-    keys = "natsumatsurinokamiyashikikouenn {f7}{right}{right}{add}"
+    keys = "natsumatsurinokamiyashikikouenn {f7}{right}{right}{ctrl_a}"
     expect_row(process, keys, " Reading  かみやしきこうえん", 29)
     expect_row(process, "{backspace.repeat(4)}\r{paste("上屋敷")}", " Written  上屋敷", 17)
     expect_row(process, "\r", "ナツマツリ|の|上屋敷|公園", 21)
@@ -647,7 +644,7 @@ test "a reading that she trims becomes one word, and canceling gives all her kan
 
 test "a word whose end she has moved is offered alone, and the next one stays" with scenarios {
   on_first_start(process => {
-    keys = "kamiyashikikouenn {shift_right.repeat(3)}{right}{f7}{left}{add}"
+    keys = "kamiyashikikouenn {shift_right.repeat(3)}{right}{f7}{left}{ctrl_a}"
     expect_row(process, keys, " Written", 11)
     expect screen(process).contains("Reading  かみやしき\n")
     expect_row(process, "{paste("上屋敷")}\r", "上屋敷|コウエン", 7)
@@ -656,7 +653,7 @@ test "a word whose end she has moved is offered alone, and the next one stays" w
 
 test "closing the form, or a refused entry, leaves the conversion as it was" with scenarios {
   on_first_start(process => {
-    press(process, "kamiyashiki  {add}", "Add a word")
+    press(process, "kamiyashiki  {ctrl_a}", "Add a word")
     if each(false, true) { press(process, "\r\r", "Not added") }
     expect_row(process, escape, "神|や|し|き", 3)
     expect read_file("dictionary.txt") == dictionary_file.starter
@@ -668,7 +665,7 @@ fn expect_exports(dictionary: Str, words: Str, plain: Str, easy: Str) {
   on_machine(() => {
     write_file("dictionary.txt", dictionary)
     process = open("july")
-    press(process, "{words.replace(" ", " \r")} \r{export}", "Exported: ")
+    press(process, "{words.replace(" ", " \r")} \r{ctrl_e}", "Exported: ")
     expect read_file("july.plain.txt") == "{plain}\n" and read_file("july.easy.txt") == "{easy}\n"
     close(process)
   })
@@ -697,8 +694,8 @@ test "Ctrl-P shows the reading of a saved name in Hangul, and a pasted one isn't
   on_machine(() => {
     write_file("july.json", `{"pieces":[{"text":"김","reading":"きむ"},{"text":"이"}]}`)
     process = open("july")
-    expect_row(process, "\x10", "김（きむ）이", 13)
-    press(process, export, "Exported: ")
+    expect_row(process, ctrl_p, "김（きむ）이", 13)
+    press(process, ctrl_e, "Exported: ")
     expect read_file("july.easy.txt") == "김（きむ）이\n"
     close(process)
   })
@@ -709,11 +706,11 @@ test "a variation selector that comes as a key joins its kanji" with scenarios {
     expect_row(process, "葛", "葛", 3)
     expect_row(process, "\u{e0100}", "葛\u{e0100}", 3)
     expect_row(process, "飾区", "葛\u{e0100}飾区", 7)
-    press(process, export, "Exported")
+    press(process, ctrl_e, "Exported")
     expect read_file("july.plain.txt") == "葛\u{e0100}飾区\n"
 
     expect_row(process, "{left}{left}", "葛\u{e0100}飾区", 3)
-    press(process, "{backspace}{export}", "Exported")
+    press(process, "{backspace}{ctrl_e}", "Exported")
     expect read_file("july.plain.txt") == "飾区\n"
   })
 }
@@ -721,14 +718,14 @@ test "a variation selector that comes as a key joins its kanji" with scenarios {
 test "a variation selector stays apart from a converted word" with scenarios {
   on_first_start(process => {
     expect_row(process, "kouenn {each("\r", "")}\u{e0100}", "公園〓", 7)
-    press(process, "{backspace}{export}", "Exported")
+    press(process, "{backspace}{ctrl_e}", "Exported")
     expect read_file("july.easy.txt") == "公園（こうえん）\n"
   })
 }
 
 // Types the keys and Ctrl-E, and expects these exports.
 fn expect_exported(process: HostProcess, keys: Str, plain: Str, easy: Str) {
-  process.type_text("{keys}{export}")
+  process.type_text("{keys}{ctrl_e}")
   _ = tasks.sleep(100ms)
   expect read_file("july.plain.txt") == "{plain}\n" and read_file("july.easy.txt") == "{easy}\n"
 }
@@ -738,13 +735,13 @@ test "Ctrl-F gives readings to pasted text, and they're kept like any others" wi
     text = "東雲公園で餅つき大会を行います。"
     easy = "東雲（しののめ）公園（こうえん）で餅（もち）つき大会（たいかい）を行（おこな）います。"
     first = open("july")
-    expect_exported(first, "{paste(text)}{furigana}\r", text, easy)
+    expect_exported(first, "{paste(text)}{ctrl_f}\r", text, easy)
     expect screen(first).contains("Exported: ")
-    press(first, furigana, "No kanji lacks a reading")
+    press(first, ctrl_f, "No kanji lacks a reading")
     close(first)
 
     second = open("july")
-    expect_row(second, "{home}{right}\x12{escape}", "しののめ公園で餅つき大会を行います。", 9)
+    expect_row(second, "{home}{right}{ctrl_r}{escape}", "しののめ公園で餅つき大会を行います。", 9)
     close(second)
   })
 }
@@ -753,12 +750,12 @@ test "Ctrl-F takes a sentence at a time, and keeps a kanji's variant" with scena
   on_first_start(process => {
     plain = "東は雨天中止。葛\u{e0100}飾区"
     first = "東（ひがし）は雨天（うてん）中止（ちゅうし）。"
-    keys = "higashi \r{paste("は雨天中止。葛\u{e0100}飾区\n集合")}{furigana}\r"
+    keys = "higashi \r{paste("は雨天中止。葛\u{e0100}飾区\n集合")}{ctrl_f}\r"
     expect_row(process, keys, plain, 15)
     expect_exported(process, "", "{plain}\n集合", "{first}葛\u{e0100}飾区\n集合")
     expect_exported(
       process,
-      "{furigana}\r",
+      "{ctrl_f}\r",
       "{plain}\n集合",
       "{first}葛\u{e0100}飾（かつしか）区（く）\n集合",
     )
@@ -769,8 +766,8 @@ test "dates and head counts are read as whole numbers, and keep their digits" wi
   on_first_start(process => {
     text = "１月２０日と12日、2人と12人"
     easy = "１月（がつ）２０日（はつか）と12日（にち）、2人（ふたり）と12人（にん）"
-    expect_exported(process, "{paste(text)}{furigana}\r", text, easy)
-    keys = "{paste("、１人と")}{furigana}\rhitori \r"
+    expect_exported(process, "{paste(text)}{ctrl_f}\r", text, easy)
+    keys = "{paste("、１人と")}{ctrl_f}\rhitori \r"
     expect_exported(process, keys, "{text}、１人と1人", "{easy}、１人（ひとり）と1人（ひとり）")
   })
 }
@@ -791,16 +788,16 @@ fn saved_plainly(text: Str) -> Text {
 test "a stretch's readings aren't saved or exported until she accepts them" with scenarios {
   on_first_start(process => {
     text = "東海林さんと東さん"
-    keys = "{paste(text)}{left}{furigana}{right}"
+    keys = "{paste(text)}{left}{ctrl_f}{right}"
     expect_row(process, keys, "東海林（しょうじ）さんと東（あずま）さん", 37)
     expect_row(process, " ", "東海林（しょうじ）さんと東（ひがし）さん", 37)
-    press(process, save, "Saved")
+    press(process, ctrl_s, "Saved")
     expect read_file("july.json") == saved_plainly(text)
     expect_exported(process, "", text, text)
 
     expect_row(process, escape, text, 17)
     expect red_text(process) == "東海林東"
-    expect_exported(process, "{furigana}{right}  \r", text, "東海林（しょうじ）さんと東さん")
+    expect_exported(process, "{ctrl_f}{right}  \r", text, "東海林（しょうじ）さんと東さん")
     expect screen(process).contains("the kanji in red have no readings (try Ctrl-F)")
   })
 }
@@ -808,7 +805,7 @@ test "a stretch's readings aren't saved or exported until she accepts them" with
 test "stopping in a stretch saves the notice without its readings" with scenarios {
   on_machine(() => {
     process = open("july")
-    process.type_text("{paste("東雲")}{furigana}\x0c{each(quit, "\x03", "\x1a")}")
+    process.type_text("{paste("東雲")}{ctrl_f}{ctrl_l}{each(ctrl_q, ctrl_c, ctrl_z)}")
     _ = tasks.sleep(100ms)
     expect read_file("july.json") == saved_plainly("東雲")
     process.signal(:kill)
@@ -822,7 +819,7 @@ test "Shift and the arrows move the end of a stretch's word" with scenarios {
       "とうきょう 東京 10\nと 都 10\nひがし 東 5\nきょうと 京都 10\nとうきょうと 東京都 30\n",
     )
     process = open("july")
-    expect_row(process, "{paste("東京都")}{furigana}", "東（ひがし）京都（きょうと）", 13)
+    expect_row(process, "{paste("東京都")}{ctrl_f}", "東（ひがし）京都（きょうと）", 13)
     expect_row(process, shift_left, "東（ひがし）京都（きょうと）", 13)
     expect_row(process, shift_right, "東京（とうきょう）都（と）", 19)
     for _ in 0..2 {
@@ -836,13 +833,13 @@ test "Shift and the arrows move the end of a stretch's word" with scenarios {
 
 test "the rest of a number that she has parted isn't read as a date" with scenarios {
   on_first_start(process => {
-    expect_row(process, "{paste("第12日")}{furigana}{shift_right}", "第12日（にち）", 4)
+    expect_row(process, "{paste("第12日")}{ctrl_f}{shift_right}", "第12日（にち）", 4)
   })
 }
 
 test "she spells a reading of her own, which changes no dictionary" with scenarios {
   on_first_start(process => {
-    expect_row(process, "{paste("中央公園")}{furigana}", "中（なか）央公園（こうえん）", 11)
+    expect_row(process, "{paste("中央公園")}{ctrl_f}", "中（なか）央公園（こうえん）", 11)
     expect red_text(process) == "央"
     expect_row(process, shift_right, "中央公園（こうえん）", 5)
     expect_row(process, "k\r", "中央（k）公園（こうえん）", 8)
@@ -856,7 +853,7 @@ test "she spells a reading of her own, which changes no dictionary" with scenari
 
 test "a name that she adds from a stretch is read there, and can then be typed" with scenarios {
   on_first_start(process => {
-    keys = "{paste("上屋敷の会館")}{furigana}{shift_right}{shift_right}{add}"
+    keys = "{paste("上屋敷の会館")}{ctrl_f}{shift_right}{shift_right}{ctrl_a}"
     expect_row(process, keys, " Reading", 11)
     expect screen(process).contains("Written  上屋敷\n")
     press(process, "kamiyashiki\r\r\r", "Added: 上屋敷（かみやしき）")
@@ -925,7 +922,7 @@ test "letters and digits aren't given as their own reading, which the notice kee
     keys = "QRko-do{f7}1tsume \r2tsume \r2choume \rthi-shatsu \r"
     easy = "QRコード1つ目（め）２つ目（め）2丁目（2ちょうめ）T（てぃー）シャツ"
     expect_exported(process, keys, "QRコード1つ目２つ目2丁目Tシャツ", easy)
-    expect_row(process, "\x10", easy, 67)
+    expect_row(process, ctrl_p, easy, 67)
     close(process)
     expect read_file("july.json") is some(file)
       and file.starts_with(`{"pieces":[{"text":"QRコード","reading":"QRこーど"},`)
@@ -944,7 +941,7 @@ test "a word with no kana has its whole reading, and one of only kana has none" 
 test "with Ctrl-P a word is still one unit, and the status row has its whole reading"
     with scenarios {
   on_first_start(process => {
-    expect_row(process, "oshirase \r\x10", "お知（し）らせ", 15)
+    expect_row(process, "oshirase \r{ctrl_p}", "お知（し）らせ", 15)
     expect screen(process).lines()[22] == "お知らせ（おしらせ）"
     expect_row(process, left, "お知（し）らせ", 1)
     expect_row(process, "{right}{backspace}", "", 1)
@@ -956,7 +953,7 @@ test "a stretch shows whole readings until it's accepted, even with Ctrl-P" with
     text = "餅つき大会を行います。"
     proposed = "餅つき（もちつき）大会（たいかい）を行い（おこない）ます。"
     easy = "餅（もち）つき大会（たいかい）を行（おこな）います。"
-    expect_row(process, "{paste(text)}\x10{furigana}", proposed, 19)
+    expect_row(process, "{paste(text)}{ctrl_p}{ctrl_f}", proposed, 19)
     expect_row(process, "\r", easy, 53)
     expect_exported(process, "", text, easy)
   })
@@ -964,7 +961,7 @@ test "a stretch shows whole readings until it's accepted, even with Ctrl-P" with
 
 test "the message about a new entry gives its whole reading" with scenarios {
   on_first_start(process => {
-    press(process, "okashi{add}{paste("お菓子")}\r", "Added: お菓子（おかし）")
+    press(process, "okashi{ctrl_a}{paste("お菓子")}\r", "Added: お菓子（おかし）")
   })
 }
 
@@ -987,7 +984,7 @@ test "Ctrl-U leaves the digits and letters that she has accepted in the name" wi
       ("2U+68DF", "第2棟"),
       ("20BB7", "第𠮷"),
     )
-    press(process, "dainitou{add}dai \r{keys}\x15\r", "Added")
+    press(process, "dainitou{ctrl_a}dai \r{keys}{ctrl_u}\r", "Added")
     expect_exported(process, " \r", name, "{name}（だいにとう）")
   })
 }
@@ -995,8 +992,8 @@ test "Ctrl-U leaves the digits and letters that she has accepted in the name" wi
 test "the whole notice is back in view once its readings are hidden" with scenarios {
   on_first_start(process => {
     process.type_text("{"moushikomi \r".repeat(8)}\r".repeat(15))
-    press(process, "\x10", "申（もう）")
-    expect_row(process, "\x10", "", 1)
+    press(process, ctrl_p, "申（もう）")
+    expect_row(process, ctrl_p, "", 1)
     expect screen(process).lines()[1..16].all(row => row == "申し込み".repeat(8))
 
     var emulator = Emulator.new(:narrow, 80, 24)
@@ -1012,7 +1009,7 @@ test "a message that's cut ends in an ellipsis on either kind of terminal" with 
     start = process.terminal_output().size
     process.resize(21, 12)
     _ = tasks.sleep(100ms)
-    process.type_text("{paste("餅")}{add}{export}")
+    process.type_text("{paste("餅")}{ctrl_a}{ctrl_e}")
     _ = tasks.sleep(100ms)
     last_rows = Signs.all.map(signs => {
       var emulator = Emulator.new(signs, 21, 12)

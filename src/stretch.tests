@@ -1,12 +1,14 @@
 import ./dictionary_file
 import ./editor { Editor }
-import ./helpers {
-  after_typing, down, escape, furigana, home, left, paste, right, shift_left, shift_right, up,
+import ./helpers { after_typing }
+import ./keyboard {
+  backspace, ctrl_a, ctrl_f, ctrl_h, ctrl_p, ctrl_r, ctrl_right, ctrl_t, ctrl_u, delete, down,
+  end_key, escape, events, f6, f7, home, left, page_up, paste, right, shift_left, shift_right, up,
 }
 
 // Returns the text of the stretch that Ctrl-F opens after these keys.
 fn opened(keys: Str) -> Text? {
-  editor = after_typing("{keys}{furigana}")
+  editor = after_typing("{keys}{ctrl_f}")
   stretch = try editor.stretch
   text_in(editor.notice.pieces[stretch.start..stretch.end])
 }
@@ -28,32 +30,32 @@ test "a stretch is a sentence, cut short by a line break or a converted word" {
 
 test "Ctrl-F accepts the phrase, which canceling leaves in the notice" {
   keys = "{paste("東")}{each("kouen ", "kan")}"
-  expect after_typing("{keys}{furigana}{escape}") == after_typing("{keys}\r")
+  expect after_typing("{keys}{ctrl_f}{escape}") == after_typing("{keys}\r")
 }
 
 test "accepting makes the same words as typing does, and leaves the caret at the stretch's end" {
-  editor = after_typing("{paste("西の東雲公園。南")}{home}{furigana}\r")
+  editor = after_typing("{paste("西の東雲公園。南")}{home}{ctrl_f}\r")
   expect editor.notice
     == after_typing("{paste("西の")}shinonomekouen \r{paste("。南")}{left}").notice
   expect editor.stretch is none
 }
 
 test "other keys and pastes do nothing in a stretch" {
-  keys = "{paste("東雲の東")}{left}{furigana}"
-  control = ["\x06", "\x08", "\x10", "\x12", "\x14", "\x15", "\t", "\x1b[1;5C", helpers.backspace]
-  others = [home, "\x1b[F", "\x1b[3~", "\x1b[5~", helpers.f6, helpers.f7, "葛", "\u{e0100}"]
+  keys = "{paste("東雲の東")}{left}{ctrl_f}"
+  control = [ctrl_f, ctrl_h, ctrl_p, ctrl_r, ctrl_t, ctrl_u, "\t", ctrl_right, backspace]
+  others = [home, end_key, delete, page_up, f6, f7, "葛", "\u{e0100}"]
   key: Text = each("{each(control)}", "{each(others)}", paste("あa"))
   expect after_typing("{keys}{key}") == after_typing(keys)
 }
 
 test "the form ignores Ctrl-F" {
-  keys = "{paste("東")}\x01{each("", "kan", "kouen ")}"
-  expect after_typing("{keys}{furigana}") == after_typing(keys)
+  keys = "{paste("東")}{ctrl_a}{each("", "kan", "kouen ")}"
+  expect after_typing("{keys}{ctrl_f}") == after_typing(keys)
 }
 
 // Returns the easy version after she opens the text, types the keys and accepts.
 fn easy(text: Str, keys: Str) -> Text {
-  after_typing("{paste(text)}{furigana}{keys}\r").notice.easy()
+  after_typing("{paste(text)}{ctrl_f}{keys}\r").notice.easy()
 }
 
 test "a word's readings go round in both directions, and the last is no reading" {
@@ -78,13 +80,11 @@ test "moving a word's end keeps the words to its left, and divides the rest afre
 }
 
 test "an end that would leave the stretch, or leave the word no kanji, changes nothing" {
-  keys = "{paste("の東")}{each("", "\r", "kouen ")}{furigana} "
+  keys = "{paste("の東")}{each("", "\r", "kouen ")}{ctrl_f} "
   expect after_typing("{keys}{each(shift_left, shift_right)}") == after_typing(keys)
 
   var editor = Editor.new([], dictionary_file.parse("おれい お礼 1"))
-  for event in helpers.events("{paste("お礼")}{furigana}{shift_left}\r") {
-    _ = editor.handle(event)
-  }
+  for event in events("{paste("お礼")}{ctrl_f}{shift_left}\r") { _ = editor.handle(event) }
 
   expect editor.notice.easy() == "お礼（れい）"
 }
@@ -95,9 +95,9 @@ test "a reading that she spells goes after the kanji if it has the word's kana" 
 }
 
 test "a reading is spelled as kana usually is, even while the notice takes letters" {
-  keys = each("nishin", "nisa{helpers.backspace}shinn", "にshiン")
+  keys = each("nishin", "nisa{backspace}shinn", "にshiン")
   expect easy("東の西", "{right}{keys}\r") == "東（ひがし）の西（にしん）"
-  expect after_typing("\x14{paste("西")}{furigana}nishi\r\ra").notice.easy() == "西（にし）a"
+  expect after_typing("{ctrl_t}{paste("西")}{ctrl_f}nishi\r\ra").notice.easy() == "西（にし）a"
 }
 
 test "a spelling that's set comes after the dictionary's readings, and only for that word" {
@@ -109,46 +109,47 @@ test "a spelling that's set comes after the dictionary's readings, and only for 
 }
 
 test "Esc drops just the spelling, and so does Backspace in the end" {
-  keys = "{paste("東")}{furigana} "
-  expect after_typing("{keys}kak{each(escape, helpers.backspace.repeat(2))}") == after_typing(keys)
+  keys = "{paste("東")}{ctrl_f} "
+  expect after_typing("{keys}kak{each(escape, backspace.repeat(2))}") == after_typing(keys)
 }
 
 test "the stretch's other keys do nothing during a spelling" {
-  keys = "{paste("東東雲東")}{furigana}{right}kan"
-  key = each(left, right, up, down, " ", shift_left, shift_right, "\x01", furigana, "\t", "葛")
+  keys = "{paste("東東雲東")}{ctrl_f}{right}kan"
+  key = each(left, right, up, down, " ", shift_left, shift_right, ctrl_a, ctrl_f, "\t", "葛")
   expect after_typing("{keys}{key}") == after_typing(keys)
 }
 
 test "a spelling that the dictionary would refuse stays open" {
-  keys = "{paste("東")}{furigana}{each("k", "kaA", "a@", "3-1")}"
+  keys = "{paste("東")}{ctrl_f}{each("k", "kaA", "a@", "3-1")}"
   editor = after_typing("{keys}\r")
   expect editor.stretch == after_typing(keys).stretch and editor.message?.label == :spelling_refused
 }
 
 test "Ctrl-A offers the word as she wrote it, and the reading that it has now" {
   (keys, reading) = each(("", "ひがし"), (" ", "あずま"), (up, ""), ("tou\r", "とう"))
-  form = after_typing("{paste("東\u{e0100}")}{furigana}{keys}\x01").form else panic("it's open")
+  form = after_typing("{paste("東\u{e0100}")}{ctrl_f}{keys}{ctrl_a}").form else panic("it's open")
   expect (form.value(:written), form.value(:reading)) == ("東\u{e0100}", reading)
   expect form.field == :reading
 }
 
 test "a new entry is used at the focus whatever it costs, and is offered for other words" {
-  added = "{up}\x01tou\r\r\t99\r"
+  added = "{up}{ctrl_a}tou\r\r\t99\r"
   expect easy("東の東", added) == "東（とう）の東（ひがし）"
   expect easy("東の東", "{added}{right}  ") == "東（とう）の東（とう）"
-  expect easy("西の西", "\x01nishi\r\r\r") == "西（にし）の西"
-  expect easy("西の西", "\x01nishi\r\r\r{shift_right}{shift_left}") == "西（にし）の西（にし）"
+  expect easy("西の西", "{ctrl_a}nishi\r\r\r") == "西（にし）の西"
+  expect easy("西の西", "{ctrl_a}nishi\r\r\r{shift_right}{shift_left}") == "西（にし）の西（にし）"
 }
 
 test "a new entry is used only if its written form matches" {
-  keys = "{shift_right}\x01yomi\r\r{helpers.backspace}"
-  expect easy("第１", "{keys}\x141\r") == "第１（よみ）"
+  keys = "{shift_right}{ctrl_a}yomi\r\r{backspace}"
+  expect easy("第１", "{keys}{ctrl_t}1\r") == "第１（よみ）"
   expect easy("第１", "{keys}{each("", paste("２"))}\r") == "第１"
 }
 
 test "closing the form, or a refused entry, leaves the stretch as it was" {
-  keys = "{paste("東の西")}{furigana} {right}"
-  expect after_typing("{keys}\x01{each("", "\r\r", paste("にし"))}{escape}") == after_typing(keys)
+  keys = "{paste("東の西")}{ctrl_f} {right}"
+  expect after_typing("{keys}{ctrl_a}{each("", "\r\r", paste("にし"))}{escape}")
+    == after_typing(keys)
 }
 
 const texts: List<Text> = [
@@ -182,11 +183,11 @@ const keys_in_stretch: List<Text> = [
   "touno\r",
   "\r",
   escape,
-  helpers.backspace,
-  "\x01",
-  "\x01na\r\r\r",
-  "\x12",
-  "\x14",
+  backspace,
+  ctrl_a,
+  "{ctrl_a}na\r\r\r",
+  ctrl_r,
+  ctrl_t,
   paste("南"),
 ]
 
@@ -230,7 +231,7 @@ test "whatever she does in a stretch, only accepting changes the notice, and onl
     parts.map(part => if part % 8 == 7 { "kouen " } else { paste(texts[Int(part) % texts.size]) })
   var editor = after_typing("{notice.join("")}{paste("東")}{left.repeat(picks.size % 5)}")
   keys = picks.map(pick => keys_in_stretch[Int(pick) % keys_in_stretch.size])
-  for event in helpers.events(keys.join("")) {
+  for event in events(keys.join("")) {
     if editor.stretch is none { _ = editor.handle(:key(:char('f'), :ctrl)) }
     (before, stretch) = (editor.notice, editor.stretch else return)
     expect_sound(stretch, before.pieces)

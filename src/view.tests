@@ -1,8 +1,10 @@
 import unicode
 import extra/tui { Frame }
 import ./dictionary_file
-import ./helpers {
-  after_typing, backspace, down, escape, furigana, home, left, paste, right, shift_left, up,
+import ./helpers { after_typing, sample_words }
+import ./keyboard {
+  backspace, ctrl_a, ctrl_f, ctrl_p, ctrl_r, ctrl_t, delete, down, escape, events, home, left,
+  page_down, page_up, paste, right, shift_left, shift_right, up,
 }
 import ./sign_output
 import ./terminals { Emulator, Signs }
@@ -36,7 +38,7 @@ test "the chosen alternative stays in view on a narrow screen" {
 }
 
 test "Ctrl-P shows the readings in the text" {
-  expect screen_after("kouen \r\x10").text().lines()[1] == "公園（こうえん）"
+  expect screen_after("kouen \r{ctrl_p}").text().lines()[1] == "公園（こうえん）"
 }
 
 const words_with_kana: List<Piece> = [
@@ -52,7 +54,7 @@ const words_with_kana: List<Piece> = [
 
 test "Ctrl-P shows just what the easy export gives, however it wraps" (picks: [u8; 6], width: u8) {
   pieces = picks.map(pick => words_with_kana[Int(pick) % words_with_kana.size])
-  var editor = Editor.new(pieces, helpers.sample_words)
+  var editor = Editor.new(pieces, sample_words)
   _ = editor.handle(:key(:char('p'), :ctrl))
   rows = render(edit editor, (20 + Int(width) % 61, 24)).text().lines()
   expect rows[1..12].join("") == editor.notice.easy()
@@ -68,16 +70,16 @@ const steps_in_scrolling: List<Text> = [
   paste("あ\nい\nう\nえ\n"),
   "kouenn \r".repeat(12),
   backspace.repeat(5),
-  helpers.delete.repeat(5),
-  "\x10",
+  delete.repeat(5),
+  ctrl_p,
   "shinonome".repeat(12),
   " ",
   escape,
-  "\x01",
-  "{paste("東雲".repeat(9))}{furigana}{right.repeat(8)}",
+  ctrl_a,
+  "{paste("東雲".repeat(9))}{ctrl_f}{right.repeat(8)}",
   up,
-  "\x1b[5~",
-  "\x1b[6~",
+  page_up,
+  page_down,
 ]
 
 test "rows are hidden above only if the rest fill the window, and none if all fit" (
@@ -86,7 +88,7 @@ test "rows are hidden above only if the rest fill the window, and none if all fi
   set_time_limit(120s)
   var editor = after_typing("")
   for (pick, height) in picks {
-    for event in helpers.events(steps_in_scrolling[Int(pick) % steps_in_scrolling.size]) {
+    for event in events(steps_in_scrolling[Int(pick) % steps_in_scrolling.size]) {
       _ = editor.handle(event)
     }
 
@@ -157,14 +159,14 @@ test "after any keys, the caret is on the screen and between characters" (
     "1",
     " ",
     "\r",
-    "\x01",
+    ctrl_a,
     "\t",
-    "\x10",
-    "\x12",
-    "\x14",
-    furigana,
-    "\x1b[5~",
-    "\x1b[3~",
+    ctrl_p,
+    ctrl_r,
+    ctrl_t,
+    ctrl_f,
+    page_up,
+    delete,
     left,
     right,
     up,
@@ -176,7 +178,7 @@ test "after any keys, the caret is on the screen and between characters" (
   ]
   var editor = after_typing("")
   for pick in picks {
-    for event in helpers.events(keys[Int(pick) % keys.size]) { _ = editor.handle(event) }
+    for event in events(keys[Int(pick) % keys.size]) { _ = editor.handle(event) }
     expect is_between_characters(render(edit editor, (20 + Int(width) % 8, 20)))
   }
 }
@@ -242,12 +244,12 @@ const steps_with_signs: List<Text> = [
   "a",
   " ",
   "\r",
-  "\x01",
-  "\x01a\t{paste("○印→")}\t",
-  "\x01a\t{paste("※①②③と①②③→①②③")}\r",
+  ctrl_a,
+  "{ctrl_a}a\t{paste("○印→")}\t",
+  "{ctrl_a}a\t{paste("※①②③と①②③→①②③")}\r",
   "\t",
-  "\x10",
-  "\x12",
+  ctrl_p,
+  ctrl_r,
   left,
   right,
   up,
@@ -262,11 +264,11 @@ const steps_with_signs: List<Text> = [
   paste("┌─┐"),
   paste("🅐"),
   paste("\u{f0000}田○\u{338}"),
-  "\x01a\t{paste("🅐棟と🅑棟と🅒🅓")}\r",
+  "{ctrl_a}a\t{paste("🅐棟と🅑棟と🅒🅓")}\r",
   paste("①あ②ｱ③\n"),
   paste("○".repeat(9)),
-  "{paste("※○印の①から③までと※印の①から③まで→田")}{furigana}",
-  helpers.shift_right,
+  "{paste("※○印の①から③までと※印の①から③まで→田")}{ctrl_f}",
+  shift_right,
   "\u{e0100}",
   "\u{fe00}",
 ]
@@ -283,7 +285,7 @@ test "either kind of terminal shows all that's drawn, and the caret where the ne
   save_error: Text? = if is_unsaved { "\"{name}.json\": the disk is full" } else { none }
   var editor = Editor.new([], words_with_signs), monitor = Monitor.new(signs, 20 + Int(width) % 8)
   for pick in picks {
-    for event in helpers.events(steps_with_signs[Int(pick) % steps_with_signs.size]) {
+    for event in events(steps_with_signs[Int(pick) % steps_with_signs.size]) {
       if editor.handle(event) is some(:add_entry(entry)) { editor.learn(entry) }
     }
 
@@ -312,7 +314,7 @@ test "either kind of terminal shows the whole notice, in order" (
 // Returns the rows of a terminal of 20 columns, after these keys.
 fn rows_after(keys: Str, signs: Signs, title: Str = "回覧") -> List<Text> {
   var editor = Editor.new([], words_with_signs), monitor = Monitor.new(signs, 20)
-  for event in helpers.events(keys) {
+  for event in events(keys) {
     if editor.handle(event) is some(:add_entry(entry)) { editor.learn(entry) }
   }
 
@@ -324,7 +326,7 @@ test "a sign takes two columns in the title, the status row and a field without 
   signs = each(Signs.all)
   expect rows_after("", signs, title: "①班")[0] == " ① 班          [あ]"
   expect rows_after("kome \r", signs).has("※ （こめ）")
-  expect rows_after("\x01\t{paste("○印")}\t", signs).has(" Written  ○ 印")
+  expect rows_after("{ctrl_a}\t{paste("○印")}\t", signs).has(" Written  ○ 印")
 }
 
 test "signs count as two columns when the alternatives are divided into pages" {
@@ -332,13 +334,13 @@ test "signs count as two columns when the alternatives are divided into pages" {
 }
 
 test "a message with signs wraps, and loses none of them" {
-  rows = rows_after("\x01a\t{paste("①②③①②③①②")}\r", each(Signs.all))
+  rows = rows_after("{ctrl_a}a\t{paste("①②③①②③①②")}\r", each(Signs.all))
   expect rows.join("\n").contains("Added: ① ② ③ ① ② ③\n① ② （あ）\n")
 }
 
 test "a row may fill the screen, and a longer one ends in an ellipsis" {
   signs = each(Signs.all)
-  expect rows_after("\x01ko\t{paste("※町内会夏祭り")}\r{escape}ko \r", signs)
+  expect rows_after("{ctrl_a}ko\t{paste("※町内会夏祭り")}\r{escape}ko \r", signs)
     .has("※ 町内会夏祭り（こ）")
   expect rows_after("maru   \r", signs).has("○ 印の① から③ ま…")
 }
@@ -357,7 +359,7 @@ fn expect_whole_or_marked(frame: Frame, style: Style, text: Str) {
 test "on any small screen, both kinds of terminal show each message whole or marked as cut" {
   set_time_limit(120s)
   (name, language) = (each("①班", "july"), each(Language.all))
-  (keys, has_trouble) = each(("", false), ("\x01", false), ("", true))
+  (keys, has_trouble) = each(("", false), (ctrl_a, false), ("", true))
   var editor = after_typing(keys), session = ui.Session.new((80, 24))
   message = Message { label: :exported_with_gaps, detail: "{name}.plain.txt, {name}.easy.txt" }
   warning = Message { label: :other_version_kept, detail: "{name}.other1.json" }
@@ -448,7 +450,7 @@ fn red_text(frame: Frame) -> Text {
 }
 
 test "a stretch shows in place with its readings, and lists the focused word's" {
-  frame = screen_after("{paste("東。東雲の西と東。東")}{home}{right}{furigana}{right}{right} ")
+  frame = screen_after("{paste("東。東雲の西と東。東")}{home}{right}{ctrl_f}{right}{right} ")
   expect frame.text().lines()[1] == "東。東雲（しののめ）の西と東（あずま）。東"
   expect frame.text().lines()[6] == "東 2/3  ひがし  あずま  読みなし"
   expect ui.highlighted_text(frame).lines()[1] == "東（あずま）" and frame.cursor == (38, 1)
@@ -456,7 +458,7 @@ test "a stretch shows in place with its readings, and lists the focused word's" 
 }
 
 test "a focused word with no reading is both marked and red" {
-  frame = screen_after("{paste("東の")}{furigana}{up}")
+  frame = screen_after("{paste("東の")}{ctrl_f}{up}")
   expect ui.highlighted_text(frame).lines()[1] == "東" and frame.cursor == (2, 1)
   expect red_text(frame) == "東" and frame.text().lines()[6].starts_with("東 3/3 ")
 }
@@ -479,8 +481,8 @@ fn expect_focus_in_view(count: Size, back: Size, signs: Signs) -> Editor {
   var editor = Editor.new([], dictionary_file.parse(dictionary_file.starter))
   var monitor = Monitor.new(signs, 80, 24), focus = 0
   keys =
-    "{paste("※東雲公園".repeat(count))}{furigana}{right.repeat(2 * count - 1)}{left.repeat(back)}"
-  for event in helpers.events(keys) {
+    "{paste("※東雲公園".repeat(count))}{ctrl_f}{right.repeat(2 * count - 1)}{left.repeat(back)}"
+  for event in events(keys) {
     _ = editor.handle(event)
     monitor.draw(edit editor, "回覧")
     if event is :paste(_) { continue }
@@ -505,7 +507,7 @@ test "going back shows all of a word that's split between two rows" {
 }
 
 test "a spelling takes the place of the word's reading, and has the caret" {
-  frame = screen_after("\x14{paste("東の東")}{furigana}tok")
+  frame = screen_after("{ctrl_t}{paste("東の東")}{ctrl_f}tok")
   expect frame.text().lines()[1] == "東（とk）の東（ひがし）" and frame.cursor == (7, 1)
   expect frame.text().lines()[0].ends_with("[あ]")
 }
@@ -513,9 +515,9 @@ test "a spelling takes the place of the word's reading, and has the caret" {
 test "the keys of Ctrl-F are listed on one row of 80 columns, in either language" {
   (keys, listed) = each(
     ("", "^T ^R ^P ^F ^A ^E ^Q"),
-    (furigana, "Space Shift a-z ^A Enter Esc"),
-    ("{furigana}a", "Enter Backspace Esc"),
-    ("{furigana}\x01", "Tab ^U Enter Esc"),
+    (ctrl_f, "Space Shift a-z ^A Enter Esc"),
+    ("{ctrl_f}a", "Enter Backspace Esc"),
+    ("{ctrl_f}{ctrl_a}", "Tab ^U Enter Esc"),
   )
   var editor = after_typing("{paste("東")}{keys}")
   help = render(edit editor, (80, 24), each(Language.all)).text().lines()[23]
