@@ -1,4 +1,4 @@
-import ./helpers { after_typing }
+import ./helpers { after_typing, receive, type_into }
 import ./keyboard {
   alt_backspace, backspace, ctrl_a, ctrl_backspace, ctrl_delete, ctrl_p, ctrl_r, ctrl_t, delete,
   down, end_key, escape, events, f7, home, left, page_down, page_up, paste, right, shift_delete,
@@ -39,7 +39,7 @@ test "Ctrl-R reopens a word with its own reading" {
 
 test "a word can be reopened after its entry has left the dictionary" {
   var editor = Editor.new([Piece { text: "東雲", reading: "しののめ" }], Dictionary.new())
-  for event in events("{ctrl_r}   \r") { _ = editor.handle(event) }
+  type_into(edit editor, "{ctrl_r}   \r")
   expect editor.notice.easy() == "東雲（しののめ）"
 }
 
@@ -47,7 +47,7 @@ test "no moving, choosing or reconverting changes how the notice reads" (picks: 
   var editor = after_typing("shinonomenokouen \rnoazuma \r")
   moves = [left, right, up, down, shift_left, shift_right, ctrl_r, ctrl_t, ctrl_p, f7]
   for event in events(picks.map(pick => moves[Int(pick) % moves.size]).join("")) {
-    _ = editor.handle(event)
+    receive(edit editor, event)
     readings = editor.with_phrase().pieces.map(piece => piece.reading else piece.text)
     expect readings.join("") == "しののめのこうえんのあずま"
   }
@@ -79,7 +79,7 @@ test "the notice agrees with two plain lists, of what's before the caret and aft
 ) {
   var editor = after_typing(""), before = List<Text>(), after = List<Text>()
   for step in steps {
-    for event in events(step.keys) { _ = editor.handle(event) }
+    type_into(edit editor, step.keys)
     match step {
       :higashi => before.push("東（ひがし）")
       :azuma => before.push("東（あずま）")
@@ -101,13 +101,6 @@ test "the notice agrees with two plain lists, of what's before the caret and aft
   }
 }
 
-// Types the keys, and takes any entry to have been saved.
-fn Editor.press(edit self, keys: Str) {
-  for event in events(keys) {
-    if @handle(event) is some(:add_entry(entry)) { @learn(entry) }
-  }
-}
-
 fn Editor.phrase(self) -> Conversion {
   :converting(phrase) = @input else panic("a phrase is being converted")
   phrase
@@ -119,15 +112,15 @@ fn Editor.add_name(edit self, name: Str, trim: Int, has_moved_end: Bool) {
   (at, own) = (before.focus, before.focused().reading)
   rest = before.words[at..].flat_map(word => word.reading)
   offer = if has_moved_end { own } else { rest }
-  @press(ctrl_a)
+  type_into(edit self, ctrl_a)
   form = @form else panic("the form is open")
   expect form.value(:reading) == text_of(offer)
   expect form.field == if offer == own { :written } else { :reading }
 
   // The name is used even if it costs more than the other forms.
   size = offer.size - trim % offer.size
-  if offer == own { @press(up) }
-  @press("{backspace.repeat(offer.size - size)}\r{paste(name)}\t{trim}\r")
+  if offer == own { type_into(edit self, up) }
+  type_into(edit self, "{backspace.repeat(offer.size - size)}\r{paste(name)}\t{trim}\r")
 
   after = @phrase()
   expect after.focus == at and after.words[..at] == before.words[..at]
@@ -152,14 +145,14 @@ test "a name gets the reading that she sees, wherever it is in the phrase" (step
   for turn, step in steps {
     before = editor.phrase()
     match step {
-      :key(pick) => editor.press(keys[Int(pick) % keys.size])
+      :key(pick) => type_into(edit editor, keys[Int(pick) % keys.size])
       :add_name(trim) => editor.add_name("名{turn}", trim, moved.has(before.focus))
       :add_other_word => {
-        editor.press(ctrl_a)
-        if editor.form?.field == :written { editor.press(up) }
-        editor.press("ta\t田\r")
+        type_into(edit editor, ctrl_a)
+        if editor.form?.field == :written { type_into(edit editor, up) }
+        type_into(edit editor, "ta\t田\r")
       }
-      :close_form => editor.press("{ctrl_a}{escape}")
+      :close_form => type_into(edit editor, "{ctrl_a}{escape}")
     }
 
     if step is :add_other_word | :close_form { expect editor.phrase() == before }
@@ -169,7 +162,7 @@ test "a name gets the reading that she sees, wherever it is in the phrase" (step
     }
   }
 
-  editor.press(escape)
+  type_into(edit editor, escape)
   expect editor.input == after_typing(typed).input and editor.notice.easy() == "東（あずま）"
 }
 

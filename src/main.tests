@@ -11,7 +11,7 @@ import ./keyboard {
   backspace, ctrl_a, ctrl_c, ctrl_e, ctrl_f, ctrl_h, ctrl_l, ctrl_p, ctrl_q, ctrl_r, ctrl_s, ctrl_t,
   ctrl_u, ctrl_z, delete, escape, f7, home, left, paste, right, shift_left, shift_right, up,
 }
-import ./terminals { Emulator, Signs }
+import ./terminals { Emulator, Signs, red_text }
 
 const saved_park = `{"pieces":[{"text":"公園","reading":"こうえん"}]}`
 
@@ -19,11 +19,13 @@ fn on_machine(scene: fn()) {
   scenarios.run(main, autostart: false, files: [("dictionary.txt", sample_file)], scene)
 }
 
-fn screen(process: HostProcess) -> Text {
+fn frame_of(process: HostProcess) -> tui.Frame {
   var pane = tui.Pane.new(80, 24, 0)
   _ = pane.push(process.terminal_output().bytes)
-  pane.frame(0).text()
+  pane.frame(0)
 }
+
+fn screen(process: HostProcess) -> Text { frame_of(process).text() }
 
 // Types the keys, and waits for the screen to show the text.
 fn press(process: HostProcess, keys: Str, expected: Str) {
@@ -772,14 +774,6 @@ test "dates and head counts are read as whole numbers, and keep their digits" wi
   })
 }
 
-// Returns the text that's drawn in red.
-fn red_text(process: HostProcess) -> Text {
-  var pane = tui.Pane.new(80, 24, 0)
-  _ = pane.push(process.terminal_output().bytes)
-  runs = pane.frame(0).runs().flat_map(row => row)
-  runs.filter(run => run.style.color is :red).map(run => run.text).join("")
-}
-
 // The file of a notice that has this text, with no readings.
 fn saved_plainly(text: Str) -> Text {
   `{"pieces":[` + text.char_list().map(char => `{"text":"` + "{char}" + `"}`).join(",") + "]}"
@@ -796,7 +790,7 @@ test "a stretch's readings aren't saved or exported until she accepts them" with
     expect_exported(process, "", text, text)
 
     expect_row(process, escape, text, 17)
-    expect red_text(process) == "東海林東"
+    expect red_text(frame_of(process)) == "東海林東"
     expect_exported(process, "{ctrl_f}{right}  \r", text, "東海林（しょうじ）さんと東さん")
     expect screen(process).contains("the kanji in red have no readings (try Ctrl-F)")
   })
@@ -840,12 +834,12 @@ test "the rest of a number that she has parted isn't read as a date" with scenar
 test "she spells a reading of her own, which changes no dictionary" with scenarios {
   on_first_start(process => {
     expect_row(process, "{paste("中央公園")}{ctrl_f}", "中（なか）央公園（こうえん）", 11)
-    expect red_text(process) == "央"
+    expect red_text(frame_of(process)) == "央"
     expect_row(process, shift_right, "中央公園（こうえん）", 5)
     expect_row(process, "k\r", "中央（k）公園（こうえん）", 8)
     expect screen(process).contains("Not set: the reading must be in kana")
     expect_row(process, escape, "中央公園（こうえん）", 5)
-    expect red_text(process) == "中央"
+    expect red_text(frame_of(process)) == "中央"
     expect_exported(process, "chuuou\r\r", "中央公園", "中央（ちゅうおう）公園（こうえん）")
     expect read_file("dictionary.txt") == dictionary_file.starter
   })

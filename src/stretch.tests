@@ -1,6 +1,5 @@
 import ./dictionary_file
-import ./editor { Editor }
-import ./helpers { after_typing }
+import ./helpers { after_typing, receive, type_into }
 import ./keyboard {
   backspace, ctrl_a, ctrl_f, ctrl_h, ctrl_p, ctrl_r, ctrl_right, ctrl_t, ctrl_u, delete, down,
   end_key, escape, events, f6, f7, home, left, page_up, paste, right, shift_left, shift_right, up,
@@ -83,9 +82,8 @@ test "an end that would leave the stretch, or leave the word no kanji, changes n
   keys = "{paste("の東")}{each("", "\r", "kouen ")}{ctrl_f} "
   expect after_typing("{keys}{each(shift_left, shift_right)}") == after_typing(keys)
 
-  var editor = Editor.new([], dictionary_file.parse("おれい お礼 1"))
-  for event in events("{paste("お礼")}{ctrl_f}{shift_left}\r") { _ = editor.handle(event) }
-
+  words = dictionary_file.parse("おれい お礼 1")
+  editor = after_typing("{paste("お礼")}{ctrl_f}{shift_left}\r", words)
   expect editor.notice.easy() == "お礼（れい）"
 }
 
@@ -232,10 +230,10 @@ test "whatever she does in a stretch, only accepting changes the notice, and onl
   var editor = after_typing("{notice.join("")}{paste("東")}{left.repeat(picks.size % 5)}")
   keys = picks.map(pick => keys_in_stretch[Int(pick) % keys_in_stretch.size])
   for event in events(keys.join("")) {
-    if editor.stretch is none { _ = editor.handle(:key(:char('f'), :ctrl)) }
+    if editor.stretch is none { type_into(edit editor, ctrl_f) }
     (before, stretch) = (editor.notice, editor.stretch else return)
     expect_sound(stretch, before.pieces)
-    if editor.handle(event) is some(:add_entry(entry)) { editor.learn(entry) }
+    receive(edit editor, event)
 
     after = editor.with_phrase()
     if editor.stretch is none and event is :key(:enter, _) {

@@ -81,3 +81,12 @@ pub fn Emulator.rows(self) -> List<Text> {
 
 // Returns the column and the row, which count from 0.
 pub fn Emulator.caret(self) -> (Int, Int)? { @pane.frame(0).cursor }
+
+// Returns the text that's drawn in red.
+pub fn red_text(frame: tui.Frame) -> Text {
+  frame.runs()
+    .flat_map(row => row)
+    .filter(run => run.style.color is :red)
+    .map(run => run.text)
+    .join("")
+}

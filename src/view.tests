@@ -1,13 +1,13 @@
 import unicode
 import extra/tui { Frame }
 import ./dictionary_file
-import ./helpers { after_typing, sample_words }
+import ./helpers { after_typing, receive, sample_words, type_into }
 import ./keyboard {
   backspace, ctrl_a, ctrl_f, ctrl_p, ctrl_r, ctrl_t, delete, down, escape, events, home, left,
   page_down, page_up, paste, right, shift_left, shift_right, up,
 }
 import ./sign_output
-import ./terminals { Emulator, Signs }
+import ./terminals { Emulator, Signs, red_text }
 
 fn render(edit editor: Editor, size: (Int, Int), language: Language = :japanese) -> Frame {
   var session = ui.Session.new(size)
@@ -55,7 +55,7 @@ const words_with_kana: List<Piece> = [
 test "Ctrl-P shows just what the easy export gives, however it wraps" (picks: [u8; 6], width: u8) {
   pieces = picks.map(pick => words_with_kana[Int(pick) % words_with_kana.size])
   var editor = Editor.new(pieces, sample_words)
-  _ = editor.handle(:key(:char('p'), :ctrl))
+  type_into(edit editor, ctrl_p)
   rows = render(edit editor, (20 + Int(width) % 61, 24)).text().lines()
   expect rows[1..12].join("") == editor.notice.easy()
 }
@@ -88,9 +88,7 @@ test "rows are hidden above only if the rest fill the window, and none if all fi
   set_time_limit(120s)
   var editor = after_typing("")
   for (pick, height) in picks {
-    for event in events(steps_in_scrolling[Int(pick) % steps_in_scrolling.size]) {
-      _ = editor.handle(event)
-    }
+    type_into(edit editor, steps_in_scrolling[Int(pick) % steps_in_scrolling.size])
 
     // The form has the caret, so the notice's isn't on the screen to go by.
     shown = render(edit editor, (40, 8 + Int(height) % 6)).text().lines().map(row => "{row}")
@@ -115,14 +113,14 @@ test "rows are hidden above only if the rest fill the window, and none if all fi
 test "the empty line at the end scrolls nothing out of sight unless the caret is there" {
   var editor = after_typing(paste("1\n2\n3\n4\n5\n"))
   expect render(edit editor, (80, 8)).text().lines()[1] == "2"
-  _ = editor.handle(:key(:up, :plain))
+  type_into(edit editor, up)
   expect render(edit editor, (80, 8)).text().lines()[1] == "1"
 }
 
 test "a long notice stays still as the caret moves up from its empty last line" {
   var editor = after_typing(paste("1\n2\n3\n4\n5\n6\n"))
   expect render(edit editor, (80, 8)).text().lines()[1] == "3"
-  _ = editor.handle(:key(:up, :plain))
+  type_into(edit editor, up)
   expect render(edit editor, (80, 8)).text().lines()[1] == "3"
 }
 
@@ -178,7 +176,7 @@ test "after any keys, the caret is on the screen and between characters" (
   ]
   var editor = after_typing("")
   for pick in picks {
-    for event in events(keys[Int(pick) % keys.size]) { _ = editor.handle(event) }
+    type_into(edit editor, keys[Int(pick) % keys.size])
     expect is_between_characters(render(edit editor, (20 + Int(width) % 8, 20)))
   }
 }
@@ -285,10 +283,7 @@ test "either kind of terminal shows all that's drawn, and the caret where the ne
   save_error: Text? = if is_unsaved { "\"{name}.json\": the disk is full" } else { none }
   var editor = Editor.new([], words_with_signs), monitor = Monitor.new(signs, 20 + Int(width) % 8)
   for pick in picks {
-    for event in events(steps_with_signs[Int(pick) % steps_with_signs.size]) {
-      if editor.handle(event) is some(:add_entry(entry)) { editor.learn(entry) }
-    }
-
+    type_into(edit editor, steps_with_signs[Int(pick) % steps_with_signs.size])
     monitor.draw(edit editor, name, save_error)
     expect monitor.at_caret() is not none
     if editor.form is none and not editor.input.has_phrase() {
@@ -313,11 +308,7 @@ test "either kind of terminal shows the whole notice, in order" (
 
 // Returns the rows of a terminal of 20 columns, after these keys.
 fn rows_after(keys: Str, signs: Signs, title: Str = "回覧") -> List<Text> {
-  var editor = Editor.new([], words_with_signs), monitor = Monitor.new(signs, 20)
-  for event in events(keys) {
-    if editor.handle(event) is some(:add_entry(entry)) { editor.learn(entry) }
-  }
-
+  var editor = after_typing(keys, words_with_signs), monitor = Monitor.new(signs, 20)
   monitor.draw(edit editor, title)
   monitor.emulator.rows()
 }
@@ -400,7 +391,7 @@ test "a message that comes and goes doesn't move the text" {
   var session = ui.Session.new((80, 12))
   detail = each("①班", "july")
   for step in 0..4 {
-    if step == 1 { _ = editor.handle(:key(:up, :plain)) }
+    if step == 1 { type_into(edit editor, up) }
     editor.message = if step == 2 { Message { label: :exported, detail } } else { none }
     frame = session.render((edit provider) => with ui.View = edit provider {
       show(edit editor, "回覧", :english)
@@ -441,14 +432,6 @@ test "a sign is shown when it has a combining mark, or a kanji's variation selec
   expect rows_after(paste("{sign}印"), each(Signs.all))[1] == "{sign} 印"
 }
 
-fn red_text(frame: Frame) -> Text {
-  frame.runs()
-    .flat_map(row => row)
-    .filter(run => run.style.color is :red)
-    .map(run => run.text)
-    .join("")
-}
-
 test "a stretch shows in place with its readings, and lists the focused word's" {
   frame = screen_after("{paste("東。東雲の西と東。東")}{home}{right}{ctrl_f}{right}{right} ")
   expect frame.text().lines()[1] == "東。東雲（しののめ）の西と東（あずま）。東"
@@ -483,7 +466,7 @@ fn expect_focus_in_view(count: Size, back: Size, signs: Signs) -> Editor {
   keys =
     "{paste("※東雲公園".repeat(count))}{ctrl_f}{right.repeat(2 * count - 1)}{left.repeat(back)}"
   for event in events(keys) {
-    _ = editor.handle(event)
+    receive(edit editor, event)
     monitor.draw(edit editor, "回覧")
     if event is :paste(_) { continue }
     if event is :key(:right, _) { focus += 1 } else if event is :key(:left, _) { focus -= 1 }
@@ -498,7 +481,7 @@ fn expect_focus_in_view(count: Size, back: Size, signs: Signs) -> Editor {
 test "each of 1,000 words comes into view, with the caret just after its reading" {
   set_time_limit(120s)
   var editor = expect_focus_in_view(500, 0, each(Signs.all))
-  _ = editor.handle(:key(:enter, :plain))
+  type_into(edit editor, "\r")
   expect editor.notice.easy() == "※東雲（しののめ）公園（こうえん）".repeat(500)
 }
 
