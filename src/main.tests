@@ -13,26 +13,24 @@ import ./keyboard {
 }
 import ./terminals { Emulator, Signs, red_text }
 
-const saved_park = `{"pieces":[{"text":"公園","reading":"こうえん"}]}`
-
+// Runs the scene on a machine whose only file is the small dictionary of helpers.tests.
 fn on_machine(scene: fn()) {
   scenarios.run(main, autostart: false, files: [("dictionary.txt", sample_file)], scene)
 }
 
-fn frame_of(process: HostProcess) -> tui.Frame {
-  var pane = tui.Pane.new(80, 24, 0)
-  _ = pane.push(process.terminal_output().bytes)
-  pane.frame(0)
+// With no dictionary there, the program writes the starter.
+fn on_empty_machine(scene: fn()) { scenarios.run(main, autostart: false, scene) }
+
+// Runs the scene in an empty notice called july, with the starter dictionary.
+fn on_first_start(scene: fn(HostProcess)) {
+  on_empty_machine(() => {
+    process = open("july")
+    scene(process)
+    close(process)
+  })
 }
 
-fn screen(process: HostProcess) -> Text { frame_of(process).text() }
-
-// Types the keys, and waits for the screen to show the text.
-fn press(process: HostProcess, keys: Str, expected: Str) {
-  process.type_text(keys)
-  expect becomes_true(3s, () => screen(process).contains(expected))
-}
-
+// Starts the program in English, and waits until it's ready for keys.
 fn open(arguments: Str) -> HostProcess {
   process = start_command("--english {arguments}", has_terminal: true)
   press(process, "", "^Q quit")
@@ -43,6 +41,56 @@ fn close(process: HostProcess) {
   process.type_text(ctrl_q)
   expect process.wait_for_exit(5s) == 0
 }
+
+// Types the keys, and waits for the screen to show the text.
+fn press(process: HostProcess, keys: Str, expected: Str) {
+  process.type_text(keys)
+  expect becomes_true(3s, () => screen(process).contains(expected))
+}
+
+// Types the keys, and gives the program time to handle them, but not to save by itself.
+fn type_and_wait(process: HostProcess, keys: Str) {
+  process.type_text(keys)
+  _ = tasks.sleep(100ms)
+}
+
+fn frame_of(process: HostProcess) -> tui.Frame {
+  var pane = tui.Pane.new(80, 24, 0)
+  _ = pane.push(process.terminal_output().bytes)
+  pane.frame(0)
+}
+
+fn screen(process: HostProcess) -> Text { frame_of(process).text() }
+
+// Types the keys, and expects both kinds of terminal to show the text on the caret's row, and the
+// caret in this column, counting from 1. The blank after a sign is its second column.
+fn expect_row(process: HostProcess, keys: Str, text: Str, caret: Int) {
+  type_and_wait(process, keys)
+  for signs in Signs.all {
+    var emulator = Emulator.new(signs, 80, 24)
+    emulator.receive(process.terminal_output())
+    (column, row) = emulator.caret() else panic("the caret is hidden")
+    expect (signs, emulator.rows()[row], column + 1) == (signs, "{text}", caret)
+  }
+}
+
+// Types the keys and Ctrl-E in the notice called july, and expects these exports.
+fn expect_exports(process: HostProcess, keys: Str, plain: Str, easy: Str) {
+  type_and_wait(process, "{keys}{ctrl_e}")
+  expect read_file("july.plain.txt") == "{plain}\n" and read_file("july.easy.txt") == "{easy}\n"
+}
+
+// The files of some short notices.
+const saved_park = `{"pieces":[{"text":"公園","reading":"こうえん"}]}`
+const saved_hall = `{"pieces":[{"text":"会館","reading":"かいかん"}]}`
+
+// Returns the file of a notice that has this text, with no readings.
+fn saved_plainly(text: Str) -> Text {
+  `{"pieces":[` + text.char_list().map(char => `{"text":"` + "{char}" + `"}`).join(",") + "]}"
+}
+
+// Returns the file of a notice that has just の, this many times.
+fn saved_kana(count: Int) -> Text { saved_plainly("の".repeat(count)) }
 
 test "a notice is saved at the end, and opens again with its readings" with scenarios {
   on_machine(() => {
@@ -81,8 +129,7 @@ test "a kill loses nothing that's more than a second old" with scenarios {
 test "a kill while it's suspended loses nothing" with scenarios {
   on_machine(() => {
     process = open("july")
-    process.type_text("kouen {ctrl_z}")
-    _ = tasks.sleep(100ms)
+    type_and_wait(process, "kouen {ctrl_z}")
     process.signal(:kill)
     expect read_file("july.json") == saved_park
   })
@@ -201,8 +248,6 @@ fn leave(process: HostProcess, leaving: Leaving) {
   _ = tasks.sleep(100ms)
 }
 
-const saved_hall = `{"pieces":[{"text":"会館","reading":"かいかん"}]}`
-
 const saved_hall_and_park =
   `{"pieces":[{"text":"会館","reading":"かいかん"},{"text":"公園","reading":"こうえん"}]}`
 
@@ -217,7 +262,7 @@ fn save_twice() -> HostProcess {
 }
 
 test "what she saved isn't lost if an older version is put back before she leaves" with scenarios {
-  scenarios.run(main, autostart: false, () => {
+  on_empty_machine(() => {
     process = save_twice()
     write_file("n.json", saved_hall)
     leaving = each(Leaving.all)
@@ -234,7 +279,7 @@ test "what she saved isn't lost if an older version is put back before she leave
 }
 
 test "an older version stays if the notice has only been read since it was opened" with scenarios {
-  scenarios.run(main, autostart: false, () => {
+  on_empty_machine(() => {
     close(save_twice())
     process = open("n")
     write_file("n.json", saved_hall)
@@ -257,11 +302,6 @@ fn meddle(meddling: Meddling, turn: Int) -> Text? {
 
   write_file("july.json", version)
   version
-}
-
-// The file of a notice that has just の, this many times.
-fn saved_kana(count: Int) -> Text {
-  `{"pieces":[` + List.filled(count, `{"text":"の"}`).join(",") + "]}"
 }
 
 test "saving loses neither her notice nor anything else that was in its file" (meddlings: Meddlings)
@@ -467,8 +507,7 @@ test "an entry isn't added to a dictionary that has been saved in Shift JIS" wit
     process = open("july")
     shift_jis: List<u8> = [0x82, 0xcc, ' ', 0x82, 0xcc, ' ', '1', '\n']
     write_file("dictionary.txt", shift_jis)
-    process.type_text("a{ctrl_a}亜\r")
-    _ = tasks.sleep(100ms)
+    type_and_wait(process, "a{ctrl_a}亜\r")
     expect scenarios.read_file_bytes("dictionary.txt") == shift_jis
     expect screen(process).contains("Not added")
     close(process)
@@ -548,8 +587,7 @@ test "a key does the same in every state, however the terminal sends it" with sc
     screens = each(spellings_of_keys).map(key => {
       remove_file("july.json")
       process = open("july")
-      process.type_text("no\r{state}{key}1")
-      _ = tasks.sleep(100ms)
+      type_and_wait(process, "no\r{state}{key}1")
       shown = screen(process)
       close(process)
       shown
@@ -557,28 +595,6 @@ test "a key does the same in every state, however the terminal sends it" with sc
 
     for shown in screens { expect shown == screens[0] }
   })
-}
-
-// Runs the scene on an empty notice, with the starter dictionary.
-fn on_first_start(scene: fn(HostProcess)) {
-  scenarios.run(main, autostart: false, () => {
-    process = open("july")
-    scene(process)
-    close(process)
-  })
-}
-
-// Types the keys, and expects both kinds of terminal to show the text on the caret's row, and the
-// caret in this column, counting from 1. The blank after a sign is its second column.
-fn expect_row(process: HostProcess, keys: Str, text: Str, caret: Int) {
-  process.type_text(keys)
-  _ = tasks.sleep(100ms)
-  for signs in Signs.all {
-    var emulator = Emulator.new(signs, 80, 24)
-    emulator.receive(process.terminal_output())
-    (column, row) = emulator.caret() else panic("the caret is hidden")
-    expect (signs, emulator.rows()[row], column + 1) == (signs, "{text}", caret)
-  }
 }
 
 test "a sign takes two columns on either kind of terminal, and adds nothing to files"
@@ -662,19 +678,19 @@ test "closing the form, or a refused entry, leaves the conversion as it was" wit
   })
 }
 
-// Converts and accepts each word with this dictionary, and expects these exports.
-fn expect_exports(dictionary: Str, words: Str, plain: Str, easy: Str) {
+// A whole scene, which converts and accepts each word with this dictionary, and then exports.
+fn check_converted_words(dictionary: Str, words: Str, plain: Str, easy: Str) {
   on_machine(() => {
     write_file("dictionary.txt", dictionary)
     process = open("july")
-    press(process, "{words.replace(" ", " \r")} \r{ctrl_e}", "Exported: ")
-    expect read_file("july.plain.txt") == "{plain}\n" and read_file("july.easy.txt") == "{easy}\n"
+    expect_exports(process, "{words.replace(" ", " \r")} \r", plain, easy)
+    expect screen(process).contains("Exported: ")
     close(process)
   })
 }
 
 test "the easy version gives the reading of a name in any script" with scenarios {
-  expect_exports(
+  check_converted_words(
     "きむ 김 0\nいわん Иван 0\nしめ 〆 0\nかぶ ㈱ 0\nしづ \u{1b045}づ 0",
     "kimu iwann shime kabu shidu",
     "김Иван〆㈱\u{1b045}づ",
@@ -683,7 +699,7 @@ test "the easy version gives the reading of a name in any script" with scenarios
 }
 
 test "the easy version gives no reading for signs or ordinary kana" with scenarios {
-  expect_exports(
+  check_converted_words(
     "こめ ※ 0\nいち ① 0\nせんたー センター 0\nごみ ｺﾞﾐ 0\nすずき すゞき 0",
     "kome ichi sennta- gomi suzuki",
     "※①センターｺﾞﾐすゞき",
@@ -725,19 +741,12 @@ test "a variation selector stays apart from a converted word" with scenarios {
   })
 }
 
-// Types the keys and Ctrl-E, and expects these exports.
-fn expect_exported(process: HostProcess, keys: Str, plain: Str, easy: Str) {
-  process.type_text("{keys}{ctrl_e}")
-  _ = tasks.sleep(100ms)
-  expect read_file("july.plain.txt") == "{plain}\n" and read_file("july.easy.txt") == "{easy}\n"
-}
-
 test "Ctrl-F gives readings to pasted text, and they're kept like any others" with scenarios {
-  scenarios.run(main, autostart: false, () => {
+  on_empty_machine(() => {
     text = "東雲公園で餅つき大会を行います。"
     easy = "東雲（しののめ）公園（こうえん）で餅（もち）つき大会（たいかい）を行（おこな）います。"
     first = open("july")
-    expect_exported(first, "{paste(text)}{ctrl_f}\r", text, easy)
+    expect_exports(first, "{paste(text)}{ctrl_f}\r", text, easy)
     expect screen(first).contains("Exported: ")
     press(first, ctrl_f, "No kanji lacks a reading")
     close(first)
@@ -754,8 +763,8 @@ test "Ctrl-F takes a sentence at a time, and keeps a kanji's variant" with scena
     first = "東（ひがし）は雨天（うてん）中止（ちゅうし）。"
     keys = "higashi \r{paste("は雨天中止。葛\u{e0100}飾区\n集合")}{ctrl_f}\r"
     expect_row(process, keys, plain, 15)
-    expect_exported(process, "", "{plain}\n集合", "{first}葛\u{e0100}飾区\n集合")
-    expect_exported(
+    expect_exports(process, "", "{plain}\n集合", "{first}葛\u{e0100}飾区\n集合")
+    expect_exports(
       process,
       "{ctrl_f}\r",
       "{plain}\n集合",
@@ -768,15 +777,10 @@ test "dates and head counts are read as whole numbers, and keep their digits" wi
   on_first_start(process => {
     text = "１月２０日と12日、2人と12人"
     easy = "１月（がつ）２０日（はつか）と12日（にち）、2人（ふたり）と12人（にん）"
-    expect_exported(process, "{paste(text)}{ctrl_f}\r", text, easy)
+    expect_exports(process, "{paste(text)}{ctrl_f}\r", text, easy)
     keys = "{paste("、１人と")}{ctrl_f}\rhitori \r"
-    expect_exported(process, keys, "{text}、１人と1人", "{easy}、１人（ひとり）と1人（ひとり）")
+    expect_exports(process, keys, "{text}、１人と1人", "{easy}、１人（ひとり）と1人（ひとり）")
   })
-}
-
-// The file of a notice that has this text, with no readings.
-fn saved_plainly(text: Str) -> Text {
-  `{"pieces":[` + text.char_list().map(char => `{"text":"` + "{char}" + `"}`).join(",") + "]}"
 }
 
 test "a stretch's readings aren't saved or exported until she accepts them" with scenarios {
@@ -787,11 +791,11 @@ test "a stretch's readings aren't saved or exported until she accepts them" with
     expect_row(process, " ", "東海林（しょうじ）さんと東（ひがし）さん", 37)
     press(process, ctrl_s, "Saved")
     expect read_file("july.json") == saved_plainly(text)
-    expect_exported(process, "", text, text)
+    expect_exports(process, "", text, text)
 
     expect_row(process, escape, text, 17)
     expect red_text(frame_of(process)) == "東海林東"
-    expect_exported(process, "{ctrl_f}{right}  \r", text, "東海林（しょうじ）さんと東さん")
+    expect_exports(process, "{ctrl_f}{right}  \r", text, "東海林（しょうじ）さんと東さん")
     expect screen(process).contains("the kanji in red have no readings (try Ctrl-F)")
   })
 }
@@ -799,8 +803,7 @@ test "a stretch's readings aren't saved or exported until she accepts them" with
 test "stopping in a stretch saves the notice without its readings" with scenarios {
   on_machine(() => {
     process = open("july")
-    process.type_text("{paste("東雲")}{ctrl_f}{ctrl_l}{each(ctrl_q, ctrl_c, ctrl_z)}")
-    _ = tasks.sleep(100ms)
+    type_and_wait(process, "{paste("東雲")}{ctrl_f}{ctrl_l}{each(ctrl_q, ctrl_c, ctrl_z)}")
     expect read_file("july.json") == saved_plainly("東雲")
     process.signal(:kill)
   })
@@ -820,7 +823,7 @@ test "Shift and the arrows move the end of a stretch's word" with scenarios {
       expect_row(process, shift_right, "東京都（とうきょうと）", 23)
     }
 
-    expect_exported(process, "{shift_left}\r", "東京都", "東京（とうきょう）都（と）")
+    expect_exports(process, "{shift_left}\r", "東京都", "東京（とうきょう）都（と）")
     close(process)
   })
 }
@@ -840,7 +843,7 @@ test "she spells a reading of her own, which changes no dictionary" with scenari
     expect screen(process).contains("Not set: the reading must be in kana")
     expect_row(process, escape, "中央公園（こうえん）", 5)
     expect red_text(frame_of(process)) == "中央"
-    expect_exported(process, "chuuou\r\r", "中央公園", "中央（ちゅうおう）公園（こうえん）")
+    expect_exports(process, "chuuou\r\r", "中央公園", "中央（ちゅうおう）公園（こうえん）")
     expect read_file("dictionary.txt") == dictionary_file.starter
   })
 }
@@ -851,7 +854,7 @@ test "a name that she adds from a stretch is read there, and can then be typed" 
     expect_row(process, keys, " Reading", 11)
     expect screen(process).contains("Written  上屋敷\n")
     press(process, "kamiyashiki\r\r\r", "Added: 上屋敷（かみやしき）")
-    expect_exported(process, "\r", "上屋敷の会館", "上屋敷（かみやしき）の会館（かいかん）")
+    expect_exports(process, "\r", "上屋敷の会館", "上屋敷（かみやしき）の会館（かいかん）")
     expect_row(process, "kamiyashiki ", "上屋敷の会館上屋敷", 19)
   })
 }
@@ -859,12 +862,12 @@ test "a name that she adds from a stretch is read there, and can then be typed" 
 test "the easy version puts each reading straight after its kanji" with scenarios {
   on_first_start(process => {
     easy = "夏祭（なつまつ）りのお知（し）らせ"
-    expect_exported(process, "natsumatsurinooshirase \r", "夏祭りのお知らせ", easy)
+    expect_exports(process, "natsumatsurinooshirase \r", "夏祭りのお知らせ", easy)
   })
 }
 
 test "a notice that's already saved has its readings after its kanji too" with scenarios {
-  scenarios.run(main, autostart: false, () => {
+  on_empty_machine(() => {
     first = open("july")
     press(first, "moushikomi \rtsuukoudome \r", "申し込み通行止め")
     close(first)
@@ -873,13 +876,13 @@ test "a notice that's already saved has its readings after its kanji too" with s
         + `{"text":"通行止め","reading":"つうこうどめ"}]}`
 
     second = open("july")
-    expect_exported(second, "", "申し込み通行止め", "申（もう）し込（こ）み通行止（つうこうど）め")
+    expect_exports(second, "", "申し込み通行止め", "申（もう）し込（こ）み通行止（つうこうど）め")
     close(second)
   })
 }
 
 test "katakana and ー are left out of a reading, as hiragana is" with scenarios {
-  expect_exports(
+  check_converted_words(
     "ごみぶくろ ゴミ袋 0\nけしごむ 消しゴム 0\nぼうさいせんたー 防災センター 0",
     "gomibukuro keshigomu bousaisennta-",
     "ゴミ袋消しゴム防災センター",
@@ -889,7 +892,7 @@ test "katakana and ー are left out of a reading, as hiragana is" with scenarios
 
 test "a word with a lone ケ has its whole reading, and ケ among katakana is left out"
     with scenarios {
-  expect_exports(
+  check_converted_words(
     "いけがや 池ケ谷 0\nさんかげつけんしん 3ケ月健診 0\nかいごけあ 介護ケア 0\nからおけたいかい カラオケ大会 0",
     "ikegaya sannkagetsukennshinn kaigokea karaoketaikai",
     "池ケ谷3ケ月健診介護ケアカラオケ大会",
@@ -898,7 +901,7 @@ test "a word with a lone ケ has its whole reading, and ケ among katakana is le
 }
 
 test "digits, letters and a variation selector come before the parenthesis" with scenarios {
-  expect_exports(
+  check_converted_words(
     "ひとりぐらし 1人暮らし 0\nてぃーしゃつ Tシャツ 0\nくずもち 葛\u{e0100}もち 0",
     "hitorigurashi thi-shatsu kuzumochi",
     "1人暮らしTシャツ葛\u{e0100}もち",
@@ -915,7 +918,7 @@ test "letters and digits aren't given as their own reading, which the notice kee
     process = open("july")
     keys = "QRko-do{f7}1tsume \r2tsume \r2choume \rthi-shatsu \r"
     easy = "QRコード1つ目（め）２つ目（め）2丁目（2ちょうめ）T（てぃー）シャツ"
-    expect_exported(process, keys, "QRコード1つ目２つ目2丁目Tシャツ", easy)
+    expect_exports(process, keys, "QRコード1つ目２つ目2丁目Tシャツ", easy)
     expect_row(process, ctrl_p, easy, 67)
     close(process)
     expect read_file("july.json") is some(file)
@@ -924,7 +927,7 @@ test "letters and digits aren't given as their own reading, which the notice kee
 }
 
 test "a word with no kana has its whole reading, and one of only kana has none" with scenarios {
-  expect_exports(
+  check_converted_words(
     "ささき 佐々木 0\nはつか 20日 0\nせんたー センター 0",
     "sasaki hatsuka sennta-",
     "佐々木20日センター",
@@ -949,7 +952,7 @@ test "a stretch shows whole readings until it's accepted, even with Ctrl-P" with
     easy = "餅（もち）つき大会（たいかい）を行（おこな）います。"
     expect_row(process, "{paste(text)}{ctrl_p}{ctrl_f}", proposed, 19)
     expect_row(process, "\r", easy, 53)
-    expect_exported(process, "", text, easy)
+    expect_exports(process, "", text, easy)
   })
 }
 
@@ -964,8 +967,8 @@ test "Delete leaves a conversion open, and removes a word only once that's accep
   on_first_start(process => {
     expect_row(process, "kaikann \r{home}shinonomekouennno {delete}", "東雲|公園|の会館", 5)
     easy = "東雲（しののめ）公園（こうえん）の"
-    expect_exported(process, "\r", "東雲公園の会館", "{easy}会館（かいかん）")
-    expect_exported(process, delete, "東雲公園の", easy)
+    expect_exports(process, "\r", "東雲公園の会館", "{easy}会館（かいかん）")
+    expect_exports(process, delete, "東雲公園の", easy)
   })
 }
 
@@ -979,7 +982,7 @@ test "Ctrl-U leaves the digits and letters that she has accepted in the name" wi
       ("20BB7", "第𠮷"),
     )
     press(process, "dainitou{ctrl_a}dai \r{keys}{ctrl_u}\r", "Added")
-    expect_exported(process, " \r", name, "{name}（だいにとう）")
+    expect_exports(process, " \r", name, "{name}（だいにとう）")
   })
 }
 
@@ -997,14 +1000,13 @@ test "the whole notice is back in view once its readings are hidden" with scenar
 }
 
 test "a message that's cut ends in an ellipsis on either kind of terminal" with scenarios {
-  scenarios.run(main, autostart: false, () => {
+  on_empty_machine(() => {
     process = start_command("①班", has_terminal: true)
     press(process, "", "^Q 終了")
     start = process.terminal_output().size
     process.resize(21, 12)
     _ = tasks.sleep(100ms)
-    process.type_text("{paste("餅")}{ctrl_a}{ctrl_e}")
-    _ = tasks.sleep(100ms)
+    type_and_wait(process, "{paste("餅")}{ctrl_a}{ctrl_e}")
     last_rows = Signs.all.map(signs => {
       var emulator = Emulator.new(signs, 21, 12)
       emulator.receive(process.terminal_output()[start..])
