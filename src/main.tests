@@ -1,4 +1,5 @@
-// These tests run the real main on a simulated machine.
+// A scene is a test that runs the real main on a simulated machine. This file has the helpers that
+// scenes share, and scenes/ has a file of them for each topic.
 import tasks
 import extra/tui
 import server/scenarios {
@@ -14,15 +15,15 @@ import ./keyboard {
 import ./terminals { Emulator, Signs, red_text }
 
 // Runs the scene on a machine whose only file is the small dictionary of helpers.tests.
-fn on_machine(scene: fn()) {
+pub fn on_machine(scene: fn()) {
   scenarios.run(main, autostart: false, files: [("dictionary.txt", sample_file)], scene)
 }
 
 // With no dictionary there, the program writes the starter.
-fn on_empty_machine(scene: fn()) { scenarios.run(main, autostart: false, scene) }
+pub fn on_empty_machine(scene: fn()) { scenarios.run(main, autostart: false, scene) }
 
 // Runs the scene in an empty notice called july, with the starter dictionary.
-fn on_first_start(scene: fn(HostProcess)) {
+pub fn on_first_start(scene: fn(HostProcess)) {
   on_empty_machine(() => {
     process = open("july")
     scene(process)
@@ -31,40 +32,40 @@ fn on_first_start(scene: fn(HostProcess)) {
 }
 
 // Starts the program in English, and waits until it's ready for keys.
-fn open(arguments: Str) -> HostProcess {
+pub fn open(arguments: Str) -> HostProcess {
   process = start_command("--english {arguments}", has_terminal: true)
   press(process, "", "^Q quit")
   process
 }
 
-fn close(process: HostProcess) {
+pub fn close(process: HostProcess) {
   process.type_text(ctrl_q)
   expect process.wait_for_exit(5s) == 0
 }
 
 // Types the keys, and waits for the screen to show the text.
-fn press(process: HostProcess, keys: Str, expected: Str) {
+pub fn press(process: HostProcess, keys: Str, expected: Str) {
   process.type_text(keys)
   expect becomes_true(3s, () => screen(process).contains(expected))
 }
 
 // Types the keys, and gives the program time to handle them, but not to save by itself.
-fn type_and_wait(process: HostProcess, keys: Str) {
+pub fn type_and_wait(process: HostProcess, keys: Str) {
   process.type_text(keys)
   _ = tasks.sleep(100ms)
 }
 
-fn frame_of(process: HostProcess) -> tui.Frame {
+pub fn frame_of(process: HostProcess) -> tui.Frame {
   var pane = tui.Pane.new(80, 24, 0)
   _ = pane.push(process.terminal_output().bytes)
   pane.frame(0)
 }
 
-fn screen(process: HostProcess) -> Text { frame_of(process).text() }
+pub fn screen(process: HostProcess) -> Text { frame_of(process).text() }
 
 // Types the keys, and expects both kinds of terminal to show the text on the caret's row, and the
 // caret in this column, counting from 1. The blank after a sign is its second column.
-fn expect_row(process: HostProcess, keys: Str, text: Str, caret: Int) {
+pub fn expect_row(process: HostProcess, keys: Str, text: Str, caret: Int) {
   type_and_wait(process, keys)
   for signs in Signs.all {
     var emulator = Emulator.new(signs, 80, 24)
@@ -75,348 +76,22 @@ fn expect_row(process: HostProcess, keys: Str, text: Str, caret: Int) {
 }
 
 // Types the keys and Ctrl-E in the notice called july, and expects these exports.
-fn expect_exports(process: HostProcess, keys: Str, plain: Str, easy: Str) {
+pub fn expect_exports(process: HostProcess, keys: Str, plain: Str, easy: Str) {
   type_and_wait(process, "{keys}{ctrl_e}")
   expect read_file("july.plain.txt") == "{plain}\n" and read_file("july.easy.txt") == "{easy}\n"
 }
 
 // The files of some short notices.
-const saved_park = `{"pieces":[{"text":"公園","reading":"こうえん"}]}`
-const saved_hall = `{"pieces":[{"text":"会館","reading":"かいかん"}]}`
+pub const saved_park = `{"pieces":[{"text":"公園","reading":"こうえん"}]}`
+pub const saved_hall = `{"pieces":[{"text":"会館","reading":"かいかん"}]}`
 
 // Returns the file of a notice that has this text, with no readings.
-fn saved_plainly(text: Str) -> Text {
+pub fn saved_plainly(text: Str) -> Text {
   `{"pieces":[` + text.char_list().map(char => `{"text":"` + "{char}" + `"}`).join(",") + "]}"
 }
 
 // Returns the file of a notice that has just の, this many times.
-fn saved_kana(count: Int) -> Text { saved_plainly("の".repeat(count)) }
-
-test "a notice is saved at the end, and opens again with its readings" with scenarios {
-  on_machine(() => {
-    first = open("july")
-    press(first, "kouen ", "公園")
-    close(first)
-    expect read_file("july.json") == saved_park
-
-    write_file("dictionary.txt", "ぱーく 公園 1")
-    second = open("july.json")
-    press(second, "", "公園（こうえん）")
-    close(second)
-  })
-}
-
-test "closing the terminal loses nothing" with scenarios {
-  on_machine(() => {
-    process = open("july")
-    press(process, "kouen ", "公園")
-    process.signal(each(:hup, :term))
-    _ = process.wait_for_exit(10s)
-    expect read_file("july.json") == saved_park
-  })
-}
-
-test "a kill loses nothing that's more than a second old" with scenarios {
-  on_machine(() => {
-    process = open("july")
-    press(process, "kouen ", "公園")
-    _ = tasks.sleep(1100ms)
-    process.signal(:kill)
-    expect read_file("july.json") == saved_park
-  })
-}
-
-test "a kill while it's suspended loses nothing" with scenarios {
-  on_machine(() => {
-    process = open("july")
-    type_and_wait(process, "kouen {ctrl_z}")
-    process.signal(:kill)
-    expect read_file("july.json") == saved_park
-  })
-}
-
-test "a missing dictionary is created, and she's told" with scenarios {
-  on_machine(() => {
-    process = open("july --folder notices")
-    press(process, "kairanban ", "回覧板")
-    close(process)
-    expect process.terminal_output().contains("Created a new dictionary")
-    expect read_file("notices/dictionary.txt") == dictionary_file.starter
-  })
-}
-
-test "a damaged notice or dictionary is reported and left alone" with scenarios {
-  on_machine(() => {
-    (file, contents, complaint) = each(
-      ("july.json", "shopping list", "isn't a notice"),
-      ("july.json", `{"pieces":[{"text":"東","reading":""}]}`, "isn't a notice"),
-      ("dictionary.txt", "の の 1\n東雲 しののめ 1", "line 2: the reading must be in kana"),
-    )
-    write_file(file, contents)
-    result = run_command("july")
-    expect result.exit_code == 1 and result.stderr.contains(complaint)
-    expect read_file(file) == contents
-  })
-}
-
-test "a second editor can't open the same notice" with scenarios {
-  on_machine(() => {
-    first = open("july")
-    result = run_command("july")
-    expect result.exit_code == 1 and result.stderr.contains("already open")
-    close(first)
-    close(open("july"))
-  })
-}
-
-test "a version that's put in the notice's place while it's open isn't lost" with scenarios {
-  on_machine(() => {
-    process = open("july")
-    write_file("july.json", saved_park)
-    press(process, "no\r{ctrl_s}", "Saved")
-    press(process, "no", "is now in: july.other1.json\n\nSpace convert")
-    close(process)
-    expect screen(process).contains("july.other1.json")
-    expect read_file("july.json") == saved_kana(2)
-    expect scenarios.count_files_containing(saved_park) == 1
-    expect read_file("july.other1.json") == saved_park
-  })
-}
-
-test "another version is left in place until it can be copied" with scenarios {
-  on_machine(() => {
-    process = open("july")
-    write_file("july.json", saved_park)
-    main_host().edit_disk(disk => disk.free_bytes = saved_park.size - 1)
-    press(process, "no\r", "Not saved")
-    expect read_file("july.json") == saved_park
-
-    // There's now room for the copy, but not for her notice.
-    main_host().edit_disk(disk => disk.free_bytes = saved_park.size)
-    _ = tasks.sleep(3s)
-    main_host().edit_disk(disk => disk.free_bytes = 1 << 20)
-    close(process)
-    expect read_file("july.json") == saved_kana(1)
-    expect read_file("july.other1.json") == saved_park and read_file("july.other2.json") is none
-  })
-}
-
-test "Saved means that the file has her notice, even if it was removed or replaced" with scenarios {
-  on_machine(() => {
-    process = open("july")
-    press(process, "kouen \r", "公園")
-    _ = tasks.sleep(1100ms)
-    if each(true, false) { remove_file("july.json") } else { write_file("july.json", "") }
-    press(process, ctrl_s, "Saved")
-    expect read_file("july.json") == saved_park
-    close(process)
-  })
-}
-
-test "a notice whose file is removed or damaged isn't lost when she quits" with scenarios {
-  on_machine(() => {
-    write_file("july.json", saved_park)
-    process = open("july")
-    if each(true, false) { remove_file("july.json") } else { write_file("july.json", "") }
-    if each(true, false) { process.type_text(ctrl_q) } else { process.signal(:hup) }
-    _ = process.wait_for_exit(10s)
-    expect read_file("july.json") == saved_park
-  })
-}
-
-test "a notice that she has only read doesn't replace a newer one" with scenarios {
-  on_machine(() => {
-    write_file("july.json", saved_park)
-    process = open("july")
-    write_file("july.json", saved_kana(1))
-    _ = tasks.sleep(2s)
-    close(process)
-    expect read_file("july.json") == saved_kana(1) and read_file("july.other1.json") is none
-  })
-}
-
-// The ways to leave the editor, for good or for now.
-type Leaving = quit | suspend | close_terminal
-
-fn leave(process: HostProcess, leaving: Leaving) {
-  match leaving {
-    :quit => close(process)
-    :suspend => process.type_text(ctrl_z)
-    :close_terminal => process.signal(:hup)
-  }
-
-  _ = tasks.sleep(100ms)
-}
-
-const saved_hall_and_park =
-  `{"pieces":[{"text":"会館","reading":"かいかん"},{"text":"公園","reading":"こうえん"}]}`
-
-// Saves 会館 and then 会館公園, and leaves the editor open.
-fn save_twice() -> HostProcess {
-  process = open("n")
-  press(process, "kaikann \r{ctrl_s}", "Saved")
-  expect read_file("n.json") == saved_hall
-  process.type_text("kouenn \r{ctrl_s}")
-  expect becomes_true(3s, () => read_file("n.json") == saved_hall_and_park)
-  process
-}
-
-test "what she saved isn't lost if an older version is put back before she leaves" with scenarios {
-  on_empty_machine(() => {
-    process = save_twice()
-    write_file("n.json", saved_hall)
-    leaving = each(Leaving.all)
-    leave(process, leaving)
-    expect read_file("n.json") == saved_hall_and_park and read_file("n.other1.json") == saved_hall
-
-    if leaving is :quit { expect screen(process).contains("is now in: n.other1.json") }
-    if leaving is :suspend {
-      process.signal(:cont)
-      press(process, "", "is now in: n.other1.json")
-      close(process)
-    }
-  })
-}
-
-test "an older version stays if the notice has only been read since it was opened" with scenarios {
-  on_empty_machine(() => {
-    close(save_twice())
-    process = open("n")
-    write_file("n.json", saved_hall)
-    close(process)
-    expect read_file("n.json") == saved_hall and read_file("n.other1.json") is none
-  })
-}
-
-// What may happen to the notice's file while it's open.
-type Meddling = nothing | replaced | cut_short
-type Meddlings = List<Meddling> where it.size <= 4
-
-// Changes the file as another program would, and returns what it left there, if anything.
-fn meddle(meddling: Meddling, turn: Int) -> Text? {
-  version: Text = match meddling {
-    :nothing => return none
-    :replaced => `{"pieces":[{"text":"` + "{turn}" + `"}]}`
-    :cut_short => `{"pieces":[{"text":"` + "{turn}番"
-  }
-
-  write_file("july.json", version)
-  version
-}
-
-test "saving loses neither her notice nor anything else that was in its file" (meddlings: Meddlings)
-    with scenarios {
-  on_machine(() => {
-    process = open("july")
-    var others = List<Text>()
-    for turn, meddling in meddlings {
-      if meddle(meddling, turn) is some(version) { others.push(version) }
-      process.type_text("no\r")
-      _ = tasks.sleep(1100ms)
-      expect read_file("july.json") == saved_kana(turn + 1)
-    }
-
-    close(process)
-    for version in others { expect scenarios.count_files_containing(version) == 1 }
-    expect read_file("july.other{others.size + 1}.json") is none
-  })
-}
-
-// What she or another program may do before she leaves.
-type Happening = typed | erased | saved | replaced | cut_short | emptied | removed
-
-test "once it has saved, leaving puts her last version in the file, and tells of any other"
-    with scenarios {
-  set_time_limit(120s)
-  on_machine(() => {
-    var count = each(0, 1), has_saved = false
-    write_file("july.json", saved_kana(count))
-    process = open("july")
-    for turn in 0..2 {
-      (before, happening) = (count, each(Happening.all))
-      match happening {
-        :typed => {
-          process.type_text("no\r")
-          count += 1
-        }
-        :erased => {
-          process.type_text(backspace)
-          count = max(count - 1, 0)
-        }
-        :saved => process.type_text(ctrl_s)
-        :replaced => _ = meddle(:replaced, turn)
-        :cut_short => _ = meddle(:cut_short, turn)
-        :emptied => write_file("july.json", saved_kana(0))
-        :removed => remove_file("july.json")
-      }
-
-      _ = tasks.sleep(1100ms)
-      if count != before or happening is :saved { has_saved = true }
-    }
-
-    (found, leaving) = (read_file("july.json"), each(Leaving.all))
-    leave(process, leaving)
-    if has_saved {
-      expect read_file("july.json") == saved_kana(count)
-      if found is some(version) and version != saved_kana(count) {
-        expect read_file("july.other1.json") == version
-        if leaving is :quit { expect screen(process).contains("july.other1.json") }
-      }
-    } else if found is some(version) and version.ends_with("]}") {
-      expect read_file("july.json") == version and read_file("july.other1.json") is none
-    }
-
-    process.signal(:kill)
-  })
-}
-
-test "a full disk is reported, and the save goes through once there's room" with scenarios {
-  on_machine(() => {
-    process = open("july")
-    main_host().edit_disk(disk => disk.free_bytes = 0)
-    press(process, "kouen \r", "Not saved")
-    press(process, ctrl_q, "^Q again")
-    main_host().edit_disk(disk => disk.free_bytes = 1 << 20)
-    press(process, ctrl_s, "Saved")
-    expect read_file("july.json") == saved_park and not screen(process).contains("Not saved")
-    close(process)
-  })
-}
-
-test "with a full disk, she's told at quitting just if the file has lost what she saved"
-    with scenarios {
-  on_machine(() => {
-    process = open("july")
-    press(process, "kouen \r{ctrl_s}", "Saved")
-    is_replaced = each(false, true)
-    if is_replaced { write_file("july.json", saved_hall) }
-    main_host().edit_disk(disk => disk.free_bytes = 0)
-    if not is_replaced { return close(process) }
-
-    press(process, ctrl_q, "^Q again")
-    process.type_text(ctrl_q)
-    expect process.wait_for_exit(5s) == 1 and read_file("july.json") == saved_hall
-    expect screen(process).contains("公園（こうえん）\nkairan: can't save")
-  })
-}
-
-test "a notice that can't be saved is printed at the end" with scenarios {
-  on_machine(() => {
-    process = open("july")
-    main_host().edit_disk(disk => disk.free_bytes = 0)
-    process.type_text("kouen {ctrl_q}{ctrl_q}")
-    expect process.wait_for_exit(5s) == 1
-    expect screen(process).contains("公園（こうえん）\nkairan: can't save")
-  })
-}
-
-test "it refuses a path for a name, and says so if there's no terminal" with scenarios {
-  on_machine(() => {
-    expect run_command(each("../july", ".json")).exit_code == 2
-    result = run_command("july")
-    expect result.exit_code == 1 and result.stderr.contains("can't use the terminal")
-  })
-}
+pub fn saved_kana(count: Int) -> Text { saved_plainly("の".repeat(count)) }
 
 test "Ctrl-E exports the plain and the easy version of what's on the screen" with scenarios {
   on_machine(() => {
@@ -532,32 +207,6 @@ test "an entry is added just when the next start can use it, and else nothing ch
       press(next, "a ", "1/3  亜")
       close(next)
     }
-  })
-}
-
-test "whatever fails, each file is the old one or the new one" with scenarios {
-  on_machine(() => {
-    first = open("july")
-    press(first, "kouen ", "公園")
-    close(first)
-
-    var exit_code: Int? = none
-    simulate(() => {
-      process = start_command("july", has_terminal: true)
-      _ = becomes_true(
-        1m,
-        () => screen(process).contains("公園") or process.exit_code() is not none,
-      )
-      process.type_text("no\r{ctrl_a}a\t亜\r{ctrl_q}{ctrl_q}")
-      exit_code = process.wait_for_exit(1m)
-      if exit_code is none { process.signal(:kill) }
-    })
-
-    longer = `{"pieces":[{"text":"公園","reading":"こうえん"},{"text":"の"}]}`
-    expect read_file("july.json") == longer
-      or (exit_code != 0 and read_file("july.json") == saved_park)
-    words = read_file("dictionary.txt")
-    expect words == sample_file or words == "{sample_file}\nあ\t亜\t0\n"
   })
 }
 
