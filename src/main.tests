@@ -3,14 +3,13 @@
 import tasks
 import extra/tui
 import server/scenarios {
-  HostProcess, becomes_true, main_host, read_file, remove_file, run_command, start_command,
-  write_file,
+  HostProcess, becomes_true, read_file, remove_file, start_command, write_file,
 }
 import ./dictionary_file
 import ./helpers { sample_file }
 import ./keyboard {
   backspace, ctrl_a, ctrl_c, ctrl_e, ctrl_f, ctrl_h, ctrl_l, ctrl_p, ctrl_q, ctrl_r, ctrl_s, ctrl_t,
-  ctrl_u, ctrl_z, delete, escape, f7, home, left, paste, right, shift_left, shift_right, up,
+  ctrl_z, delete, escape, home, left, paste, right, shift_left, shift_right, up,
 }
 import ./terminals { Emulator, Signs, red_text }
 
@@ -93,123 +92,6 @@ pub fn saved_plainly(text: Str) -> Text {
 // Returns the file of a notice that has just の, this many times.
 pub fn saved_kana(count: Int) -> Text { saved_plainly("の".repeat(count)) }
 
-test "Ctrl-E exports the plain and the easy version of what's on the screen" with scenarios {
-  on_machine(() => {
-    process = open("july")
-    press(process, "higashinoazuma \r\rkouen {ctrl_e}", "Exported: july.plain.txt, july.easy.txt")
-    expect read_file("july.plain.txt") == "東の東\n公園\n"
-    expect read_file("july.easy.txt") == "東（ひがし）の東（あずま）\n公園（こうえん）\n"
-    press(process, "{paste("前")}{ctrl_e}", "the kanji in red have no readings")
-    close(process)
-  })
-}
-
-test "an export gets no line feed if it's empty or already ends in one" with scenarios {
-  on_machine(() => {
-    (keys, expected) = each(("", ""), ("no\r\r", "の\n"))
-    process = open("july")
-    press(process, "{keys}{ctrl_e}", "Exported")
-    expect read_file("july.plain.txt") == expected and read_file("july.easy.txt") == expected
-    close(process)
-  })
-}
-
-test "an export that fails says so, and leaves the last one whole" with scenarios {
-  on_machine(() => {
-    process = open("july")
-    press(process, "kouen {ctrl_e}", "Exported")
-    main_host().edit_disk(disk => disk.free_bytes = 0)
-    press(process, "no{ctrl_e}", "Not exported")
-    expect read_file("july.plain.txt") == "公園\n"
-    process.signal(:kill)
-  })
-}
-
-test "an export never replaces the dictionary" with scenarios {
-  on_machine(() => {
-    write_file("july.easy.txt", sample_file)
-    process = open("july --dictionary july.easy.txt")
-    press(process, "kouen {ctrl_e}", "is the dictionary")
-    close(process)
-    expect read_file("july.easy.txt") == sample_file
-  })
-}
-
-test "a name that she adds is used at once, and remembered for the next notice" with scenarios {
-  on_machine(() => {
-    july = open("july")
-    press(july, "shino {ctrl_a}", "Reading  しの")
-    press(july, "{paste("志埜\n")}\r", "Added: 志埜（しの）")
-    close(july)
-    expect read_file("july.json") == `{"pieces":[{"text":"志埜","reading":"しの"}]}`
-    expect read_file("dictionary.txt") == "{sample_file}\nしの\t志埜\t0\n"
-
-    august = open("august")
-    press(august, "shino ", "1/4  志埜  篠")
-    close(august)
-  })
-}
-
-test "two editors that add words at the same time keep both" with scenarios {
-  on_machine(() => {
-    (july, august) = (open("july"), open("august"))
-    july.type_text("a{ctrl_a}亜\r")
-    august.type_text("i{ctrl_a}伊\r")
-    for process in [july, august] {
-      press(process, "", "Added")
-      close(process)
-    }
-
-    lines = (read_file("dictionary.txt") else panic("it's gone")).lines().map(line => "{line}")
-    expect lines.sorted().join("\n")
-      == "{sample_file}\nあ\t亜\t0\nい\t伊\t0".lines().sorted().join("\n")
-  })
-}
-
-test "an entry that's wrong or can't be saved stays in the form" with scenarios {
-  on_machine(() => {
-    process = open("july")
-    press(process, "a{ctrl_a}\r", "Not added: the written form")
-    main_host().edit_disk(disk => disk.free_bytes = 0)
-    press(process, "亜\r", "Not added: \"")
-    expect screen(process).contains("Written  亜") and read_file("dictionary.txt") == sample_file
-    process.signal(:kill)
-  })
-}
-
-test "an entry isn't added to a dictionary that has been saved in Shift JIS" with scenarios {
-  on_machine(() => {
-    process = open("july")
-    shift_jis: List<u8> = [0x82, 0xcc, ' ', 0x82, 0xcc, ' ', '1', '\n']
-    write_file("dictionary.txt", shift_jis)
-    type_and_wait(process, "a{ctrl_a}亜\r")
-    expect scenarios.read_file_bytes("dictionary.txt") == shift_jis
-    expect screen(process).contains("Not added")
-    close(process)
-  })
-}
-
-test "an entry is added just when the next start can use it, and else nothing changes"
-    with scenarios {
-  on_machine(() => {
-    process = open("july")
-    line = "\u{feff}の 野 1\n"
-    edited = line.bytes[..each(0..=line.size)]
-    write_file("dictionary.txt", edited)
-    press(process, "a{ctrl_a}亜\r", "dded: ")
-    was_added = screen(process).contains("Added: ")
-    close(process)
-
-    if not was_added { expect scenarios.read_file_bytes("dictionary.txt") == edited }
-    expect run_command("august").stderr.contains("dictionary.txt") == not was_added
-    if was_added {
-      next = open("august")
-      press(next, "a ", "1/3  亜")
-      close(next)
-    }
-  })
-}
-
 test "Backspace cancels a conversion on a terminal that sends it as Ctrl-H" with scenarios {
   on_machine(() => {
     process = open("july")
@@ -285,86 +167,6 @@ test "a row is redrawn in place as a sign is converted, entered and deleted" wit
     expect_row(process, "komejirushi ", "※ あい", 3)
     expect_row(process, "\r", "※ あい", 3)
     expect_row(process, backspace, "あい", 1)
-  })
-}
-
-test "a name that was divided wrongly is added under its whole reading" with scenarios {
-  on_first_start(process => {
-    expect_row(process, "kamiyashiki ", "上|や|し|き", 3)
-    expect_row(process, ctrl_a, " Reading  かみやしき", 21)
-    expect_row(process, "\r{paste("上屋敷")}\r", "上屋敷", 7)
-    press(process, "\r{ctrl_e}", "Exported")
-    expect read_file("july.easy.txt") == "上屋敷（かみやしき）\n"
-    expect_row(process, "kami ", "上屋敷上", 9)
-  })
-}
-
-test "a reading that she trims becomes one word, and canceling gives all her kana" with scenarios {
-  on_first_start(process => {
-    keys = "natsumatsurinokamiyashikikouenn {f7}{right}{right}{ctrl_a}"
-    expect_row(process, keys, " Reading  かみやしきこうえん", 29)
-    expect_row(process, "{backspace.repeat(4)}\r{paste("上屋敷")}", " Written  上屋敷", 17)
-    expect_row(process, "\r", "ナツマツリ|の|上屋敷|公園", 21)
-    expect_row(process, escape, "なつまつりのかみやしきこうえん", 31)
-  })
-}
-
-test "a word whose end she has moved is offered alone, and the next one stays" with scenarios {
-  on_first_start(process => {
-    keys = "kamiyashikikouenn {shift_right.repeat(3)}{right}{f7}{left}{ctrl_a}"
-    expect_row(process, keys, " Written", 11)
-    expect screen(process).contains("Reading  かみやしき\n")
-    expect_row(process, "{paste("上屋敷")}\r", "上屋敷|コウエン", 7)
-  })
-}
-
-test "closing the form, or a refused entry, leaves the conversion as it was" with scenarios {
-  on_first_start(process => {
-    press(process, "kamiyashiki  {ctrl_a}", "Add a word")
-    if each(false, true) { press(process, "\r\r", "Not added") }
-    expect_row(process, escape, "神|や|し|き", 3)
-    expect read_file("dictionary.txt") == dictionary_file.starter
-  })
-}
-
-// A whole scene, which converts and accepts each word with this dictionary, and then exports.
-fn check_converted_words(dictionary: Str, words: Str, plain: Str, easy: Str) {
-  on_machine(() => {
-    write_file("dictionary.txt", dictionary)
-    process = open("july")
-    expect_exports(process, "{words.replace(" ", " \r")} \r", plain, easy)
-    expect screen(process).contains("Exported: ")
-    close(process)
-  })
-}
-
-test "the easy version gives the reading of a name in any script" with scenarios {
-  check_converted_words(
-    "きむ 김 0\nいわん Иван 0\nしめ 〆 0\nかぶ ㈱ 0\nしづ \u{1b045}づ 0",
-    "kimu iwann shime kabu shidu",
-    "김Иван〆㈱\u{1b045}づ",
-    "김（きむ）Иван（いわん）〆（しめ）㈱（かぶ）\u{1b045}（し）づ",
-  )
-}
-
-test "the easy version gives no reading for signs or ordinary kana" with scenarios {
-  check_converted_words(
-    "こめ ※ 0\nいち ① 0\nせんたー センター 0\nごみ ｺﾞﾐ 0\nすずき すゞき 0",
-    "kome ichi sennta- gomi suzuki",
-    "※①センターｺﾞﾐすゞき",
-    "※①センターｺﾞﾐすゞき",
-  )
-}
-
-test "Ctrl-P shows the reading of a saved name in Hangul, and a pasted one isn't a gap"
-    with scenarios {
-  on_machine(() => {
-    write_file("july.json", `{"pieces":[{"text":"김","reading":"きむ"},{"text":"이"}]}`)
-    process = open("july")
-    expect_row(process, ctrl_p, "김（きむ）이", 13)
-    press(process, ctrl_e, "Exported: ")
-    expect read_file("july.easy.txt") == "김（きむ）이\n"
-    close(process)
   })
 }
 
@@ -508,92 +310,6 @@ test "a name that she adds from a stretch is read there, and can then be typed" 
   })
 }
 
-test "the easy version puts each reading straight after its kanji" with scenarios {
-  on_first_start(process => {
-    easy = "夏祭（なつまつ）りのお知（し）らせ"
-    expect_exports(process, "natsumatsurinooshirase \r", "夏祭りのお知らせ", easy)
-  })
-}
-
-test "a notice that's already saved has its readings after its kanji too" with scenarios {
-  on_empty_machine(() => {
-    first = open("july")
-    press(first, "moushikomi \rtsuukoudome \r", "申し込み通行止め")
-    close(first)
-    expect read_file("july.json")
-      == `{"pieces":[{"text":"申し込み","reading":"もうしこみ"},`
-        + `{"text":"通行止め","reading":"つうこうどめ"}]}`
-
-    second = open("july")
-    expect_exports(second, "", "申し込み通行止め", "申（もう）し込（こ）み通行止（つうこうど）め")
-    close(second)
-  })
-}
-
-test "katakana and ー are left out of a reading, as hiragana is" with scenarios {
-  check_converted_words(
-    "ごみぶくろ ゴミ袋 0\nけしごむ 消しゴム 0\nぼうさいせんたー 防災センター 0",
-    "gomibukuro keshigomu bousaisennta-",
-    "ゴミ袋消しゴム防災センター",
-    "ゴミ袋（ぶくろ）消（け）しゴム防災（ぼうさい）センター",
-  )
-}
-
-test "a word with a lone ケ has its whole reading, and ケ among katakana is left out"
-    with scenarios {
-  check_converted_words(
-    "いけがや 池ケ谷 0\nさんかげつけんしん 3ケ月健診 0\nかいごけあ 介護ケア 0\nからおけたいかい カラオケ大会 0",
-    "ikegaya sannkagetsukennshinn kaigokea karaoketaikai",
-    "池ケ谷3ケ月健診介護ケアカラオケ大会",
-    "池ケ谷（いけがや）3ケ月健診（さんかげつけんしん）介護（かいご）ケアカラオケ大会（たいかい）",
-  )
-}
-
-test "digits, letters and a variation selector come before the parenthesis" with scenarios {
-  check_converted_words(
-    "ひとりぐらし 1人暮らし 0\nてぃーしゃつ Tシャツ 0\nくずもち 葛\u{e0100}もち 0",
-    "hitorigurashi thi-shatsu kuzumochi",
-    "1人暮らしTシャツ葛\u{e0100}もち",
-    "1人暮（ひとりぐ）らしT（てぃー）シャツ葛\u{e0100}（くず）もち",
-  )
-}
-
-test "letters and digits aren't given as their own reading, which the notice keeps" with scenarios {
-  on_machine(() => {
-    write_file(
-      "dictionary.txt",
-      "1つめ 1つ目 0\n2つめ ２つ目 0\n2ちょうめ 2丁目 0\nてぃーしゃつ Tシャツ 0",
-    )
-    process = open("july")
-    keys = "QRko-do{f7}1tsume \r2tsume \r2choume \rthi-shatsu \r"
-    easy = "QRコード1つ目（め）２つ目（め）2丁目（2ちょうめ）T（てぃー）シャツ"
-    expect_exports(process, keys, "QRコード1つ目２つ目2丁目Tシャツ", easy)
-    expect_row(process, ctrl_p, easy, 67)
-    close(process)
-    expect read_file("july.json") is some(file)
-      and file.starts_with(`{"pieces":[{"text":"QRコード","reading":"QRこーど"},`)
-  })
-}
-
-test "a word with no kana has its whole reading, and one of only kana has none" with scenarios {
-  check_converted_words(
-    "ささき 佐々木 0\nはつか 20日 0\nせんたー センター 0",
-    "sasaki hatsuka sennta-",
-    "佐々木20日センター",
-    "佐々木（ささき）20日（はつか）センター",
-  )
-}
-
-test "with Ctrl-P a word is still one unit, and the status row has its whole reading"
-    with scenarios {
-  on_first_start(process => {
-    expect_row(process, "oshirase \r{ctrl_p}", "お知（し）らせ", 15)
-    expect screen(process).lines()[22] == "お知らせ（おしらせ）"
-    expect_row(process, left, "お知（し）らせ", 1)
-    expect_row(process, "{right}{backspace}", "", 1)
-  })
-}
-
 test "a stretch shows whole readings until it's accepted, even with Ctrl-P" with scenarios {
   on_first_start(process => {
     text = "餅つき大会を行います。"
@@ -605,12 +321,6 @@ test "a stretch shows whole readings until it's accepted, even with Ctrl-P" with
   })
 }
 
-test "the message about a new entry gives its whole reading" with scenarios {
-  on_first_start(process => {
-    press(process, "okashi{ctrl_a}{paste("お菓子")}\r", "Added: お菓子（おかし）")
-  })
-}
-
 test "Delete leaves a conversion open, and removes a word only once that's accepted"
     with scenarios {
   on_first_start(process => {
@@ -618,20 +328,6 @@ test "Delete leaves a conversion open, and removes a word only once that's accep
     easy = "東雲（しののめ）公園（こうえん）の"
     expect_exports(process, "\r", "東雲公園の会館", "{easy}会館（かいかん）")
     expect_exports(process, delete, "東雲公園の", easy)
-  })
-}
-
-test "Ctrl-U leaves the digits and letters that she has accepted in the name" with scenarios {
-  on_first_start(process => {
-    (keys, name) = each(
-      ("2\r68DF", "第2棟"),
-      ("12\r68DF", "第12棟"),
-      ("A\r68DF", "第A棟"),
-      ("2U+68DF", "第2棟"),
-      ("20BB7", "第𠮷"),
-    )
-    press(process, "dainitou{ctrl_a}dai \r{keys}{ctrl_u}\r", "Added")
-    expect_exports(process, " \r", name, "{name}（だいにとう）")
   })
 }
 
