@@ -7,6 +7,8 @@ import settings
 import tasks
 import extra/tui
 
+const ctrl_q = "\x11"
+
 // Plays the program's output on `screen`, which is a terminal emulator, until that shows `text`.
 fn wait_for(terminal: net.Conn, edit screen: tui.Pane, text: Str) {
   while not screen.frame(0).text().contains(text) {
@@ -31,7 +33,7 @@ fn main() {
   wait_for(terminal, edit screen, "[あ]")
   terminal.add("kairan ".bytes)
   wait_for(terminal, edit screen, "回覧")
-  terminal.add("\x11".bytes)
+  terminal.add(ctrl_q.bytes)
 
   // Read to the end, since it can't end while the terminal's buffer is full.
   while tasks.limit_waits(10s, () => terminal.next()) is not none {}
