@@ -17,6 +17,7 @@ pub const f7 = "\x1b[18~"
 
 pub const shift_right = "\x1b[1;2C"
 pub const shift_left = "\x1b[1;2D"
+pub const shift_tab = "\x1b[Z"
 pub const shift_delete = "\x1b[3;2~"
 pub const ctrl_right = "\x1b[1;5C"
 pub const ctrl_delete = "\x1b[3;5~"

@@ -31,6 +31,12 @@ pub fn open(arguments: Str) -> HostProcess {
   process
 }
 
+pub fn open_in_japanese(name: Str) -> HostProcess {
+  process = start_command(name, has_terminal: true)
+  press(process, "", "^Q 終了")
+  process
+}
+
 pub fn close(process: HostProcess) {
   process.type_text(ctrl_q)
   expect process.wait_for_exit(5s) == 0

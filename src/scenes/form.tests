@@ -3,10 +3,11 @@ import server/scenarios { main_host, read_file, run_command, write_file }
 import ../dictionary_file
 import ../helpers { sample_file }
 import ../keyboard {
-  backspace, ctrl_a, ctrl_e, ctrl_u, escape, f7, left, paste, right, shift_right,
+  backspace, ctrl_a, ctrl_e, ctrl_u, escape, f7, left, paste, right, shift_right, shift_tab,
 }
 import ../main {
-  close, expect_exports, expect_row, on_first_start, on_machine, open, press, screen, type_and_wait,
+  close, expect_exports, expect_row, on_empty_machine, on_first_start, on_machine, open,
+  open_in_japanese, press, screen, type_and_wait,
 }
 
 test "a name that she adds is used at once, and remembered for the next notice" with scenarios {
@@ -66,6 +67,32 @@ test "closing the form, or a refused entry, leaves the conversion as it was" wit
     if each(false, true) { press(process, "\r\r", "Not added") }
     expect_row(process, escape, "神|や|し|き", 3)
     expect read_file("dictionary.txt") == dictionary_file.starter
+  })
+}
+
+test "Shift-Tab goes round to the cost, which takes letters and must be a number" with scenarios {
+  on_empty_machine(() => {
+    process = open_in_japanese("n")
+    expect_row(process, "kouenn{ctrl_a}{paste("光園")}{shift_tab}{shift_tab}", " コスト   0", 12)
+    expect screen(process).lines()[0].ends_with("[A]")
+
+    expect_row(process, "{backspace}x\r", " コスト   x", 12)
+    expect screen(process).lines()[22] == "コストは、0から4294967295までの整数で入力してください"
+
+    press(process, "{backspace}5\r", "登録しました: 光園（こうえん）")
+    expect read_file("dictionary.txt") == "{dictionary_file.starter}こうえん\t光園\t5\n"
+    close(process)
+  })
+}
+
+test "a long field shows its last row while it has the caret, and else its start" with scenarios {
+  on_empty_machine(() => {
+    process = open_in_japanese("n")
+    expect_row(process, "{ctrl_a}{"a".repeat(34)}", " よみ     {"あ".repeat(34)}", 79)
+    expect_row(process, "i", " よみ     い", 13)
+    expect_row(process, "\t", " 表記", 11)
+    expect screen(process).lines().has(" よみ     {"あ".repeat(33)}…")
+    close(process)
   })
 }
 

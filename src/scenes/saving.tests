@@ -5,7 +5,11 @@ import server/scenarios {
 }
 import ../helpers { sample_file }
 import ../keyboard { ctrl_a, ctrl_q, ctrl_s }
-import ../main { close, on_machine, open, press, saved_kana, saved_park, screen }
+import ../main {
+  close, frame_of, on_empty_machine, on_machine, open, open_in_japanese, press, saved_kana,
+  saved_park, saved_plainly, screen, type_and_wait,
+}
+import ../terminals { red_text }
 
 test "a kill loses nothing that's more than a second old" with scenarios {
   on_machine(() => {
@@ -79,6 +83,25 @@ test "a version that's put in the notice's place while it's open isn't lost" wit
     expect read_file("july.json") == saved_kana(2)
     expect scenarios.count_files_containing(saved_park) == 1
     expect read_file("july.other1.json") == saved_park
+  })
+}
+
+test "each other version takes the next free number, and she's told of them all" with scenarios {
+  on_empty_machine(() => {
+    process = open_in_japanese("n")
+    write_file("n.other1.json", "x")
+    write_file("n.json", saved_plainly("あ"))
+    type_and_wait(process, "no\r{ctrl_s}")
+    write_file("n.json", saved_plainly("い"))
+    type_and_wait(process, ctrl_s)
+
+    // The message wraps, and a row doesn't keep the space at its end.
+    expect red_text(frame_of(process)).replace(" ", "")
+      == "ファイルが他で変更されていたため、その内容を別に残しました:n.other2.json,n.other3.json"
+    expect read_file("n.other1.json") == "x" and read_file("n.json") == saved_plainly("の")
+    expect read_file("n.other2.json") == saved_plainly("あ")
+    expect read_file("n.other3.json") == saved_plainly("い")
+    close(process)
   })
 }
 

@@ -1,8 +1,12 @@
 // What terminals show, whether they draw signs such as ※ wide or narrow.
 import tasks
-import server/scenarios { read_file, start_command }
-import ../keyboard { backspace, ctrl_a, ctrl_e, ctrl_p, ctrl_s, home, left, paste }
-import ../main { close, expect_row, on_empty_machine, on_first_start, press, screen, type_and_wait }
+import extra/tui
+import server/scenarios { HostProcess, read_file }
+import ../keyboard { backspace, ctrl_a, ctrl_e, ctrl_p, ctrl_s, down, home, left, paste, up }
+import ../main {
+  close, expect_row, on_empty_machine, on_first_start, open_in_japanese, press, screen,
+  type_and_wait,
+}
 import ../terminals { Emulator, Signs }
 
 test "a sign takes two columns on either kind of terminal, and adds nothing to files"
@@ -47,13 +51,18 @@ test "a row is redrawn in place as a sign is converted, entered and deleted" wit
   })
 }
 
+// Returns where the output for the new size begins.
+fn resize(process: HostProcess, columns: tui.Dimension, rows: tui.Dimension) -> Size {
+  start = process.terminal_output().size
+  process.resize(columns, rows)
+  _ = tasks.sleep(100ms)
+  start
+}
+
 test "a message that's cut ends in an ellipsis on either kind of terminal" with scenarios {
   on_empty_machine(() => {
-    process = start_command("①班", has_terminal: true)
-    press(process, "", "^Q 終了")
-    start = process.terminal_output().size
-    process.resize(21, 12)
-    _ = tasks.sleep(100ms)
+    process = open_in_japanese("①班")
+    start = resize(process, 21, 12)
     type_and_wait(process, "{paste("餅")}{ctrl_a}{ctrl_e}")
     last_rows = Signs.all.map(signs => {
       var emulator = Emulator.new(signs, 21, 12)
@@ -77,5 +86,26 @@ test "the whole notice is back in view once its readings are hidden" with scenar
     var emulator = Emulator.new(:narrow, 80, 24)
     emulator.receive(process.terminal_output())
     expect emulator.caret() == (0, 16)
+  })
+}
+
+test "with Ctrl-P, Up and Down go by the rows that are shown, and keep their column"
+    with scenarios {
+  on_empty_machine(() => {
+    process = open_in_japanese("n")
+    start = resize(process, 21, 24)
+    process.type_text("kouenn \r".repeat(3))
+
+    // The caret's column and its row of the text count from 1.
+    for (keys, caret) in [(ctrl_p, (9, 3)), (up, (13, 2)), (up, (1, 1)), ("{down}{down}", (9, 3))] {
+      type_and_wait(process, keys)
+      var emulator = Emulator.new(:narrow, 21, 24)
+      emulator.receive(process.terminal_output()[start..])
+      expect emulator.rows()[1..=4]
+        == ["公園（こうえん）公園", "（こうえん）公園（こ", "うえん）", ""]
+      expect emulator.caret() == (caret.0 - 1, caret.1)
+    }
+
+    close(process)
   })
 }

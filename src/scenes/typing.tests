@@ -1,8 +1,37 @@
 // Keys in a phrase and in the notice, as terminals really send them.
 import server/scenarios { read_file, remove_file }
-import ../keyboard { backspace, ctrl_a, ctrl_e, ctrl_h, ctrl_t, delete, home, left, shift_left, up }
+import ../keyboard {
+  backspace, ctrl_a, ctrl_c, ctrl_e, ctrl_h, ctrl_l, ctrl_p, ctrl_r, ctrl_t, delete, escape, home,
+  left, right, shift_left, up,
+}
 import ../main {
-  close, expect_exports, expect_row, on_first_start, on_machine, open, press, screen, type_and_wait,
+  close, expect_exports, expect_row, on_empty_machine, on_first_start, on_machine, open,
+  open_in_japanese, press, screen, type_and_wait,
+}
+
+test "Ctrl-P leaves a conversion open, and Ctrl-R leaves kana that's being typed" with scenarios {
+  on_empty_machine(() => {
+    process = open_in_japanese("n")
+    expect_row(process, "kouenn \rkaikann {ctrl_p}", "公園（こうえん）会館", 21)
+    expect screen(process).lines()[23].starts_with("Space/上下 候補")
+
+    expect_row(process, "{escape}{ctrl_r}", "公園（こうえん）かいかん", 25)
+    expect screen(process).lines()[23].starts_with("Space 変換")
+    expect_row(process, escape, "公園（こうえん）", 17)
+    close(process)
+  })
+}
+
+test "Ctrl-L leaves a conversion as it is, and Ctrl-C saves it and quits" with scenarios {
+  on_empty_machine(() => {
+    process = open_in_japanese("n")
+    expect_row(process, "shinonomekouenn {right}", "東雲|公園", 10)
+    expect_row(process, ctrl_l, "東雲|公園", 10)
+    process.type_text(ctrl_c)
+    expect process.wait_for_exit(5s) == 0
+    expect read_file("n.json")
+      == `{"pieces":[{"text":"東雲","reading":"しののめ"},{"text":"公園","reading":"こうえん"}]}`
+  })
 }
 
 test "Delete leaves a conversion open, and removes a word only once that's accepted"
