@@ -1,8 +1,9 @@
 // A phrase that's being converted: where its words divide, and how each one is written.
+import ./char_kinds { is_control }
 import ./dictionary { Dictionary, Entry }
 import ./division { Span }
 import ./kana { Kana, text_of }
-import ./notice { Piece, is_control, sounds_of, words_in }
+import ./notice { Piece, sounds_of, words_in }
 import ./romaji { Typing }
 
 // `has_moved_end` is true if she put the word's end where it is, with Shift and an arrow.

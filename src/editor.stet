@@ -1,5 +1,6 @@
 // The editor's state, and what each key does to it. Nothing here draws or uses a file.
 import extra/tui { Keystroke }
+import ./char_kinds { is_selector }
 import ./conversion { Conversion, readings }
 import ./dictionary { Dictionary, Entry, with_form }
 import ./dictionary_file
@@ -8,7 +9,7 @@ import ./input { Input, cancels, keeps_typed }
 import ./kana { Kana, text_of }
 import ./labels { Message }
 import ./layout { Direction, Layout }
-import ./notice { Kept, Notice, Piece, characters, easy_text, is_selector, plain_text, words_in }
+import ./notice { Kept, Notice, Piece, characters, easy_text, plain_text, words_in }
 import ./stretch { Stretch }
 
 // What a key asks of the program around the editor.

@@ -1,20 +1,10 @@
 // The Japanese scripts, and how to get from one to another.
-import unicode
 
 // Sounds as they were typed. It's a list, so that a word boundary can't fall inside a character.
 pub type Kana = List<Char>
 
 // How far each katakana is from its hiragana in Unicode.
 const katakana_offset = 0x60
-
-// Whether it's ordinary hiragana or katakana, or ー. Hentaigana and the dot ・ aren't.
-pub fn is_kana(char: Char) -> Bool {
-  claim if result {
-    unicode.script(char) is :hiragana | :katakana or char is 'ー' | 'ｰ'
-  }
-
-  char is 'ぁ'..='ゖ' | 'ゝ' | 'ゞ' | 'ァ'..='ヺ' | 'ー'..='ヾ' | 'ㇰ'..='ㇿ' | 'ｦ'..='ﾝ'
-}
 
 pub fn text_of(chars: [Char]) -> Text {
   claim result.char_list() == chars

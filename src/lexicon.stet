@@ -1,7 +1,8 @@
 // The dictionary the other way round: the entries that a piece of written text may be read by.
+import ./char_kinds { is_selector }
 import ./dictionary { Dictionary, Entry }
 import ./kana { Kana }
-import ./notice { Piece, is_selector }
+import ./notice { Piece }
 
 // Written text as it's compared: with ordinary digits, and without variation selectors.
 pub type Key = List<Char>

@@ -1,7 +1,7 @@
 // The text of a notice, in which each converted word carries its reading.
 import json { Json }
 import unicode
-import ./kana { is_kana }
+import ./char_kinds { is_control, is_hard_to_read, is_kanji, is_selector }
 import ./placement { easy_form, easy_in, parts_of }
 
 type SomeText = Text where it.size > 0
@@ -13,32 +13,6 @@ pub data Piece { text: SomeText, reading: SomeText? = none }
 pub Piece is Json
 
 pub fn Piece.is_line_break(self) -> Bool { @text == "\n" }
-
-// Rare name kanji often have private code points.
-pub fn is_kanji(char: Char) -> Bool {
-  unicode.script(char) is :han or unicode.category(char) is :private_use
-}
-
-// Whether it's a kanji in parentheses or a circle, such as ㈱ or ㊗, which Unicode takes for a
-// sign.
-fn is_enclosed_kanji(char: Char) -> Bool {
-  char is '㈠'..='㉇' | '㊀'..='㊰' | '🉀'..='🉈' | '🉐' | '🉑'
-}
-
-// Whether it's any letter but ordinary kana. Unicode also counts ー, ﾞ and other such marks as
-// letters, but of no one script.
-fn is_other_letter(char: Char) -> Bool {
-  is_mark = unicode.category(char) is :modifier_letter and unicode.script(char) is :common
-  unicode.is_letter(char) and not is_kana(char) and not is_mark
-}
-
-// Whether someone who reads only kana needs a reading for it.
-pub fn is_hard_to_read(char: Char) -> Bool {
-  is_kanji(char)
-    or unicode.script(char) is :latin
-    or is_other_letter(char)
-    or is_enclosed_kanji(char)
-}
 
 // Whether the easy version gives a reading for a word that's written this way.
 fn needs_reading(written: Str) -> Bool { written.char_list().any(is_hard_to_read) }
@@ -90,11 +64,6 @@ pub spec fn sounds_of(pieces: [Piece]) -> [Char] {
   pieces.flat_map(piece => (piece.reading else piece.text).char_list())
 }
 
-// Whether it's a line break, a tab or another control character.
-pub spec fn is_control(char: Char) -> Bool {
-  char is '\0'..='\x1f' | '\x7f'..='\u{9f}' | '\u{2028}' | '\u{2029}'
-}
-
 fn character(grapheme: Str) -> Piece? {
   claim if result is some(piece) { piece.reading is none }
   claim if not grapheme.char_list().any(is_control) {
@@ -130,11 +99,6 @@ pub fn characters(text: Str) -> List<Piece> {
   }
 
   pieces
-}
-
-// Whether it's a variation selector, which picks a shape for the character before it.
-pub fn is_selector(char: Char) -> Bool {
-  char is '\u{180b}'..='\u{180d}' | '\u{180f}' | '\u{fe00}'..='\u{fe0f}' | '\u{e0100}'..='\u{e01ef}'
 }
 
 // `caret` is the number of pieces before the caret.

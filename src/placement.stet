@@ -1,9 +1,9 @@
 // Shares a word's reading out among its kanji and its kana, so that the easy version can put each
 // reading straight after its kanji.
 import unicode
-import ./kana { Kana, is_kana, text_of, to_hiragana }
+import ./char_kinds { goes_as_kanji, is_kana, is_kanji, is_mark, is_selector }
+import ./kana { Kana, text_of, to_hiragana }
 import ./lexicon
-import ./notice { is_hard_to_read, is_selector }
 
 // Some of a word, and its share of the reading. Kana shows its own sounds, and kanji don't.
 // Letters and digits do if their share only repeats them.
@@ -16,7 +16,7 @@ pub spec fn reading_in(parts: [Part]) -> [Char] { parts.flat_map(part => part.re
 // Whether it has no kanji, and its share is just what's written, apart from the width of digits.
 spec fn repeats_itself(part: Part) -> Bool {
   lexicon.compared(part.written) == lexicon.compared(part.reading)
-    and every char in part.written.char_list() { not notice.is_kanji(char) }
+    and every char in part.written.char_list() { not is_kanji(char) }
 }
 
 // Whether it has a reading to give, or else has no kanji and spells out its own share.
@@ -49,30 +49,23 @@ pub fn easy_form(parts: [Part]) -> Text {
 }
 
 // Neighboring characters that all go as kanji do, or that all go as kana does.
-data Run { chars: List<Char>, is_kanji: Bool }
-
-fn goes_as_kanji(char: Char) -> Bool { is_hard_to_read(char) or unicode.is_digit(char) }
-
-// Variation selectors are marks too.
-fn is_mark(char: Char) -> Bool {
-  unicode.category(char) is :nonspacing_mark | :spacing_mark | :enclosing_mark
-}
+data Run { chars: List<Char>, goes_as_kanji: Bool }
 
 fn runs_in(written: [Char]) -> List<Run> {
   claim result.flat_map(run => run.chars) == written
   claim every run in result {
-    run.is_kanji or every char in run.chars { not goes_as_kanji(char) }
+    run.goes_as_kanji or every char in run.chars { not goes_as_kanji(char) }
   }
 
   var runs = List<Run>()
   for at, char in written {
     invariant runs.flat_map(run => run.chars) == written[..at]
 
-    is_kanji = goes_as_kanji(char) or (runs.last()?.is_kanji == true and is_mark(char))
-    if edit runs.last() is some(run) and run.is_kanji == is_kanji {
+    as_kanji = goes_as_kanji(char) or (runs.last()?.goes_as_kanji == true and is_mark(char))
+    if edit runs.last() is some(run) and run.goes_as_kanji == as_kanji {
       run.chars.push(char)
     } else {
-      runs.push(Run { chars: [char], is_kanji })
+      runs.push(Run { chars: [char], goes_as_kanji: as_kanji })
     }
   }
 
@@ -162,8 +155,7 @@ fn only_fit(shown: [Kana?], sounds: [Char]) -> List<Size>? {
 
 // Whether it's letters and digits, which the reading only repeats.
 fn is_own_reading(written: Str, reading: Str) -> Bool {
-  not written.char_list().any(notice.is_kanji)
-    and lexicon.key_of(written) == lexicon.key_of(reading)
+  not written.char_list().any(is_kanji) and lexicon.key_of(written) == lexicon.key_of(reading)
 }
 
 // Returns the word's runs of kanji and of kana. It's left whole if it has no kana, or if its kana
@@ -188,7 +180,7 @@ pub fn parts_of(written: Str, reading: Str) -> List<Part> {
 
   runs = runs_in(written.char_list())
   sounds = reading.char_list()
-  shown: List<Kana?> = runs.map(run => if run.is_kanji { none } else { sounds_in(run.chars) })
+  shown: List<Kana?> = runs.map(run => if run.goes_as_kanji { none } else { sounds_in(run.chars) })
   sizes = only_fit(shown, to_hiragana(sounds)) else return [whole]
 
   var parts = List<Part>(), start = 0
@@ -200,7 +192,7 @@ pub fn parts_of(written: Str, reading: Str) -> List<Part> {
     invariant every part in parts { part.shows_sounds or not repeats_itself(part) }
 
     (text, share) = (text_of(run.chars), text_of(sounds[start..start + sizes[at]]))
-    shows_sounds = not run.is_kanji or is_own_reading(text, share)
+    shows_sounds = not run.goes_as_kanji or is_own_reading(text, share)
     parts.push(Part { written: text, reading: share, shows_sounds })
     start += sizes[at]
   }

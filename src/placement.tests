@@ -1,3 +1,4 @@
+import ./char_kinds { is_hard_to_read }
 import ./dictionary_file
 
 fn easy(written: Str, reading: Str) -> Text { easy_form(parts_of(written, reading)) }
