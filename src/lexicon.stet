@@ -1,38 +1,11 @@
 // The dictionary the other way round: the entries that a piece of written text may be read by.
-import ./char_kinds { is_selector }
+import ./comparison { Key, compared, key_of }
 import ./dictionary { Dictionary, Entry }
 import ./kana { Kana }
 import ./notice { Piece }
 
-// Written text as it's compared: with ordinary digits, and without variation selectors.
-pub type Key = List<Char>
-
-table ordinary(char: Char) -> Char {
-  '０' => '0'
-  '１' => '1'
-  '２' => '2'
-  '３' => '3'
-  '４' => '4'
-  '５' => '5'
-  '６' => '6'
-  '７' => '7'
-  '８' => '8'
-  '９' => '9'
-  else => char
-}
-
-pub spec fn compared(written: Str) -> [Char] {
-  written.char_list().filter(char => not is_selector(char)).map(ordinary)
-}
-
 pub spec fn compared_in(pieces: [Piece]) -> [Char] {
   pieces.flat_map(piece => compared(piece.text))
-}
-
-pub fn key_of(written: Str) -> Key {
-  claim result == compared(written)
-
-  written.char_list().filter(char => not is_selector(char)).map(ordinary)
 }
 
 pub fn key_in(pieces: [Piece]) -> Key {

@@ -2,8 +2,8 @@
 // reading straight after its kanji.
 import unicode
 import ./char_kinds { goes_as_kanji, is_kana, is_kanji, is_mark, is_selector }
+import ./comparison { compared, key_of }
 import ./kana { Kana, text_of, to_hiragana }
-import ./lexicon
 
 // Some of a word, and its share of the reading. Kana shows its own sounds, and kanji don't.
 // Letters and digits do if their share only repeats them.
@@ -15,7 +15,7 @@ pub spec fn reading_in(parts: [Part]) -> [Char] { parts.flat_map(part => part.re
 
 // Whether it has no kanji, and its share is just what's written, apart from the width of digits.
 spec fn repeats_itself(part: Part) -> Bool {
-  lexicon.compared(part.written) == lexicon.compared(part.reading)
+  compared(part.written) == compared(part.reading)
     and every char in part.written.char_list() { not is_kanji(char) }
 }
 
@@ -155,7 +155,7 @@ fn only_fit(shown: [Kana?], sounds: [Char]) -> List<Size>? {
 
 // Whether it's letters and digits, which the reading only repeats.
 fn is_own_reading(written: Str, reading: Str) -> Bool {
-  not written.char_list().any(is_kanji) and lexicon.key_of(written) == lexicon.key_of(reading)
+  not written.char_list().any(is_kanji) and key_of(written) == key_of(reading)
 }
 
 // Returns the word's runs of kanji and of kana. It's left whole if it has no kana, or if its kana

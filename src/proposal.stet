@@ -2,8 +2,9 @@
 // prefixes. Positions count the notice's pieces.
 part proposal_proofs
 
+import ./comparison { Key, compared, key_of }
 import ./dictionary { Dictionary, Entry }
-import ./lexicon { Key, Lexicon, compared, compared_in, key_of }
+import ./lexicon { Lexicon, compared_in }
 import ./notice { Piece }
 
 // A word, and the entry that it's read by. With no entry, it's kanji that are left over.

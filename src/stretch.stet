@@ -1,10 +1,11 @@
 // A stretch of the notice that's being given readings: where its words are, and how each one is
 // read. It holds none of the text, so the notice doesn't change until the stretch is accepted.
 import extra/tui { Keystroke }
+import ./comparison { Key, compared, key_of }
 import ./dictionary { Dictionary, Entry }
 import ./dictionary_file
 import ./kana { Kana, text_of }
-import ./lexicon { Key, Lexicon, compared, compared_in, key_in, key_of }
+import ./lexicon { Lexicon, compared_in, key_in }
 import ./notice { Notice, Piece, plain_text, text_in }
 import ./proposal { Span, is_best_division, propose }
 import ./romaji { Typing }
