@@ -1,9 +1,9 @@
 // A phrase that's being converted: where its words divide, and how each one is written.
 import ./char_kinds { is_control }
 import ./dictionary { Dictionary, Entry }
-import ./division { Span }
 import ./kana { Kana, text_of }
 import ./notice { Piece, sounds_of, words_in }
+import ./phrase_division { PhraseSpan, divide_phrase }
 import ./romaji { Typing }
 
 // `has_moved_end` is true if she put the word's end where it is, with Shift and an arrow.
@@ -33,7 +33,7 @@ pub fn Word.pieces(self) -> List<Piece> {
   if @written == reading { notice.characters(reading) } else { [Piece { text: @written, reading }] }
 }
 
-fn word_for(span: Span) -> Word {
+fn word_for(span: PhraseSpan) -> Word {
   claim result.reading == span.reading
   claim if span.form is some(form) {
     result.written == form.written
@@ -45,7 +45,7 @@ fn word_for(span: Span) -> Word {
   Word { reading: span.reading, written }
 }
 
-proof fn same_readings(words: [Word], spans: [Span]) {
+proof fn same_readings(words: [Word], spans: [PhraseSpan]) {
   require words.size == spans.size, every at, word in words { word.reading == spans[at].reading }
   claim readings(words) == spans.flat_map(span => span.reading)
 
@@ -55,10 +55,10 @@ proof fn same_readings(words: [Word], spans: [Span]) {
 }
 
 fn propose(phrase: [Char], dictionary: Dictionary) -> List<Word> {
-  claim result == division.divide(phrase, dictionary).map(word_for)
+  claim result == divide_phrase(phrase, dictionary).map(word_for)
   claim readings(result) == phrase and every word in result { word.reading.size > 0 }
 
-  spans = division.divide(phrase, dictionary)
+  spans = divide_phrase(phrase, dictionary)
   words = spans.map(word_for)
   proof same_readings(words, spans)
   words
@@ -79,7 +79,7 @@ pub type Conversion {
 pub fn Conversion.new(take typed: Typing, dictionary: Dictionary) -> Conversion {
   require not typed.is_empty()
   claim result.typed == typed
-  claim result.words == division.divide(typed.finished(), dictionary).map(word_for)
+  claim result.words == divide_phrase(typed.finished(), dictionary).map(word_for)
 
   words = propose(typed.finished(), dictionary)
   Conversion { typed, words, focus: 0 }
@@ -184,7 +184,7 @@ fn Conversion.resize(edit self, size: Int, dictionary: Dictionary) {
 
   rest = @kana_from_focus()
   reading = copy rest[..size]
-  resized = word_for(Span { form: dictionary.cheapest(reading), reading })
+  resized = word_for(PhraseSpan { form: dictionary.cheapest(reading), reading })
   @words = @words[..@focus] + [resized] + propose(rest[size..], dictionary)
 }
 

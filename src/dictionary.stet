@@ -67,8 +67,7 @@ pub fn Dictionary.cheapest(self, reading: [Char]) -> Form? {
     @listed(reading).has(best) and every form in @listed(reading) { best.cost <= form.cost }
   }
 
-  // Dividing a phrase looks up every stretch of it, and most of those are too long to be worth
-  // hashing.
+  // Dividing a phrase looks up every span of it, and most are too long to be worth hashing.
   if reading.size > @longest_reading { return none }
   (try @forms.get(reading)).min_by(listing => listing.form.cost)?.form
 }

@@ -7,8 +7,8 @@ import ./dictionary_file
 import ./kana { Kana, text_of }
 import ./lexicon { Lexicon, compared_in, key_in }
 import ./notice { Notice, Piece, plain_text, text_in }
-import ./proposal { Span, is_best_division, propose }
 import ./romaji { Typing }
+import ./stretch_division { StretchSpan, divide_stretch, is_best_division }
 
 // `start` and `end` count the notice's pieces, here and in a Stretch. `spelled` has the readings
 // that she has set for the word herself.
@@ -18,7 +18,7 @@ pub fn Word.written(self, pieces: [Piece]) -> Text { text_in(pieces[@start..@end
 
 fn Word.key(self, pieces: [Piece]) -> Key { key_in(pieces[@start..@end]) }
 
-fn word_for(span: Span) -> Word {
+fn word_for(span: StretchSpan) -> Word {
   Word { start: span.start, end: span.end, reading: span.entry?.reading }
 }
 
@@ -69,7 +69,7 @@ fn bounds_around(pieces: [Piece], kanji: Size) -> (Size, Size) {
 pub spec fn Stretch.is_proposal(self, pieces: [Piece], dictionary: Dictionary) -> Bool {
   @start <= @end <= pieces.size
     and (every piece in pieces[@start..@end] { piece.reading is none })
-    and any spans: List<Span> {
+    and any spans: List<StretchSpan> {
       is_best_division(spans, pieces, @start, @end, dictionary) and @words == spans.map(word_for)
     }
 }
@@ -81,7 +81,7 @@ pub fn Stretch.open(notice: Notice, dictionary: Dictionary) -> Stretch? {
 
   (start, end) = bounds_around(notice.pieces, try next_red_kanji(notice))
   lexicon = Lexicon.new(dictionary, key_in(notice.pieces[start..end]))
-  spans = propose(notice.pieces, start, end, lexicon)
+  spans = divide_stretch(notice.pieces, start, end, lexicon)
   Stretch { start, end, words: spans.map(word_for), lexicon: Frozen.of(lexicon) }
 }
 
@@ -165,8 +165,9 @@ fn Stretch.move_end(edit self, step: Int, pieces: [Piece]) {
   (start, end) = (@focused().start, @focused().end + step)
   if end > @end or not pieces[start..end].any(piece => piece.lacks_reading()) { return }
 
-  moved = word_for(Span { start, end, entry: @lexicon.cheapest(key_in(pieces[start..end])) })
-  @words = @words[..@focus] + [moved] + propose(pieces, end, @end, @lexicon.value).map(word_for)
+  moved = word_for(StretchSpan { start, end, entry: @lexicon.cheapest(key_in(pieces[start..end])) })
+  @words =
+    @words[..@focus] + [moved] + divide_stretch(pieces, end, @end, @lexicon.value).map(word_for)
 }
 
 // Gives the focused word the entry's reading, if its written form matches. The dictionary must

@@ -1,21 +1,22 @@
-// Divides a phrase into words at the lowest total cost, by dynamic programming over its prefixes.
+// Space's first proposal. Divides a phrase of kana into words at the lowest total cost, by dynamic
+// programming over its prefixes.
 import ./dictionary { Dictionary, Form }
 import ./kana { Kana }
 
-// A stretch of the phrase, and its form from the dictionary. With no form, it's left as kana.
-pub data Span { reading: Kana, form: Form? }
+// Some of the phrase, and its form from the dictionary. With no form, it's left as kana.
+pub data PhraseSpan { reading: Kana, form: Form? }
 
-pub spec fn is_division(spans: [Span], phrase: [Char], words: Dictionary) -> Bool {
+pub spec fn is_division(spans: [PhraseSpan], phrase: [Char], words: Dictionary) -> Bool {
   spans.flat_map(span => span.reading) == phrase and every span in spans {
     span.reading.size > 0 and if span.form is some(form) { words.listed(span.reading).has(form) }
   }
 }
 
-pub spec fn left_as_kana(spans: [Span]) -> Int {
+pub spec fn left_as_kana(spans: [PhraseSpan]) -> Int {
   spans.sum(span => if span.form is none { span.reading.size } else { 0 })
 }
 
-pub spec fn total_cost(spans: [Span]) -> Int {
+pub spec fn total_cost(spans: [PhraseSpan]) -> Int {
   spans.sum(span => if span.form is some(form) { Int(form.cost) } else { 0 })
 }
 
@@ -111,7 +112,13 @@ fn best_steps(phrase: [Char], words: Dictionary) -> List<Step> {
 }
 
 // No division of a prefix does better than that prefix's step.
-proof fn no_rival_wins(rival: [Span], end: Int, steps: [Step], phrase: [Char], words: Dictionary) {
+proof fn no_rival_wins(
+  rival: [PhraseSpan],
+  end: Int,
+  steps: [Step],
+  phrase: [Char],
+  words: Dictionary,
+) {
   require steps.size == phrase.size + 1, are_best(steps, phrase, words)
   require 0 <= end <= phrase.size, is_division(rival, phrase[..end], words)
   claim at_most(steps[end].score, left_as_kana(rival), total_cost(rival))
@@ -121,11 +128,11 @@ proof fn no_rival_wins(rival: [Span], end: Int, steps: [Step], phrase: [Char], w
   }
 }
 
-pub fn divide(phrase: [Char], words: Dictionary) -> List<Span> {
+pub fn divide_phrase(phrase: [Char], words: Dictionary) -> List<PhraseSpan> {
   claim is_division(result, phrase, words)
 
   // No division leaves less kana outside the dictionary, or leaves as little and costs less.
-  claim every rival: List<Span> {
+  claim every rival: List<PhraseSpan> {
     if is_division(rival, phrase, words) {
       left_as_kana(result) < left_as_kana(rival)
         or (left_as_kana(result) == left_as_kana(rival) and total_cost(result) <= total_cost(rival))
@@ -134,20 +141,20 @@ pub fn divide(phrase: [Char], words: Dictionary) -> List<Span> {
 
   steps = best_steps(phrase, words)
   spec best = steps[phrase.size].score
-  prove every rival: List<Span> {
+  prove every rival: List<PhraseSpan> {
     if is_division(rival, phrase, words) { at_most(best, left_as_kana(rival), total_cost(rival)) }
   } by {
     no_rival_wins(rival, phrase.size, steps, phrase, words)
   }
 
-  var spans = List<Span>(), end = phrase.size
+  var spans = List<PhraseSpan>(), end = phrase.size
   while end > 0 {
     invariant 0 <= end <= phrase.size and is_division(spans, phrase[end..], words)
     invariant steps[end].score.left + left_as_kana(spans) == best.left
     invariant steps[end].score.cost + total_cost(spans) == best.cost
 
     step = steps[end]
-    spans.insert(0, Span { reading: copy phrase[step.start..end], form: step.form })
+    spans.insert(0, PhraseSpan { reading: copy phrase[step.start..end], form: step.form })
     end = step.start
   }
 

@@ -1,5 +1,5 @@
 // Why no division does better than the one that's proposed.
-part of proposal
+part of stretch_division
 
 // Selectors that stand apart hide neither end of a text.
 proof fn ends_of(pieces: [Piece]) {
@@ -41,7 +41,7 @@ spec fn is_unbeaten(
     }
 }
 
-spec fn is_listed(word: Span, pieces: [Piece], lexicon: Lexicon) -> Bool {
+spec fn is_listed(word: StretchSpan, pieces: [Piece], lexicon: Lexicon) -> Bool {
   entry = word.entry else return true
   may_be_word(pieces, word.start, word.end)
     and lexicon.listed(compared_in(pieces[word.start..word.end])).has(entry)
@@ -96,7 +96,7 @@ spec fn are_best(steps: [Step], pieces: [Piece], from: Int, lexicon: Lexicon) ->
 
 // No division of a prefix does better than that prefix's step.
 proof fn no_rival_wins(
-  rival: [Span],
+  rival: [StretchSpan],
   end: Int,
   steps: [Step],
   pieces: [Piece],
@@ -119,7 +119,7 @@ proof fn no_rival_wins(
 
 // The lexicon and the dictionary read a word of the text in just the same ways.
 proof fn listed_is_matched(
-  word: Span,
+  word: StretchSpan,
   pieces: [Piece],
   from: Int,
   to: Int,

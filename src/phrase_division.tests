@@ -3,7 +3,7 @@ import ./dictionary_file
 import ./kana { text_of }
 
 fn proposal(phrase: Str, file: Str) -> Text {
-  spans = divide(phrase.char_list(), dictionary_file.parse(file))
+  spans = divide_phrase(phrase.char_list(), dictionary_file.parse(file))
   spans
     .map(span => if span.form is some(form) { form.written } else { text_of(span.reading) })
     .join("|")
@@ -54,7 +54,7 @@ test "it matches a search of every division" (phrase: Phrase, entries: List<(Rea
     words.add(Entry { reading: kana_of(reading), form: Form { written: "{at}", cost } })
   }
 
-  spans = divide(kana_of(phrase), words)
+  spans = divide_phrase(kana_of(phrase), words)
   left = spans.filter(span => span.form is none).sum(span => span.reading.size)
   cost = spans.filter_map(span => span.form).sum(form => Int(form.cost))
   expect (left, cost) == lowest(kana_of(phrase), entries)

@@ -4,8 +4,8 @@ import ./kana { text_of }
 import ./lexicon { key_in }
 import ./notice { characters, text_in }
 
-fn words_of(pieces: [Piece], from: Size, to: Size, dictionary: Dictionary) -> List<Span> {
-  propose(pieces, from, to, Lexicon.new(dictionary, key_in(pieces[from..to])))
+fn words_of(pieces: [Piece], from: Size, to: Size, dictionary: Dictionary) -> List<StretchSpan> {
+  divide_stretch(pieces, from, to, Lexicon.new(dictionary, key_in(pieces[from..to])))
 }
 
 // Only what's in brackets is divided, if there are any. A + begins a new paste.
@@ -74,9 +74,9 @@ type Lines = List<Line> where it.size <= 12
 fn plain(letters: [Letter]) -> Text { letters.map(letter => letter.plain).join("") }
 
 // Returns every division from `at` on. Each entry comes with the plain text that it matches.
-fn divisions(text: [Letter], at: Size, entries: [(Text, Entry)]) -> List<List<Span>> {
+fn divisions(text: [Letter], at: Size, entries: [(Text, Entry)]) -> List<List<StretchSpan>> {
   if at == text.size { return [[]] }
-  var found: List<List<Span>> = if text[at].is_kanji {
+  var found: List<List<StretchSpan>> = if text[at].is_kanji {
     []
   } else {
     divisions(text, at + 1, entries)
@@ -84,13 +84,16 @@ fn divisions(text: [Letter], at: Size, entries: [(Text, Entry)]) -> List<List<Sp
 
   for end in at + 1..=text.size {
     letters = text[at..end]
-    var words = List<Span>()
-    if letters.all(letter => letter.is_kanji) { words.push(Span { start: at, end, entry: none }) }
+    var words = List<StretchSpan>()
+    if letters.all(letter => letter.is_kanji) {
+      words.push(StretchSpan { start: at, end, entry: none })
+    }
+
     splits_number = [at, end].any(cut => 0 < cut < text.size and plain(text[cut - 1..=cut]) == "11")
     if letters.any(letter => letter.is_kanji) and not splits_number {
       matching = entries.reversed().filter(((matched, _)) => matched == plain(letters))
       if matching.min_by(((_, entry)) => entry.form.cost) is some((_, entry)) {
-        words.push(Span { start: at, end, entry })
+        words.push(StretchSpan { start: at, end, entry })
       }
     }
 
@@ -103,7 +106,7 @@ fn divisions(text: [Letter], at: Size, entries: [(Text, Entry)]) -> List<List<Sp
 }
 
 // The best division has the least rank.
-fn rank(words: [Span], text: [Letter]) -> (Int, Int, List<(Int, Int)>) {
+fn rank(words: [StretchSpan], text: [Letter]) -> (Int, Int, List<(Int, Int)>) {
   (
     words.filter(word => word.entry is none).sum(word => word.end - word.start),
     words.filter_map(word => word.entry).sum(entry => Int(entry.form.cost)),

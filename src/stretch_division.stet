@@ -1,6 +1,6 @@
-// Divides written text into words that the dictionary can read, by dynamic programming over its
-// prefixes. Positions count the notice's pieces.
-part proposal_proofs
+// Ctrl-F's proposal. Divides a stretch of written text into words that the dictionary can read, by
+// dynamic programming over its prefixes. Positions count the notice's pieces.
+part stretch_division_proofs
 
 import ./comparison { Key, compared, key_of }
 import ./dictionary { Dictionary, Entry }
@@ -8,9 +8,9 @@ import ./lexicon { Lexicon, compared_in }
 import ./notice { Piece }
 
 // A word, and the entry that it's read by. With no entry, it's kanji that are left over.
-pub data Span { start: Size, end: Size, entry: Entry? }
+pub data StretchSpan { start: Size, end: Size, entry: Entry? }
 
-fn Span.size(self) -> Int { @end - @start }
+fn StretchSpan.size(self) -> Int { @end - @start }
 
 fn is_lone_selector(piece: Piece) -> Bool { key_of(piece.text).is_empty() }
 
@@ -48,13 +48,13 @@ spec fn may_be_word(pieces: [Piece], start: Int, end: Int) -> Bool {
     and not parts_number(pieces, end)
 }
 
-spec fn are_in_order(words: [Span], from: Int, to: Int) -> Bool {
+spec fn are_in_order(words: [StretchSpan], from: Int, to: Int) -> Bool {
   (every word in words { from <= word.start < word.end <= to }) and every later in 0..words.size {
     every earlier in 0..later { words[earlier].end <= words[later].start }
   }
 }
 
-spec fn is_matched(word: Span, pieces: [Piece], dictionary: Dictionary) -> Bool {
+spec fn is_matched(word: StretchSpan, pieces: [Piece], dictionary: Dictionary) -> Bool {
   entry = word.entry else return true
   may_be_word(pieces, word.start, word.end)
     and dictionary.has(entry)
@@ -62,7 +62,7 @@ spec fn is_matched(word: Span, pieces: [Piece], dictionary: Dictionary) -> Bool 
 }
 
 spec fn is_division(
-  words: [Span],
+  words: [StretchSpan],
   pieces: [Piece],
   from: Int,
   to: Int,
@@ -71,31 +71,31 @@ spec fn is_division(
   are_in_order(words, from, to) and every word in words { is_matched(word, pieces, dictionary) }
 }
 
-spec fn kanji_read_by(word: Span, pieces: [Piece]) -> Int {
+spec fn kanji_read_by(word: StretchSpan, pieces: [Piece]) -> Int {
   is_read = word.entry is not none and word.start <= word.end <= pieces.size
   if is_read { kanji_in(pieces[word.start..word.end]) } else { 0 }
 }
 
-spec fn cost_of(word: Span) -> Int {
+spec fn cost_of(word: StretchSpan) -> Int {
   if word.entry is some(entry) { Int(entry.form.cost) } else { 0 }
 }
 
-spec fn kanji_read(words: [Span], pieces: [Piece]) -> Int {
+spec fn kanji_read(words: [StretchSpan], pieces: [Piece]) -> Int {
   words.sum(word => kanji_read_by(word, pieces))
 }
 
-spec fn total_cost(words: [Span]) -> Int { words.sum(word => cost_of(word)) }
+spec fn total_cost(words: [StretchSpan]) -> Int { words.sum(word => cost_of(word)) }
 
 // No other division reads more kanji, and so leaves fewer without a reading, or reads as many and
 // costs less.
 pub spec fn is_best_division(
-  words: [Span],
+  words: [StretchSpan],
   pieces: [Piece],
   from: Int,
   to: Int,
   dictionary: Dictionary,
 ) -> Bool {
-  is_division(words, pieces, from, to, dictionary) and every rival: List<Span> {
+  is_division(words, pieces, from, to, dictionary) and every rival: List<StretchSpan> {
     if is_division(rival, pieces, from, to, dictionary) {
       kanji_read(words, pieces) > kanji_read(rival, pieces)
         or (kanji_read(words, pieces) == kanji_read(rival, pieces)
@@ -113,14 +113,18 @@ fn Score.beats(self, other: Score) -> Bool {
 
 // The best division of one prefix: its score, and its last word. `left_over` is the most kanji at
 // the prefix's end that a division with that score leaves over.
-data Step { score: Score = Score {}, last: Span? = none, left_over: Size = 0 }
+data Step { score: Score = Score {}, last: StretchSpan? = none, left_over: Size = 0 }
 
 // Returns the best step for the prefix up to `end` that uses no entry for its last character.
 fn step_over(previous: Step, pieces: [Piece], end: Size) -> Step {
   if not pieces[end - 1].lacks_reading() { return Step { ..previous, left_over: 0 } }
 
   left_over = previous.left_over + 1
-  Step { score: previous.score, last: Span { start: end - left_over, end, entry: none }, left_over }
+  Step {
+    score: previous.score,
+    last: StretchSpan { start: end - left_over, end, entry: none },
+    left_over,
+  }
 }
 
 // Returns the best step for the next prefix of the text that begins at `from`. At a tie the longer
@@ -165,7 +169,7 @@ fn next_step(steps: [Step], pieces: [Piece], from: Size, lexicon: Lexicon) -> St
     entry = lexicon.cheapest(key) else continue
     before = steps[start - from].score
     score = Score { kanji: before.kanji + kanji, cost: before.cost + entry.form.cost }
-    word = Span { start, end, entry }
+    word = StretchSpan { start, end, entry }
     if score.beats(best.score) {
       best = Step { score, last: word }
     } else if score == best.score and best.last is some(rival) and word.size() >= rival.size() {
@@ -188,7 +192,12 @@ fn best_steps(pieces: [Piece], from: Size, to: Size, lexicon: Lexicon) -> List<S
 }
 
 // Returns the words from `from` up to `to`, in order. Every kanji there is in one of them.
-pub fn propose(pieces: [Piece], from: Size, to: Size, lexicon: Lexicon) -> List<Span> {
+pub fn divide_stretch(
+  pieces: [Piece],
+  from: Size,
+  to: Size,
+  lexicon: Lexicon,
+) -> List<StretchSpan> {
   require from <= to <= pieces.size
   claim are_in_order(result, from, to)
   claim every dictionary: Dictionary {
@@ -199,7 +208,7 @@ pub fn propose(pieces: [Piece], from: Size, to: Size, lexicon: Lexicon) -> List<
 
   steps = best_steps(pieces, from, to, lexicon)
   spec best = steps[to - from].score
-  var words = List<Span>(), end = to
+  var words = List<StretchSpan>(), end = to
   while steps[end - from].last is some(word) {
     invariant from <= end <= to and are_in_order(words, end, to)
     invariant every later in words { is_listed(later, pieces, lexicon) }
@@ -220,7 +229,7 @@ pub fn propose(pieces: [Piece], from: Size, to: Size, lexicon: Lexicon) -> List<
       listed_is_matched(word, pieces, from, to, lexicon, dictionary)
     }
 
-    prove every rival: List<Span> {
+    prove every rival: List<StretchSpan> {
       if is_division(rival, pieces, from, to, dictionary) {
         at_least(best, kanji_read(rival, pieces), total_cost(rival))
       }
