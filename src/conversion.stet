@@ -7,12 +7,12 @@ import ./phrase_division { PhraseSpan, divide_phrase }
 import ./romaji { Typing }
 
 // `has_moved_end` is true if she put the word's end where it is, with Shift and an arrow.
-pub data Word { reading: Kana, written: Text, has_moved_end: Bool = false }
+pub data PhraseWord { reading: Kana, written: Text, has_moved_end: Bool = false }
 
-pub spec fn readings(words: [Word]) -> [Char] { words.flat_map(word => word.reading) }
+pub spec fn readings(words: [PhraseWord]) -> [Char] { words.flat_map(word => word.reading) }
 
 // The words that are written in some other way than they were typed, as the notice keeps them.
-pub spec fn converted(words: [Word]) -> [notice.Kept] {
+pub spec fn converted(words: [PhraseWord]) -> [notice.Kept] {
   words.flat_map(word => if word.written.char_list() == word.reading {
     []
   } else {
@@ -21,7 +21,7 @@ pub spec fn converted(words: [Word]) -> [notice.Kept] {
 }
 
 // Returns what the word becomes in the notice. One that's left as it was typed is just characters.
-pub fn Word.pieces(self) -> List<Piece> {
+pub fn PhraseWord.pieces(self) -> List<Piece> {
   claim if @written != text_of(@reading) {
     result is [piece] and piece.text == @written and piece.reading == text_of(@reading)
   }
@@ -33,7 +33,7 @@ pub fn Word.pieces(self) -> List<Piece> {
   if @written == reading { notice.characters(reading) } else { [Piece { text: @written, reading }] }
 }
 
-fn word_for(span: PhraseSpan) -> Word {
+fn word_for(span: PhraseSpan) -> PhraseWord {
   claim result.reading == span.reading
   claim if span.form is some(form) {
     result.written == form.written
@@ -42,10 +42,10 @@ fn word_for(span: PhraseSpan) -> Word {
   }
 
   written = if span.form is some(form) { form.written } else { text_of(span.reading) }
-  Word { reading: span.reading, written }
+  PhraseWord { reading: span.reading, written }
 }
 
-proof fn same_readings(words: [Word], spans: [PhraseSpan]) {
+proof fn same_readings(words: [PhraseWord], spans: [PhraseSpan]) {
   require words.size == spans.size, every at, word in words { word.reading == spans[at].reading }
   claim readings(words) == spans.flat_map(span => span.reading)
 
@@ -54,7 +54,7 @@ proof fn same_readings(words: [Word], spans: [PhraseSpan]) {
   }
 }
 
-fn propose(phrase: [Char], dictionary: Dictionary) -> List<Word> {
+fn propose(phrase: [Char], dictionary: Dictionary) -> List<PhraseWord> {
   claim result == divide_phrase(phrase, dictionary).map(word_for)
   claim readings(result) == phrase and every word in result { word.reading.size > 0 }
 
@@ -67,10 +67,10 @@ fn propose(phrase: [Char], dictionary: Dictionary) -> List<Word> {
 // `typed` is what canceling goes back to, and `focus` is the word that the keys act on.
 pub type Conversion {
   pub readonly typed: Typing,
-  pub readonly words: List<Word>,
+  pub readonly words: List<PhraseWord>,
   pub readonly focus: Size,
   // The word that was reopened, whose form stays on offer even if the dictionary no longer has it.
-  original: Word? = none,
+  original: PhraseWord? = none,
 }
   // However the boundaries are moved, no kana is lost, added or reordered.
   claim readings(@words) == @typed.finished()
@@ -100,12 +100,12 @@ pub fn Conversion.reopen(piece: Piece) -> Conversion? {
 
   claim if result is some(phrase) { converted(phrase.words) == words_in([piece]) }
 
-  word = Word { reading: (try piece.reading).char_list(), written: piece.text }
+  word = PhraseWord { reading: (try piece.reading).char_list(), written: piece.text }
   proof utf8_back(piece.text, piece.reading else piece.text)
   Conversion { typed: Typing { kana: word.reading }, words: [word], focus: 0, original: word }
 }
 
-pub fn Conversion.focused(self) -> read Word { @words[@focus] }
+pub fn Conversion.focused(self) -> read PhraseWord { @words[@focus] }
 
 // Returns the kana from the start of the focused word to the end of the phrase.
 fn Conversion.kana_from_focus(self) -> Kana { @words[@focus..].flat_map(word => word.reading) }

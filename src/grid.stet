@@ -17,18 +17,18 @@ pub fn row(glyphs: [Glyph], runs: [Run], caret: Size? = none) {
     for at, glyph in glyphs {
       end = glyph.end()
       if has_uncertain_width(glyph.text) {
-        stretch(glyphs[first..=at], runs, start, end, caret)
+        element(glyphs[first..=at], runs, start, end, caret)
         (first, start) = (at + 1, end)
       }
     }
 
     // The caret may be after the last character.
-    stretch(glyphs[first..], runs, start, end + 1, caret)
+    element(glyphs[first..], runs, start, end + 1, caret)
   })
 }
 
 // Shows the columns of a row from `start` up to `end`, as one element.
-fn stretch(glyphs: [Glyph], runs: [Run], start: Size, end: Size, caret: Size?) {
+fn element(glyphs: [Glyph], runs: [Run], start: Size, end: Size, caret: Size?) {
   ui.canvas(width: :fixed(end - start), height: :fixed(1), (edit frame) => {
     for glyph in glyphs {
       text: Text = if has_uncertain_width(glyph.text) { "{glyph.text} " } else { glyph.text }

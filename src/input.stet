@@ -1,6 +1,6 @@
 // The input method: what each key does to a phrase before it's entered.
 import extra/tui { Keystroke }
-import ./conversion { Change, Conversion, Word }
+import ./conversion { Change, Conversion, PhraseWord }
 import ./dictionary { Dictionary }
 import ./kana { text_of }
 import ./notice { Kept, Piece, characters, words_in }
@@ -107,7 +107,7 @@ pub fn Input.press(edit self, stroke: Keystroke, dictionary: Dictionary) -> List
       :function(7) => {
         reading = typing.finished()
         self = Input.new()
-        return Word { written: text_of(kana.to_katakana(reading)), reading }.pieces()
+        return PhraseWord { written: text_of(kana.to_katakana(reading)), reading }.pieces()
       }
       else => return none
     }
@@ -145,7 +145,7 @@ fn Input.type_char(edit self, char: Char) -> List<Piece> {
   entered
 }
 
-fn change_for(stroke: Keystroke, focused: Word) -> Change? {
+fn change_for(stroke: Keystroke, focused: PhraseWord) -> Change? {
   match (stroke.key, stroke.mods) {
     (:left, :shift) => :shorten
     (:right, :shift) => :lengthen

@@ -49,27 +49,27 @@ pub fn easy_form(parts: [Part]) -> Text {
 }
 
 // Neighboring characters that all go as kanji do, or that all go as kana does.
-data Run { chars: List<Char>, goes_as_kanji: Bool }
+data Chunk { chars: List<Char>, goes_as_kanji: Bool }
 
-fn runs_in(written: [Char]) -> List<Run> {
-  claim result.flat_map(run => run.chars) == written
-  claim every run in result {
-    run.goes_as_kanji or every char in run.chars { not goes_as_kanji(char) }
+fn chunks_in(written: [Char]) -> List<Chunk> {
+  claim result.flat_map(chunk => chunk.chars) == written
+  claim every chunk in result {
+    chunk.goes_as_kanji or every char in chunk.chars { not goes_as_kanji(char) }
   }
 
-  var runs = List<Run>()
+  var chunks = List<Chunk>()
   for at, char in written {
-    invariant runs.flat_map(run => run.chars) == written[..at]
+    invariant chunks.flat_map(chunk => chunk.chars) == written[..at]
 
-    as_kanji = goes_as_kanji(char) or (runs.last()?.goes_as_kanji == true and is_mark(char))
-    if edit runs.last() is some(run) and run.goes_as_kanji == as_kanji {
-      run.chars.push(char)
+    as_kanji = goes_as_kanji(char) or (chunks.last()?.goes_as_kanji == true and is_mark(char))
+    if edit chunks.last() is some(chunk) and chunk.goes_as_kanji == as_kanji {
+      chunk.chars.push(char)
     } else {
-      runs.push(Run { chars: [char], goes_as_kanji: as_kanji })
+      chunks.push(Chunk { chars: [char], goes_as_kanji: as_kanji })
     }
   }
 
-  runs
+  chunks
 }
 
 // Returns kana at full width, with its voicing marks joined to it and without variation selectors.
@@ -99,11 +99,11 @@ fn has_lone_ke(written: Str) -> Bool {
     .any(katakana => katakana is ['ケ'])
 }
 
-// Whether the sizes use up the sounds, with at least one for each run of kanji, and just its own
-// for each run of kana.
+// Whether the sizes use up the sounds, with at least one for each chunk of kanji, and just its own
+// for each chunk of kana.
 spec fn fits(sizes: [Size], shown: [Kana?], sounds: [Char]) -> Bool {
-  sizes.size == shown.size and sizes.sum() == sounds.size and every at, run in shown {
-    if run is some(kana) {
+  sizes.size == shown.size and sizes.sum() == sounds.size and every at, chunk in shown {
+    if chunk is some(kana) {
       sizes[at] == kana.size and sounds[sizes[..at].sum()..].starts_with(kana)
     } else {
       sizes[at] > 0
@@ -111,19 +111,19 @@ spec fn fits(sizes: [Size], shown: [Kana?], sounds: [Char]) -> Bool {
   }
 }
 
-// Returns how many of the sounds each run takes, if each run of kanji takes as few as it can, but
-// at least one. `shown` has the sounds that each run shows, which is none for kanji.
+// Returns how many of the sounds each chunk takes, if each chunk of kanji takes as few as it can,
+// but at least one. `shown` has the sounds that each chunk shows, which is none for kanji.
 fn earliest_fit(shown: [Kana?], sounds: [Char]) -> List<Size>? {
   claim if result is some(sizes) { fits(sizes, shown, sounds) }
 
   var sizes = List<Size>(), start = 0
-  for at, run in shown {
+  for at, chunk in shown {
     invariant start <= sounds.size and fits(sizes, shown[..at], sounds[..start])
 
     rest = sounds[start..]
-    if run is some(kana) and not rest.starts_with(kana) { return none }
+    if chunk is some(kana) and not rest.starts_with(kana) { return none }
 
-    size = if run is some(kana) { kana.size } else { try kanji_size(shown[at + 1..], rest) }
+    size = if chunk is some(kana) { kana.size } else { try kanji_size(shown[at + 1..], rest) }
     sizes.push(size)
     start += size
   }
@@ -131,7 +131,7 @@ fn earliest_fit(shown: [Kana?], sounds: [Char]) -> List<Size>? {
   if start == sounds.size { sizes } else { none }
 }
 
-// Returns the fewest sounds that a run of kanji can take, if these runs come after it.
+// Returns the fewest sounds that a chunk of kanji can take, if these chunks come after it.
 fn kanji_size(later: [Kana?], sounds: [Char]) -> Size? {
   claim if result is some(size) { 1 <= size <= sounds.size }
 
@@ -148,7 +148,7 @@ fn kanji_size(later: [Kana?], sounds: [Char]) -> Size? {
 // latest, which is the earliest from the word's other end.
 fn only_fit(shown: [Kana?], sounds: [Char]) -> List<Size>? {
   earliest = try earliest_fit(shown, sounds)
-  backward = shown.reversed().map(run => run.map(kana => kana.reversed()))
+  backward = shown.reversed().map(chunk => chunk.map(kana => kana.reversed()))
   latest = (try earliest_fit(backward, sounds.reversed())).reversed()
   if earliest == latest { earliest } else { none }
 }
@@ -158,7 +158,7 @@ fn is_own_reading(written: Str, reading: Str) -> Bool {
   not written.char_list().any(is_kanji) and key_of(written) == key_of(reading)
 }
 
-// Returns the word's runs of kanji and of kana. It's left whole if it has no kana, or if its kana
+// Returns the word's chunks of kanji and of kana. It's left whole if it has no kana, or if its kana
 // doesn't settle which sounds belong to which kanji, or if it has a lone ケ.
 pub fn parts_of(written: Str, reading: Str) -> List<Part> {
   require reading.size > 0
@@ -178,21 +178,22 @@ pub fn parts_of(written: Str, reading: Str) -> List<Part> {
   whole = Part { written, reading, shows_sounds: false }
   if not written.chars.any(is_kana) or has_lone_ke(written) { return [whole] }
 
-  runs = runs_in(written.char_list())
+  chunks = chunks_in(written.char_list())
   sounds = reading.char_list()
-  shown: List<Kana?> = runs.map(run => if run.goes_as_kanji { none } else { sounds_in(run.chars) })
+  shown: List<Kana?> =
+    chunks.map(chunk => if chunk.goes_as_kanji { none } else { sounds_in(chunk.chars) })
   sizes = only_fit(shown, to_hiragana(sounds)) else return [whole]
 
   var parts = List<Part>(), start = 0
-  for at, run in runs {
+  for at, chunk in chunks {
     invariant start == sizes[..at].sum() and start <= sounds.size
-    invariant written_in(parts) == runs[..at].flat_map(done => done.chars)
+    invariant written_in(parts) == chunks[..at].flat_map(done => done.chars)
     invariant reading_in(parts) == sounds[..start]
     invariant every part in parts { is_sound(part) }
     invariant every part in parts { part.shows_sounds or not repeats_itself(part) }
 
-    (text, share) = (text_of(run.chars), text_of(sounds[start..start + sizes[at]]))
-    shows_sounds = not run.goes_as_kanji or is_own_reading(text, share)
+    (text, share) = (text_of(chunk.chars), text_of(sounds[start..start + sizes[at]]))
+    shows_sounds = not chunk.goes_as_kanji or is_own_reading(text, share)
     parts.push(Part { written: text, reading: share, shows_sounds })
     start += sizes[at]
   }

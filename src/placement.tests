@@ -94,7 +94,8 @@ test "no word of the starter dictionary has its kana read twice" {
   }
 }
 
-// Returns every way to give the reading by the ticket's words, for a word of 字, あ and イ.
+// Returns every way to give the reading for a word of 字, あ and イ, in which each kana stands for
+// its own sound and each run of kanji has at least one.
 fn every_way(written: [Char], reading: [Char]) -> List<Text> {
   first = written.first() else return if reading.is_empty() { [""] } else { [] }
   if first != '字' {

@@ -12,21 +12,21 @@ import ./stretch_division { StretchSpan, divide_stretch, is_best_division }
 
 // `start` and `end` count the notice's pieces, here and in a Stretch. `spelled` has the readings
 // that she has set for the word herself.
-pub data Word { start: Size, end: Size, reading: Kana?, spelled: List<Kana> = [] }
+pub data StretchWord { start: Size, end: Size, reading: Kana?, spelled: List<Kana> = [] }
 
-pub fn Word.written(self, pieces: [Piece]) -> Text { text_in(pieces[@start..@end]) }
+pub fn StretchWord.written(self, pieces: [Piece]) -> Text { text_in(pieces[@start..@end]) }
 
-fn Word.key(self, pieces: [Piece]) -> Key { key_in(pieces[@start..@end]) }
+fn StretchWord.key(self, pieces: [Piece]) -> Key { key_in(pieces[@start..@end]) }
 
-fn word_for(span: StretchSpan) -> Word {
-  Word { start: span.start, end: span.end, reading: span.entry?.reading }
+fn word_for(span: StretchSpan) -> StretchWord {
+  StretchWord { start: span.start, end: span.end, reading: span.entry?.reading }
 }
 
 // `focus` is the word that the keys act on.
 pub type Stretch {
   pub readonly start: Size,
   pub readonly end: Size,
-  pub readonly words: List<Word>,
+  pub readonly words: List<StretchWord>,
   pub readonly focus: Size = 0,
   // The reading that she's typing for the focused word, which is usually empty.
   pub readonly spelling: Typing = Typing {},
@@ -85,7 +85,7 @@ pub fn Stretch.open(notice: Notice, dictionary: Dictionary) -> Stretch? {
   Stretch { start, end, words: spans.map(word_for), lexicon: Frozen.of(lexicon) }
 }
 
-pub fn Stretch.focused(self) -> read Word { @words[@focus] }
+pub fn Stretch.focused(self) -> read StretchWord { @words[@focus] }
 
 // Returns the ways to read the focused word: the dictionary's, her own, and then no reading.
 pub fn Stretch.alternatives(self, pieces: [Piece]) -> List<Kana?> {
@@ -178,7 +178,7 @@ pub fn Stretch.use_entry(edit self, entry: Entry, pieces: [Piece], dictionary: D
     @words[at]
       == if at == @focus
           and compared(entry.form.written) == compared_in(pieces[word.start..word.end]) {
-            Word { ..word, reading: entry.reading }
+            StretchWord { ..word, reading: entry.reading }
           } else {
             word
           }
