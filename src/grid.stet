@@ -1,16 +1,21 @@
 // Shows text in the columns that layout gives it, whether the terminal draws signs such as ※ wide
-// or narrow.
-//
-// A sign is sent with a blank after it. A narrow terminal shows that in the sign's second column,
-// and a wide one spills it into a third. So a sign always ends its element: there term_ui tells the
-// terminal which column comes next, and what follows is written over any spill. It does that only
-// between elements, and not for a frame that's put inside a canvas.
+// or narrow. sign_drawing says how a sign is sent, and why its blank may spill.
 import unicode
 import extra/term_ui as ui
 import extra/tui { Run, Style }
-import ./layout { Glyph, Layout, Spot, has_uncertain_width }
+import ./layout { Glyph, Layout, Spot }
+import ./sign_drawing { has_uncertain_width, sign_columns, spill_columns, with_any_blank }
+
+// Returns how many of a row's columns text may fill, if it may end in a sign. The last is kept
+// spare, since a spill at the edge of the screen would land on the sign itself and erase it. The
+// caret stands there too, after a full row.
+pub fn usable_columns(columns: Size) -> Size { max(columns - spill_columns, 0) }
 
 // Shows one row of a layout of the runs, and the caret if it's given a column.
+//
+// A sign always ends its element: there term_ui tells the terminal which column comes next, and
+// what follows is written over any spill. It doesn't do that for a frame that's put inside a
+// canvas.
 pub fn row(glyphs: [Glyph], runs: [Run], caret: Size? = none) {
   ui.row(height: :fixed(1), () => {
     var first = 0, start = 0, end = 0
@@ -31,8 +36,7 @@ pub fn row(glyphs: [Glyph], runs: [Run], caret: Size? = none) {
 fn element(glyphs: [Glyph], runs: [Run], start: Size, end: Size, caret: Size?) {
   ui.canvas(width: :fixed(end - start), height: :fixed(1), (edit frame) => {
     for glyph in glyphs {
-      text: Text = if has_uncertain_width(glyph.text) { "{glyph.text} " } else { glyph.text }
-      frame.put(glyph.spot.column - start, 0, text, runs[glyph.piece].style)
+      frame.put(glyph.spot.column - start, 0, with_any_blank(glyph.text), runs[glyph.piece].style)
     }
 
     if caret is some(column) and start <= column < end { frame.cursor = (column - start, 0) }
@@ -51,18 +55,19 @@ pub fn line(runs: [Run], columns: Size) {
 
 // Shows as much of the first row as leaves room for an ellipsis, and then that.
 fn cut_row(glyphs: [Glyph], runs: [Run], columns: Size) {
-  // The ellipsis is a sign too, so it needs two columns and one to spill into.
-  var kept = glyphs.filter(glyph => glyph.spot.row == 0 and glyph.end() + 3 <= columns)
+  // The ellipsis is a sign too.
+  room = usable_columns(columns) - sign_columns
+  var kept = glyphs.filter(glyph => glyph.spot.row == 0 and glyph.end() <= room)
   spot = Spot { column: kept.last()?.end() else 0, row: 0 }
   piece = glyphs.get(kept.size)?.piece else runs.size - 1
-  kept.push(Glyph { text: "…", width: 2, spot, piece })
+  kept.push(Glyph { text: "…", width: sign_columns, spot, piece })
   row(kept, runs)
 }
 
-// At the edge of the screen, a spill would land on the sign itself and erase it.
+// With no caret in the row, anything but a sign may take the spare column.
 fn fits(glyph: Glyph, columns: Size) -> Bool {
-  spill = if has_uncertain_width(glyph.text) { 1 } else { 0 }
-  glyph.spot.row == 0 and glyph.end() + spill <= columns
+  room = if has_uncertain_width(glyph.text) { usable_columns(columns) } else { columns }
+  glyph.spot.row == 0 and glyph.end() <= room
 }
 
 // Takes the place of `ui.label`.
@@ -76,12 +81,12 @@ pub type Paragraph { lines: List<Text>, style: Style, columns: Size, has_signs: 
 
 pub fn Paragraph.new(text: Str, style: Style, columns: Size) -> Paragraph {
   has_signs = unicode.graphemes(text).any(has_uncertain_width)
-  lines = if has_signs { wrap_anywhere(text, columns - 1) } else { wrap_words(text, columns) }
+  lines = if has_signs { wrap_anywhere(text, columns) } else { wrap_words(text, columns) }
   Paragraph { lines, style, columns, has_signs }
 }
 
-fn wrap_anywhere(text: Str, columns: Int) -> List<Text> {
-  Layout.new([text], columns).glyphs
+fn wrap_anywhere(text: Str, columns: Size) -> List<Text> {
+  Layout.new([text], usable_columns(columns)).glyphs
     .chunks_by(glyph => glyph.spot.row)
     .map(glyphs => glyphs.map(glyph => glyph.text[..]).join(""))
 }

@@ -1,6 +1,7 @@
 // Places text on the terminal's grid of cells, and says where the caret goes.
 import unicode
 import extra/tui
+import ./sign_drawing { has_uncertain_width, sign_columns, without_selectors }
 
 pub data Spot { column: Size, row: Size }
 
@@ -68,19 +69,6 @@ pub spec fn is_inside(spot: Spot, glyph: Glyph) -> Bool {
   spot.row == glyph.spot.row and glyph.spot.column < spot.column < glyph.spot.column + glyph.width
 }
 
-// Signs such as ※ and ① take one column on some terminals, and two on those set up for Japanese.
-// They're always given two, so that the caret is right on both.
-pub fn has_uncertain_width(grapheme: Str) -> Bool {
-  is_half_width_kana = grapheme.decode_char(0) is some(('｡'..='ﾟ', _))
-  not grapheme.is_ascii() and not is_half_width_kana and tui.display_width(grapheme) == 1
-}
-
-// After a sign with a variation selector, tui moves to the sign's second column to write the blank,
-// and on a wide terminal that erases the sign.
-fn without_selectors(sign: Str) -> Text {
-  Text.from_chars(sign.chars.filter(c => c is not '\u{fe00}'..='\u{fe0f}'))
-}
-
 // Returns what's drawn for a character, and its width. An invisible one is drawn as the mark that
 // printers use for a missing character, so that it can be seen and deleted.
 fn appearance(grapheme: Str) -> (Text, Size) {
@@ -93,7 +81,7 @@ fn appearance(grapheme: Str) -> (Text, Size) {
   }
 
   if grapheme == "\n" { return ("", 0) }
-  if has_uncertain_width(grapheme) { return (without_selectors(grapheme), 2) }
+  if has_uncertain_width(grapheme) { return (without_selectors(grapheme), sign_columns) }
   width = tui.display_width(grapheme)
   if width == 0 { ("〓", 2) } else { (grapheme, width) }
 }

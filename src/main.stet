@@ -10,7 +10,7 @@ import extra/term_ui as ui
 import ./app { App }
 import ./files { Files }
 import ./labels { Language }
-import ./sign_output { SignOutput }
+import ./sign_drawing { SignOutput }
 
 // Files are only ever written whole, and none is removed or renamed.
 claim never uses files except [

@@ -168,7 +168,7 @@ fn show_text(
 ) -> Window {
   (phrase, before_caret) = phrase_runs(input)
   for at, run in take phrase { runs.insert(caret + at, run) }
-  (columns, rows) = (max(size.0 - 1, 0), size.1)
+  (columns, rows) = (grid.usable_columns(size.0), size.1)
   placed = Layout.new(runs.map(run => run.text), columns)
   at_caret = caret + before_caret
   spot = placed.spot_of(at_caret)

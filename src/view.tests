@@ -6,7 +6,7 @@ import ./keyboard {
   backspace, ctrl_a, ctrl_f, ctrl_p, ctrl_r, ctrl_t, delete, down, escape, events, home, left,
   page_down, page_up, paste, right, shift_left, shift_right, up,
 }
-import ./sign_output
+import ./sign_drawing
 import ./terminals { Emulator, Signs, red_text }
 
 fn render(edit editor: Editor, size: (Int, Int), language: Language = :japanese) -> Frame {
@@ -198,7 +198,7 @@ fn Monitor.draw(edit self, edit editor: Editor, title: Str, save_error: Text? = 
     show(edit editor, title, :english, save_error)
   })
 
-  @emulator.receive(sign_output.mended(@display.draw(frame)))
+  @emulator.receive(sign_drawing.mended(@display.draw(frame)))
   expect @emulator.rows().join("\n") == frame.text().lines().join("\n")
   expect @emulator.caret() == frame.cursor
 }
@@ -364,7 +364,7 @@ test "on any small screen, both kinds of terminal show each message whole or mar
       })
 
       var display = tui.Display.new(tui.Modes {})
-      output = sign_output.mended(display.draw(frame))
+      output = sign_drawing.mended(display.draw(frame))
       for signs in Signs.all {
         var emulator = Emulator.new(signs, columns, rows)
         emulator.receive(output)
