@@ -4,7 +4,9 @@ import unicode
 import extra/term_ui as ui
 import extra/tui { Run, Style }
 import ./layout { Glyph, Layout, Spot }
-import ./sign_drawing { has_uncertain_width, sign_columns, spill_columns, with_any_blank }
+import ./sign_drawing {
+  has_signs, has_uncertain_width, sign_columns, spill_columns, with_any_blank,
+}
 
 // Returns how many of a row's columns text may fill, if it may end in a sign. The last is kept
 // spare, since a spill at the edge of the screen would land on the sign itself and erase it. The
@@ -75,15 +77,23 @@ pub fn label(text: Str, style: Style = Style {}) {
   ui.with_size(height: :fixed(1), (columns, _) => line([Run { text, style }], columns))
 }
 
-// Takes the place of `ui.text`. That can't wrap signs, and if it's cut, its ellipsis is in the last
-// column, where a wide terminal has no room for it.
-pub type Paragraph { lines: List<Text>, style: Style, columns: Size, has_signs: Bool }
+// The library wraps between words, but can't measure signs. So layout wraps any text that has one,
+// which it does anywhere. A row is drawn by whichever of them measured it.
+type Wrapping = between_words | anywhere
+
+// Takes the place of `ui.text`. If that's cut, its ellipsis is in the last column, where a wide
+// terminal has no room for it.
+pub type Paragraph { lines: List<Text>, style: Style, columns: Size, wrapping: Wrapping }
 
 pub fn Paragraph.new(text: Str, style: Style, columns: Size) -> Paragraph {
-  has_signs = unicode.graphemes(text).any(has_uncertain_width)
-  lines = if has_signs { wrap_anywhere(text, columns) } else { wrap_words(text, columns) }
-  Paragraph { lines, style, columns, has_signs }
+  if has_signs(text) {
+    Paragraph { lines: wrap_anywhere(text, columns), style, columns, wrapping: :anywhere }
+  } else {
+    Paragraph { lines: wrap_words(text, columns), style, columns, wrapping: :between_words }
+  }
 }
+
+pub fn Paragraph.rows(self) -> Size { @lines.size }
 
 fn wrap_anywhere(text: Str, columns: Size) -> List<Text> {
   Layout.new([text], usable_columns(columns)).glyphs
@@ -103,24 +113,10 @@ pub fn Paragraph.show(self, rows: Size) {
     runs = [Run { text, style: @style }]
     if at + 1 == rows and rows < @lines.size {
       cut_row(Layout.new([text], @columns).glyphs, runs, @columns)
-    } else if @has_signs {
+    } else if @wrapping is :anywhere {
       row(Layout.new([text], @columns).glyphs, runs)
     } else {
       ui.label(text, @style)
     }
   }
-}
-
-// Returns how many of the rows each paragraph gets. If they don't all fit, those with signs are
-// shortened, or all of them if that isn't enough. Each keeps one row, as far as the rows go.
-pub fn share_rows(paragraphs: [Paragraph], rows: Size) -> List<Size> {
-  shortens_all =
-    paragraphs.sum(paragraph => if paragraph.has_signs { 1 } else { paragraph.lines.size }) > rows
-  constraints = paragraphs.map(paragraph => tui.Constraint {
-    basis: paragraph.lines.size,
-    min_size: 1,
-    shrink: if paragraph.has_signs or shortens_all { 1 } else { 0 },
-  })
-
-  tui.split(constraints, rows).map(segment => segment.size)
 }

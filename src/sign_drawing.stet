@@ -22,6 +22,8 @@ pub fn has_uncertain_width(grapheme: Str) -> Bool {
   not grapheme.is_ascii() and not is_half_width_kana and tui.display_width(grapheme) == 1
 }
 
+pub fn has_signs(text: Str) -> Bool { unicode.graphemes(text).any(has_uncertain_width) }
+
 // Returns what's put in the frame for a character.
 pub fn with_any_blank(grapheme: Str) -> Text {
   if has_uncertain_width(grapheme) { "{grapheme} " } else { grapheme }

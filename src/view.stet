@@ -1,22 +1,19 @@
 // Draws the editor. Any text that may have a sign such as ※ in it has to be shown by grid.
 import extra/term_ui as ui
 import extra/tui { Run, Style }
-import ./conversion { Conversion }
-import ./dictionary { Dictionary }
 import ./editor { Editor, Window }
 import ./entry_form { EntryForm, Field }
-import ./grid { Paragraph }
+import ./footer { Footer }
+import ./grid
 import ./input { Input }
 import ./kana { text_of }
-import ./labels { Label, Language, Message }
+import ./labels { Language, Message }
 import ./layout { Layout }
-import ./notice { Piece }
 import ./stretch { Stretch }
+import ./styles { highlighted, muted, underlined }
 
-const highlighted = Style { reverse: true }
-const underlined = Style { underline: true }
-const alarming = Style { color: :red, bold: true }
-const muted = Style { dim: true }
+// The screen and the form each have a title.
+const title_rows = 1
 
 pub fn show(
   edit editor: Editor,
@@ -31,35 +28,15 @@ pub fn show(
   // The rows are shared out here, since the library marks what overflows with an ellipsis of its
   // own.
   ui.with_size((columns, rows) => {
-    var footer = List<Paragraph>()
-    if save_error is some(reason) {
-      footer.push(Paragraph("{language.say(:not_saved)}: {reason}", alarming, columns))
-    }
-
-    if warning is some(message) {
-      footer.push(Paragraph(language.tell(message), Style { color: :red }, columns))
-    }
-
-    // With no message, a blank keeps the status row's place.
-    status_at = footer.size
-    status: Text = if editor.message is some(message) { language.tell(message) } else { " " }
-    footer.push(Paragraph(status, Style { bold: true }, columns))
-    footer.push(Paragraph(language.say(help_for(editor)), muted, columns))
-
-    form_rows = if editor.form is none { 0 } else { 1 + Field.all.size }
-    room = max(rows - 1 - form_rows, 0)
-    heights = grid.share_rows(footer, room)
+    form_rows = if editor.form is none { 0 } else { title_rows + Field.all.size }
+    room = max(rows - title_rows - form_rows, 0)
+    var footer = Footer(editor, language, save_error, warning, columns)
+    footer.fit_into(room)
 
     show_title(editor, title)
-    editor.window = show_notice(editor, (columns, room - heights.sum()))
+    editor.window = show_notice(editor, (columns, room - footer.rows()))
     if editor.form is some(form) { show_form(form, language) }
-    for at, paragraph in footer {
-      if at == status_at and editor.message is none and heights[at] > 0 {
-        show_status(editor, language)
-      } else {
-        paragraph.show(heights[at])
-      }
-    }
+    footer.show(editor, language)
   })
 }
 
@@ -180,64 +157,4 @@ fn show_text(
   }
 
   Window { columns, rows, top: first_row }
-}
-
-fn show_status(editor: Editor, language: Language) {
-  if editor.active_input() is :converting(phrase) {
-    show_forms(phrase, editor.dictionary.value)
-  } else if editor.stretch is some(stretch) {
-    show_readings(stretch, editor.notice.pieces, language)
-  } else if editor.notice.before_caret() is some(piece) and piece.reading is some(reading) {
-    grid.label("{piece.text}（{reading}）", Style { color: :cyan })
-  } else {
-    ui.label("")
-  }
-}
-
-fn show_forms(phrase: Conversion, dictionary: Dictionary) {
-  forms = phrase.alternatives(dictionary)
-  chosen = forms.find(phrase.focused().written) else panic("a word's own form is always on offer")
-  show_alternatives(text_of(phrase.focused().reading), forms, chosen)
-}
-
-fn show_readings(stretch: Stretch, pieces: [Piece], language: Language) {
-  word = stretch.focused()
-  readings = stretch.alternatives(pieces)
-  chosen = readings.find(word.reading) else panic("a word's own reading is always on offer")
-  labels = readings.map(reading => text_of(reading else return language.say(:no_reading)))
-  show_alternatives(word.written(pieces), labels, chosen)
-}
-
-fn show_alternatives(word: Str, forms: [Text], chosen: Size) {
-  ui.with_size(height: :fixed(1), (columns, _) => {
-    grid.line(alternative_runs(word, forms, chosen, columns), columns)
-  })
-}
-
-// Returns the focused word, and the page of its alternatives that has the chosen one.
-fn alternative_runs(word: Str, forms: [Text], chosen: Size, columns: Size) -> List<Run> {
-  heading = Run { text: "{word} {chosen + 1}/{forms.size} ", style: Style { color: :cyan } }
-  var page: List<Run> = [heading]
-  for at, form in forms {
-    run = Run { text: " {form} ", style: Style { reverse: at == chosen } }
-    if page.sum(shown => layout.width_of(shown.text)) + layout.width_of(run.text) > columns {
-      if at > chosen { break }
-      page.truncate(1)
-    }
-
-    page.push(run)
-  }
-
-  page
-}
-
-fn help_for(editor: Editor) -> Label {
-  input = editor.active_input()
-  if editor.stretch is not none and editor.form is none {
-    return if input.has_phrase() { :spelling_help } else { :stretch_help }
-  }
-
-  if input is :converting(_) { return :converting_help }
-  if input.has_phrase() { return :typing_help }
-  if editor.form is none { :idle_help } else { :form_help }
 }
