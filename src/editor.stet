@@ -1,4 +1,6 @@
 // The editor's state, and what each key does to it. Nothing here draws or uses a file.
+part editor_rules
+
 import extra/tui { Keystroke }
 import ./char_kinds { is_selector }
 import ./conversion { Conversion, readings }
@@ -39,43 +41,6 @@ pub fn Editor.new(take pieces: List<Piece>, take dictionary: Dictionary) -> Edit
   Editor { notice: Notice.new(pieces), dictionary: Frozen.of(dictionary) }
 }
 
-// All her converted words with their readings, in order, whether or not they've been entered yet.
-pub spec fn Editor.words(self) -> [Kept] {
-  words_in(@notice.pieces[..@notice.caret])
-    + @input.words()
-    + words_in(@notice.pieces[@notice.caret..])
-}
-
-// Whether `after` is `before`, or is `before` without one word.
-spec fn loses_at_most_one(before: [Kept], after: [Kept]) -> Bool {
-  after == before or any at in 0..before.size { after == before.without(at) }
-}
-
-proof fn a_piece_is_at_most_one_word(pieces: [Piece], at: Int) {
-  claim if 0 <= at < pieces.size {
-    loses_at_most_one(words_in(pieces), words_in(pieces[..at] + pieces[at + 1..]))
-  }
-
-  if 0 <= at < pieces.size {
-    (before, after) = (words_in(pieces[..at]), words_in(pieces[at + 1..]))
-    prove pieces == pieces[..at] + [pieces[at]] + pieces[at + 1..]
-    if words_in([pieces[at]]) != [] {
-      prove words_in(pieces).without(before.size) == before + after
-    }
-  }
-}
-
-// Whether the key converts the phrase, or changes or cancels its conversion.
-spec fn reworks(stroke: Keystroke, input: Input) -> Bool {
-  stroke.mods is :plain | :shift and match input {
-    :typing(typing) => not typing.is_empty() and stroke.key is :char(' ') | :function(7)
-    :converting(_) => cancels(stroke)
-      or stroke.key is :char(' ') | :up | :down | :function(6 | 7)
-      or (stroke.key is :left | :right and stroke.mods is :shift)
-    :letters => false
-  }
-}
-
 // Returns the notice as it would be if the phrase that's being typed were accepted.
 pub fn Editor.with_phrase(self) -> Notice {
   claim result.pieces
@@ -99,123 +64,26 @@ pub fn Editor.shown_text(self, piece: Piece) -> Text {
   if @shows_readings { piece.easy() } else { piece.text }
 }
 
-// Whether the event is this key, and is meant for a stretch and not for its form or its spelling.
-spec fn Editor.closes_stretch(self, event: tui.Event, key: tui.Key) -> Bool {
-  @form is none
-    and @stretch is some(stretch)
-    and Keystroke.from_event(event) is some(stroke)
-    and stretch.is_closed_by(stroke, key)
-}
-
-// Whether `after` has the same text as `before`, and differs only inside the stretch, where there
-// was no converted word.
-spec fn only_gains_readings(before: Notice, after: Notice, stretch: Stretch) -> Bool {
-  plain_text(after.pieces) == plain_text(before.pieces)
-    and stretch.start <= stretch.end <= before.pieces.size
-    and stretch.start <= after.caret
-    and after.pieces[..stretch.start] == before.pieces[..stretch.start]
-    and after.pieces[after.caret..] == before.pieces[stretch.end..]
-    and every piece in before.pieces[stretch.start..stretch.end] { piece.reading is none }
-}
-
+// editor_rules.stet spells out the rules that this claims.
 pub fn Editor.handle(edit self, event: tui.Event) -> Request? {
-  // Accepting, reopening, typing on, pasting and moving keep every word with its reading. In a
-  // conversion the caret is inside the phrase, so no key removes a word there.
-  claim if old @form is none and Keystroke.from_event(event) is some(stroke) {
-    if old @stretch is some(stretch) {
-      @words() == (old self).words() or only_gains_readings(old @notice, @notice, stretch)
-    } else if reworks(stroke, old @input) {
-      (@notice == old @notice and (@input is :converting(_) or cancels(stroke)))
-        or (stroke.key is :function(7) and old @input is :typing(_))
-    } else if stroke.key is :backspace | :delete and old @input is not :converting(_) {
-      loses_at_most_one((old self).words(), @words())
-    } else {
-      @words() == (old self).words()
-    }
-  } else {
-    @words() == (old self).words()
-  }
-
-  // Space makes the first proposal from her dictionary, and Enter puts the phrase at the caret.
-  claim if old @form is none
-      and old @stretch is none
-      and (old @input).has_phrase()
-      and event is :key(key, :plain) {
-    if key is :enter {
-      @notice == (old self).with_phrase() and not @input.has_phrase()
-    } else if key is :char(' ') and old @input is :typing(typing) {
-      @input == :converting(Conversion.new(typing, @dictionary.value))
-    }
-  }
-
-  // Ctrl-F accepts the phrase, and opens the best proposal if any kanji lacks a reading. No other
-  // key opens a stretch, and no phrase begins while one is open.
-  claim if old @stretch is none {
-    if old @form is none and event is :key(:char('f'), :ctrl) {
-      @notice == (old self).with_phrase()
-        and not @input.has_phrase()
-        and (@stretch is not none) == @notice.pieces.any(piece => piece.lacks_reading())
-        and if @stretch is some(stretch) { stretch.is_proposal(@notice.pieces, @dictionary.value) }
-    } else {
-      @stretch is none
-    }
-  }
-
-  // Until she accepts a stretch, the notice and its caret stay just as they were, even at Esc.
-  claim if old @stretch is some(before) {
-    @input == old @input
-      and if (old self).closes_stretch(event, :enter) {
-        @stretch is none and only_gains_readings(old @notice, @notice, before)
-      } else {
-        @notice == old @notice
-          and if (old self).closes_stretch(event, :escape) {
-            @stretch is none
-          } else {
-            @stretch is some(after) and after.start == before.start and after.end == before.end
-          }
-      }
-  }
-
+  // No key loses a converted word unasked, changes the dictionary, or offers it a bad entry.
+  claim keeps_her_words(old self, event, self)
   claim identical(@dictionary, old @dictionary)
   claim if result is some(:add_entry(entry)) { dictionary_file.is_valid(entry) }
 
-  // F7 enters its word at once, with the kana that was being typed as its reading.
-  claim if old @input is :typing(typing) and event is :key(:function(7), _) {
-    old @notice.caret <= @notice.caret
-      and @notice.pieces[..old @notice.caret] + @notice.pieces[@notice.caret..]
-        == old @notice.pieces
-      and every word in words_in(@notice.pieces[old @notice.caret..@notice.caret]) {
-        word.reading == typing.finished()
-      }
-  }
+  // In a phrase and its conversion:
+  claim space_converts_and_enter_accepts(old self, event, self)
+  claim f7_keeps_the_reading(old self, event, self)
+  claim remembers_what_was_typed(old self, event, self)
+  claim canceling_restores(old self, event, self, result)
+  claim delete_is_ignored(old self, event, self, result)
 
-  // A conversion holds on to what was typed, or to the reading of the word that it reopened.
-  claim keeps_typed(old @input, @input)
-    or (event is :key(:char('r'), :ctrl)
-      and not (old @input).has_phrase()
-      and (old @notice).before_caret() is some(piece)
-      and Conversion.reopen(piece) is some(phrase)
-      and @input == :converting(phrase))
-  claim if old @form is some(before) {
-    @input == old @input
-      and @notice == old @notice
-      and if @form is some(after) { keeps_typed(before.input, after.input) }
-  }
+  // In the form:
+  claim form_takes_the_keys(old self, self)
 
-  // Canceling gives back what was typed, in the notice or in the form, and changes nothing else.
-  claim if Keystroke.from_event(event) is some(stroke)
-      and cancels(stroke)
-      and (old self).active_input() is :converting(phrase) {
-    @active_input() == :typing(phrase.typed)
-      and @notice == old @notice
-      and @form?.values == (old @form)?.values
-      and result is none
-  }
-
-  // Delete leaves any conversion as it is, in the notice or in the form.
-  claim if event is :key(:delete, _) and (old self).active_input() is :converting(_) {
-    @notice == old @notice and @input == old @input and @form == old @form and result is none
-  }
+  // In a stretch:
+  claim only_ctrl_f_opens_stretch(old self, event, self)
+  claim stretch_only_adds_readings(old self, event, self)
 
   if event is :paste(text) { @paste(text) }
   stroke = try Keystroke.from_event(event)
@@ -366,6 +234,20 @@ fn Editor.reconvert(edit self) {
   prove @input.words() == words_in([piece])
   prove @notice.pieces[..@notice.caret] == @notice.pieces[..@notice.caret - 1] + [piece]
   @notice.backspace()
+}
+
+proof fn a_piece_is_at_most_one_word(pieces: [Piece], at: Int) {
+  claim if 0 <= at < pieces.size {
+    loses_at_most_one(words_in(pieces), words_in(pieces[..at] + pieces[at + 1..]))
+  }
+
+  if 0 <= at < pieces.size {
+    (before, after) = (words_in(pieces[..at]), words_in(pieces[at + 1..]))
+    prove pieces == pieces[..at] + [pieces[at]] + pieces[at + 1..]
+    if words_in([pieces[at]]) != [] {
+      prove words_in(pieces).without(before.size) == before + after
+    }
+  }
 }
 
 // Handles a key that the input method has no use for, which accepts any phrase first.

@@ -62,16 +62,12 @@ pub fn Input.switch_script(edit self) -> List<Piece> {
 // Returns what the key enters, which is often nothing, or none if it isn't an input method's key.
 pub fn Input.press(edit self, stroke: Keystroke, dictionary: Dictionary) -> List<Piece>? {
   // A conversion starts from what was typed, holds on to that, and gives it back at Esc.
-  claim if old self is :typing(before) and self is :converting(after) { after.typed == before }
-  claim if old self is :converting(before) and self is :converting(after) {
-    after.typed == before.typed
-  }
-
+  claim keeps_typed(old self, self)
   claim if old self is :converting(before) and cancels(stroke) {
     self == :typing(before.typed) and result is some([])
   }
 
-  claim keeps_typed(old self, self)
+  // A key that it has no use for changes nothing.
   claim if result is none { self == old self }
 
   // Nothing is entered while a conversion is open, and a key that ends one without canceling it
