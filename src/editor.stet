@@ -20,26 +20,30 @@ pub type Request = save | export | add_entry(Entry) | quit
 // The part of the screen that shows the notice. `top` is the first of its rows that's in view.
 pub data Window { columns: Size = 80, rows: Size = 20, top: Size = 0 }
 
-pub data Editor {
-  notice: Notice,
+pub type Editor {
+  pub readonly notice: Notice,
   // The editor is copied for each key, and a dictionary may be large.
-  dictionary: Frozen<Dictionary>,
-  input: Input = Input.new(),
+  pub dictionary: Frozen<Dictionary>,
+  pub input: Input = Input.new(),
   // While this is open there's no phrase, and the notice and its caret stay as they are.
-  stretch: Stretch? = none,
+  pub readonly stretch: Stretch? = none,
   // While this is open it takes the keys, and the stretch or the phrase in `input` waits.
-  form: EntryForm? = none,
-  window: Window = Window {},
-  shows_readings: Bool = false,
+  pub form: EntryForm? = none,
+  pub window: Window = Window {},
+  pub shows_readings: Bool = false,
   // This is shown until the next key.
-  message: Message? = none,
+  pub message: Message? = none,
   // The column that a run of moves up and down began in.
-  goal_column: Size? = none,
+  pub goal_column: Size? = none,
 }
+  // So accepting a stretch replaces no converted word.
+  claim if @stretch is some(stretch) { stretch.has_no_converted_word(@notice.pieces) }
 
 pub fn Editor.new(take pieces: List<Piece>, take dictionary: Dictionary) -> Editor {
   Editor { notice: Notice.new(pieces), dictionary: Frozen.of(dictionary) }
 }
+
+pub spec fn Editor.with_window(self, window: Window) -> Editor { Editor { ..self, window } }
 
 // Returns the notice as it would be if the phrase that's being typed were accepted.
 pub fn Editor.with_phrase(self) -> Notice {
@@ -123,6 +127,7 @@ fn Editor.paste(edit self, text: Str) {
 }
 
 fn Editor.enter(edit self, pieces: [Piece]) {
+  proved require @stretch is none
   claim @notice.pieces[..@notice.caret] == (old @notice).pieces[..old @notice.caret] + pieces
   claim @notice.pieces[@notice.caret..] == (old @notice).pieces[old @notice.caret..]
 
@@ -131,6 +136,7 @@ fn Editor.enter(edit self, pieces: [Piece]) {
 }
 
 fn Editor.enter_selector(edit self, selector: Char) {
+  proved require @stretch is none
   claim @words() == (old self).words()
 
   @enter(@input.accept())
@@ -152,6 +158,8 @@ fn Editor.press_in_form(edit self, stroke: Keystroke) -> Request? {
 }
 
 fn Editor.open_stretch(edit self) {
+  proved require @stretch is none
+
   @enter(@input.accept())
   @stretch = Stretch.open(@notice, @dictionary.value)
   if @stretch is none { @message = Message { label: :no_gaps } }
@@ -226,6 +234,7 @@ pub fn Editor.learn(edit self, entry: Entry) {
 
 // Reopens the word before the caret, with the reading that it was entered with.
 fn Editor.reconvert(edit self) {
+  proved require @stretch is none
   claim @words() == (old self).words()
 
   if @input.has_phrase() { return }
@@ -252,6 +261,7 @@ proof fn a_piece_is_at_most_one_word(pieces: [Piece], at: Int) {
 
 // Handles a key that the input method has no use for, which accepts any phrase first.
 fn Editor.edit_notice(edit self, key: tui.Key) {
+  proved require @stretch is none
   claim if key is :backspace | :delete {
     loses_at_most_one((old self).words(), @words())
   } else {
@@ -286,6 +296,7 @@ fn Editor.edit_notice(edit self, key: tui.Key) {
 }
 
 fn Editor.move_rows(edit self, direction: Direction, rows: Size, goal: Size?) {
+  proved require @stretch is none
   claim @notice.pieces == old @notice.pieces
 
   layout = Layout.new(@notice.pieces.map(piece => @shown_text(piece)), @window.columns)

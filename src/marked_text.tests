@@ -105,7 +105,8 @@ test "rows are hidden above only if the rest fill the window, and none if all fi
     shown = render(edit editor, (40, 8 + Int(height) % 6)).text().lines().map(row => "{row}")
     if editor.form is not none { continue }
 
-    var unscrolled = Editor { ..editor, window: Window {} }
+    var unscrolled = copy editor
+    unscrolled.window = Window {}
     tall = render(edit unscrolled, (40, 80))
     all_rows = tall.text().lines()[1..=unscrolled.window.rows].map(row => "{row}")
     (_, caret_row) = tall.cursor else panic("the caret is hidden")

@@ -138,7 +138,8 @@ pub fn Notice.insert(edit self, added: [Piece]) {
 
 // Replaces characters that have no readings, and leaves the caret after what takes their place.
 pub fn Notice.replace(edit self, start: Size, end: Size, added: [Piece]) {
-  require start <= end <= @pieces.size, @pieces[start..end].all(piece => piece.reading is none)
+  require start <= end <= @pieces.size
+  proved require every piece in @pieces[start..end] { piece.reading is none }
   claim @pieces == (old @pieces)[..start] + added + (old @pieces)[end..]
   claim @caret == start + added.size
 

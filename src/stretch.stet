@@ -64,14 +64,16 @@ fn bounds_around(pieces: [Piece], kanji: Size) -> (Size, Size) {
   (start, end)
 }
 
+pub spec fn Stretch.has_no_converted_word(self, pieces: [Piece]) -> Bool {
+  @start <= @end <= pieces.size and every piece in pieces[@start..@end] { piece.reading is none }
+}
+
 // Whether it's a stretch of these pieces with no converted word, and its words are the best there
 // are.
 pub spec fn Stretch.is_proposal(self, pieces: [Piece], dictionary: Dictionary) -> Bool {
-  @start <= @end <= pieces.size
-    and (every piece in pieces[@start..@end] { piece.reading is none })
-    and any spans: List<StretchSpan> {
-      is_best_division(spans, pieces, @start, @end, dictionary) and @words == spans.map(word_for)
-    }
+  @has_no_converted_word(pieces) and any spans: List<StretchSpan> {
+    is_best_division(spans, pieces, @start, @end, dictionary) and @words == spans.map(word_for)
+  }
 }
 
 // Returns the next stretch with its proposal, or none if no kanji lacks a reading.

@@ -21,7 +21,7 @@ pub fn show(
   warning: Message? = none,
 ) {
   // Drawing changes nothing that's saved or exported.
-  claim identical(editor, Editor { ..old editor, window: editor.window })
+  claim identical(editor, (old editor).with_window(editor.window))
 
   // The rows are shared out here, since the library marks what overflows with an ellipsis of its
   // own.
