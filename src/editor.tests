@@ -8,6 +8,8 @@ import ./romaji { Typing }
 
 fn easy(keys: Str) -> Text { after_typing(keys).notice.easy() }
 
+// Moving and editing in the notice.
+
 test "the caret steps over a converted word, and Backspace removes all of it" {
   expect easy("kouen \r{left}no\r") == "の公園（こうえん）"
   expect easy("shinonomekouen \r{backspace}") == "東雲（しののめ）"
@@ -23,6 +25,12 @@ test "moving through a short line keeps the column" {
   expect easy("{paste("あいう\n\nあいう")}{left}{up}{up}{down}{down}1\r") == "あいう\n\nあい1う"
 }
 
+test "Page Up and Page Down move by the window's rows" {
+  lines = paste("あ\n".repeat(50))
+  expect after_typing("{lines}{page_up}{page_up}").notice.caret == 2 * 10
+  expect after_typing("{lines}{page_up}{page_up}{page_down}").notice.caret == 2 * 30
+}
+
 test "Ctrl-T switches to letters and back" {
   expect easy("a{ctrl_t}a@b.jp {ctrl_t}a\r") == "あa@b.jp あ"
 }
@@ -31,32 +39,8 @@ test "a paste goes after the phrase that was being typed" {
   expect easy("kouen {paste("前")}") == "公園（こうえん）前"
 }
 
-test "Ctrl-R reopens a word with its own reading" {
-  expect easy("kouen \r{ctrl_r} \r") == "講演（こうえん）"
-  expect easy("azuma \r{ctrl_r}{escape}\r") == "あずま"
-  expect easy("{ctrl_r}a\r{ctrl_r}") == "あ"
-}
-
-test "a word can be reopened after its entry has left the dictionary" {
-  var editor = Editor.new([Piece { text: "東雲", reading: "しののめ" }], Dictionary.new())
-  type_into(edit editor, "{ctrl_r}   \r")
-  expect editor.notice.easy() == "東雲（しののめ）"
-}
-
-test "no moving, choosing or reconverting changes how the notice reads" (picks: List<u8>) {
-  var editor = after_typing("shinonomenokouen \rnoazuma \r")
-  moves = [left, right, up, down, shift_left, shift_right, ctrl_r, ctrl_t, ctrl_p, f7]
-  for event in events(picks.map(pick => moves[Int(pick) % moves.size]).join("")) {
-    receive(edit editor, event)
-    readings = editor.with_phrase().pieces.map(piece => piece.reading else piece.text)
-    expect readings.join("") == "しののめのこうえんのあずま"
-  }
-}
-
-test "Page Up and Page Down move by the window's rows" {
-  lines = paste("あ\n".repeat(50))
-  expect after_typing("{lines}{page_up}{page_up}").notice.caret == 2 * 10
-  expect after_typing("{lines}{page_up}{page_up}{page_down}").notice.caret == 2 * 30
+test "Delete accepts kana that's being typed, and removes the word at the caret" {
+  expect easy("azuma \rkouen \r{home}no{delete}") == "の公園（こうえん）"
 }
 
 table Step  | keys: Str {
@@ -100,6 +84,42 @@ test "the notice agrees with two plain lists, of what's before the caret and aft
     expect editor.notice.easy() == (before + after).join("") and editor.notice.caret == before.size
   }
 }
+
+// Conversions, and words that are converted again.
+
+test "Ctrl-R reopens a word with its own reading" {
+  expect easy("kouen \r{ctrl_r} \r") == "講演（こうえん）"
+  expect easy("azuma \r{ctrl_r}{escape}\r") == "あずま"
+  expect easy("{ctrl_r}a\r{ctrl_r}") == "あ"
+}
+
+test "a word can be reopened after its entry has left the dictionary" {
+  var editor = Editor.new([Piece { text: "東雲", reading: "しののめ" }], Dictionary.new())
+  type_into(edit editor, "{ctrl_r}   \r")
+  expect editor.notice.easy() == "東雲（しののめ）"
+}
+
+test "Delete does nothing in any conversion, and nor does Backspace with Ctrl or Alt" {
+  converting =
+    each("shinonomekouen ", "shinonomekouen {right} ", "{right}{ctrl_r}", "{ctrl_a}kouen ")
+  keys = "azuma \rkouen \r{home}{converting}"
+  key = each(delete, shift_delete, ctrl_delete, ctrl_backspace, alt_backspace)
+  (before, after) = (after_typing(keys), after_typing("{keys}{key}"))
+  expect before.active_input() is :converting(_)
+  expect (after.notice, after.input, after.form) == (before.notice, before.input, before.form)
+}
+
+test "no moving, choosing or reconverting changes how the notice reads" (picks: List<u8>) {
+  var editor = after_typing("shinonomenokouen \rnoazuma \r")
+  moves = [left, right, up, down, shift_left, shift_right, ctrl_r, ctrl_t, ctrl_p, f7]
+  for event in events(picks.map(pick => moves[Int(pick) % moves.size]).join("")) {
+    receive(edit editor, event)
+    readings = editor.with_phrase().pieces.map(piece => piece.reading else piece.text)
+    expect readings.join("") == "しののめのこうえんのあずま"
+  }
+}
+
+// Adding a name in a conversion.
 
 fn Editor.phrase(self) -> Conversion {
   :converting(phrase) = @input else panic("a phrase is being converted")
@@ -166,6 +186,8 @@ test "a name gets the reading that she sees, wherever it is in the phrase" (step
   expect editor.input == after_typing(typed).input and editor.notice.easy() == "東（あずま）"
 }
 
+// Variation selectors that come as keys.
+
 // The ends of each of Unicode's ranges of variation selectors.
 const selectors = "\u{180b}\u{180d}\u{180f}\u{fe00}\u{fe0f}\u{e0100}\u{e01ef}"
 
@@ -204,18 +226,4 @@ test "a selector stays apart at the start of a line, after a word, and where a p
 test "a selector joins its kanji in the form, and not the one in the notice" {
   editor = after_typing("葛{ctrl_a}\t辻\u{e0100}葛\u{e0100}{backspace}")
   expect editor.form?.value(:written) == "辻\u{e0100}" and editor.notice.plain() == "葛"
-}
-
-test "Delete does nothing in any conversion, and nor does Backspace with Ctrl or Alt" {
-  converting =
-    each("shinonomekouen ", "shinonomekouen {right} ", "{right}{ctrl_r}", "{ctrl_a}kouen ")
-  keys = "azuma \rkouen \r{home}{converting}"
-  key = each(delete, shift_delete, ctrl_delete, ctrl_backspace, alt_backspace)
-  (before, after) = (after_typing(keys), after_typing("{keys}{key}"))
-  expect before.active_input() is :converting(_)
-  expect (after.notice, after.input, after.form) == (before.notice, before.input, before.form)
-}
-
-test "Delete accepts kana that's being typed, and removes the word at the caret" {
-  expect easy("azuma \rkouen \r{home}no{delete}") == "の公園（こうえん）"
 }
